@@ -1,0 +1,87 @@
+// Exact fractions of any size, and how they're read and printed. The arithmetic elsewhere is done
+// on whole numbers over a common denominator, so there's little of it here.
+import big { Integer }
+
+// It isn't kept in lowest terms, so compare values with `compare`, and not with `==`.
+pub data Fraction { numerator: Integer, denominator: Integer }
+  where not denominator.negative and not denominator.is_zero()
+
+// A number as it was written: `digits` divided by 10 to the power `places`.
+pub data Written { digits: Integer, places: Size }
+
+pub fn power_of_ten(exponent: Size) -> Integer { Integer.from_int(10).pow(exponent) }
+
+// Reads a decimal number such as 12, -0.030 or +.5.
+pub fn Written.parse(text: Str) -> Written? {
+  (whole, after_point) = text.cut('.')
+  decimals = after_point else ""
+  if not decimals.bytes.all(byte => byte.is_digit()) { return none }
+  digits = try Integer.parse_decimal("{whole}{decimals}", text.size)
+  Written { digits, places: decimals.size }
+}
+
+// Returns the number as a whole count of 10 to the power -`places`.
+pub fn Written.scaled_to(self, places: Size) -> Integer {
+  require places >= @places
+
+  @digits.mul(power_of_ten(places - @places))
+}
+
+// Divides by a number that's known to go in exactly.
+pub fn divide_exactly(dividend: Integer, divisor: Integer) -> Integer {
+  division = dividend.div_rem_truncated(divisor) else panic("the divisor isn't zero")
+  if not division.remainder.is_zero() { panic("the division leaves no remainder") }
+  take division.quotient
+}
+
+pub fn gcd(a: Integer, b: Integer) -> Integer { a.magnitude.gcd(b.magnitude).to_integer() }
+
+// Returns -1, 0 or 1, as this is less than, equal to or greater than `other`.
+pub fn Fraction.compare(self, other: Fraction) -> Int {
+  @numerator.mul(other.denominator).compare(other.numerator.mul(@denominator))
+}
+
+pub fn Fraction.times(self, other: Fraction) -> Fraction {
+  Fraction {
+    numerator: @numerator.mul(other.numerator),
+    denominator: @denominator.mul(other.denominator),
+  }
+}
+
+// Returns the exact value in lowest terms, as in -3/4 or 2.
+pub fn Fraction.exact_text(self) -> Text {
+  common = gcd(@numerator, @denominator)
+  numerator = divide_exactly(@numerator, common)
+  if common == @denominator { return "{numerator}" }
+  "{numerator}/{divide_exactly(@denominator, common)}"
+}
+
+// Rounds to the nearest, with ties to the even digit.
+pub fn Fraction.rounded_text(self, places: Size) -> Text {
+  scaled = @numerator.mul(power_of_ten(places))
+  digits = scaled.div_rounded(@denominator, :half_even) else panic("the denominator isn't zero")
+  decimal_text(digits, places)
+}
+
+// The same, with a plus sign before a number that's above zero after rounding.
+pub fn Fraction.signed_text(self, places: Size) -> Text {
+  text = @rounded_text(places)
+  if text.starts_with("-") or text.bytes.all(byte => byte is '0' | '.') { text } else { "+{text}" }
+}
+
+// Returns the square root, rounded to the nearest, with ties going up.
+pub fn Fraction.square_root_text(self, places: Size) -> Text {
+  require not @numerator.negative
+
+  // Twice the root, rounded down, says which half of the last digit the root is in.
+  scaled = @numerator.mul(power_of_ten(places).pow(2)).mul_int(4)
+  square = scaled.div_rounded(@denominator, :floor) else panic("the denominator isn't zero")
+  decimal_text(square.magnitude.sqrt().to_integer().add_int(1).shr(1), places)
+}
+
+fn decimal_text(digits: Integer, places: Size) -> Text {
+  sign = if digits.negative { "-" } else { "" }
+  padded = digits.magnitude.decimal().pad_start(places + 1, '0')
+  point = padded.size - places
+  if places == 0 { "{sign}{padded}" } else { "{sign}{padded[..point]}.{padded[point..]}" }
+}
