@@ -1,0 +1,78 @@
+const box = "reference R 1g +0.010\nweight A 500mg\nweight B 0.5g\n"
+
+fn complaint(text: Str) -> Text {
+  _ = parse(text) catch mistake { return mistake.message() }
+  "accepted"
+}
+
+test "reads weights heaviest first, and comparisons in their order" {
+  read = parse(
+    "weight 5* 500mg\nunit ug\nR vs 5*+5 = -3 # first\n\nreference R 1g 2.5\nweight 5 .5g\n5 vs 5*=+1.0"
+  )
+  expect read.unit == :ug
+  expect read.weights.map(weight => (weight.name[..], weight.nominal))
+    == [("R", 1_000_000), ("5*", 500_000), ("5", 500_000)]
+  expect read.reference == 0 and read.certified == Written.parse("2.5")
+  expect read.weighings.map(weighing => weighing.comparison.text(read.weights))
+    == ["R vs 5* + 5", "5 vs 5*"]
+  expect read.weighings[0].reading == Written.parse("-3")
+}
+
+test "the unit is milligrams unless it's given, and the reference needn't be heaviest" {
+  read = parse("\u{feff}reference R 50\u{b5}g 0\r\nweight A 20kg\r\n")
+  expect read.unit == :mg and read.reference == 1
+  expect read.weights.map(weight => mass_text(weight.nominal)) == ["20kg", "50ug"]
+}
+
+test "refuses a comparison that couldn't have been made" {
+  expect complaint(box + "R vs A = 1")
+    == "line 4: the nominal totals differ: 1g on the left, 500mg on the right"
+  expect complaint(box + "A vs A = 1") == "line 4: `A` is in this comparison twice"
+  expect complaint(box + "R vs A + A = 1") == "line 4: `A` is in this comparison twice"
+  expect complaint(box + "A vs b = 1") == "line 4: there's no weight named `b`"
+}
+
+test "refuses a malformed comparison" {
+  line =
+    each("= 1", "vs = 1", "A vs = 1", "vs A = 1", "R vs A B = 1", "R vs A + = 1", "A vs B vs R = 1")
+  expect parse(box + line) fails Mistake { line: some(4), problem: :bad_comparison }
+}
+
+test "refuses a missing or malformed reading" {
+  expect parse(box + "A vs B") fails Mistake { problem: :unknown_line, .. }
+  expect parse(box + "A vs B =" + each("", "1mg", "1 = 2", "1,5")) fails Mistake {
+    problem: :bad_number(_),
+    ..,
+  }
+}
+
+test "refuses bad declarations" {
+  expect parse("weight A 1g") fails Mistake { line: none, problem: :no_reference }
+  expect parse("reference R 1g") fails Mistake { problem: :bad_reference_line, .. }
+  expect parse(box + "reference S 1g 0") fails Mistake { problem: :second_reference, .. }
+  expect parse(box + "weight R 1g") fails Mistake { problem: :declared_twice("R"), .. }
+  expect parse(box + "weight C 1 g") fails Mistake { problem: :bad_weight_line, .. }
+  expect parse(box + "unit lb") fails Mistake { problem: :bad_unit_line, .. }
+  expect parse(box + "unit g\nunit g") fails Mistake { line: some(5), problem: :second_unit }
+}
+
+test "refuses a name that a comparison couldn't use" {
+  name = each("vs", "C+", "C\u{1b}")
+  expect parse(box + "weight {name} 1g") fails Mistake { problem: :bad_name(_), .. }
+}
+
+test "refuses a bad nominal mass" {
+  expect parse(box + "weight C " + each("1", "g", "-1g", "1lb")) fails Mistake {
+    problem: :bad_nominal(_),
+    ..,
+  }
+
+  expect parse(box + "weight C " + each("0g", "0.5ug", "10000000000kg")) fails Mistake {
+    problem: :nominal_out_of_range(_),
+    ..,
+  }
+}
+
+test "no text makes it panic" (before: Text, after: Text) {
+  _ = complaint(box + each("", "weight C ", "A vs B = ", "A vs ") + before + after)
+}

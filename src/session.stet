@@ -1,0 +1,52 @@
+// What the technician entered: a box of weights, and the comparisons that were made among them.
+import ./fraction { Written }
+
+pub type Micrograms = Int where it > 0
+pub data Weight { name: Text, nominal: Micrograms }
+
+// A unit is 10 to the power `exponent` micrograms.
+pub table Unit | exponent: Size {
+  kg           | 9
+  g            | 6
+  mg           | 3
+  ug           | 0
+}
+
+// Which weights are on each side, by their positions in the session's `weights`.
+pub data Comparison { left: List<Size>, right: List<Size> }
+
+// The reading is the left side's mass minus the right side's.
+pub data Weighing { comparison: Comparison, reading: Written }
+
+pub data Session {
+  // Of the readings and all corrections.
+  unit: Unit,
+  // Heaviest first, and including the reference.
+  weights: List<Weight>,
+  reference: Size,
+  // The reference's correction, from its certificate.
+  certified: Written,
+  // In the order they were taken.
+  weighings: List<Weighing>,
+} where reference < weights.size
+
+pub fn nominal_total(weights: [Weight], side: [Size]) -> i128 {
+  side.sum(at => i128(weights[at].nominal))
+}
+
+// Returns a mass in the largest unit that it's a whole number of, as in 1500g.
+pub fn mass_text(micrograms: i128) -> Text {
+  for unit in Unit.all {
+    size = 10.pow(unit.exponent)
+    if micrograms % size == 0 { return "{micrograms / size}{unit.name}" }
+  }
+
+  panic("the last unit is one microgram")
+}
+
+// Returns the comparison as it's typed, without its reading.
+pub fn Comparison.text(self, weights: [Weight]) -> Text {
+  left = @left.map(at => weights[at].name).join(" + ")
+  right = @right.map(at => weights[at].name).join(" + ")
+  "{left} vs {right}"
+}
