@@ -1,0 +1,105 @@
+// Turns a session into a correction for each weight. Comparison i, counting from 0, is modeled as
+//
+//     reading = corrections on the left - corrections on the right + i * drift + error
+//
+// Unknown j of the fit is the correction of weight j. The reference's correction is known, so it
+// moves over to the readings' side, and the drift takes its place among the unknowns.
+import big { Integer }
+import ./fraction { Fraction, power_of_ten }
+import ./least_squares { Equations, Fit, dot, dot_big }
+import ./session { Comparison, Session }
+
+// A sum of multiples of each reading and of the certified correction, over a denominator.
+pub data Formula { per_reading: List<Integer>, per_certified: Integer, denominator: Integer }
+
+// The variance is a multiple of one reading's.
+pub data Estimate { value: Fraction, formula: Formula, variance: Fraction }
+
+pub type Finding = certified(Fraction) | estimated(Estimate) | undetermined
+
+pub data Calibration {
+  // One for each of the session's weights.
+  corrections: List<Finding>,
+  // From one comparison to the next.
+  drift: Finding,
+  // Each reading, minus what the corrections and the drift predict for it.
+  residuals: List<Fraction>,
+  // Estimated from the residuals, if there are more comparisons than the solution needs.
+  reading_variance: Fraction?,
+  fit: Fit,
+}
+
+fn sign_in(comparison: Comparison, weight: Size) -> Int {
+  if comparison.left.has(weight) { 1 } else if comparison.right.has(weight) { -1 } else { 0 }
+}
+
+// The most decimal places that any of the session's numbers has.
+pub fn finest_places(session: Session) -> Size {
+  var places = session.certified.places
+  for weighing in session.weighings { places = max(places, weighing.reading.places) }
+  places
+}
+
+// The targets are whole numbers of the last of these decimal places.
+fn equations_of(session: Session, places: Size) -> Equations {
+  certified = session.certified.scaled_to(places)
+  var rows = List<List<Int>>(), targets = List<Integer>()
+  for position, weighing in session.weighings {
+    var row = List.filled_by(session.weights.size, weight => sign_in(weighing.comparison, weight))
+    targets.push(weighing.reading.scaled_to(places).sub(certified.mul_int(row[session.reference])))
+    row[session.reference] = position
+    rows.push(row)
+  }
+
+  Equations { unknowns: session.weights.size, rows, targets }
+}
+
+// `scale` is the denominator that puts the fit's values in the session's unit.
+fn finding_for(unknown: Size, session: Session, fit: Fit, scale: Integer) -> Finding {
+  per_reading = fit.formulas[unknown] else return :undetermined
+  signs = session.weighings.map(weighing => sign_in(weighing.comparison, session.reference))
+  per_certified = dot(signs, per_reading).neg()
+  :estimated(Estimate {
+    value: Fraction { numerator: fit.values[unknown], denominator: scale },
+    formula: Formula { per_reading, per_certified, denominator: fit.denominator },
+    variance: Fraction {
+      numerator: fit.covariance[unknown][unknown],
+      denominator: fit.denominator,
+    },
+  })
+}
+
+fn reading_variance(fit: Fit, scale: Integer) -> Fraction? {
+  if fit.degrees_of_freedom() == 0 { return none }
+  Fraction {
+    numerator: dot_big(fit.residuals, fit.residuals),
+    denominator: scale.mul(scale).mul_int(fit.degrees_of_freedom()),
+  }
+}
+
+pub fn calibrate(session: Session) -> Calibration {
+  // The reference keeps exactly its certified value.
+  claim result.corrections.size == session.weights.size
+  claim result.corrections[session.reference] is :certified(kept)
+    and kept.numerator.value() == session.certified.digits.value()
+    and kept.denominator.value() == 10.power(session.certified.places)
+
+  places = finest_places(session)
+  fit = least_squares.solve(equations_of(session, places))
+  scale = fit.denominator.mul(power_of_ten(places))
+
+  var corrections = List.filled_by(session.weights.size, at => finding_for(at, session, fit, scale))
+  certified = Fraction {
+    numerator: session.certified.digits,
+    denominator: power_of_ten(session.certified.places),
+  }
+
+  drift = replace(edit corrections[session.reference], :certified(certified))
+  Calibration {
+    corrections,
+    drift,
+    residuals: fit.residuals.map(numerator => Fraction { numerator, denominator: scale }),
+    reading_variance: reading_variance(fit, scale),
+    fit,
+  }
+}
