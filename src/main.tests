@@ -1,0 +1,72 @@
+// These tests run the real main on a simulated machine.
+import server/scenarios { CommandResult, run_command }
+
+const pair = "reference R 1g +0.5\nweight A 1g\nA vs R = 2.0\nR vs A = -1.8\nA vs R = 2.3\n"
+
+// Worked by hand. The normal equations are 3a + d = 6.1 and a + 5d = 2.8, where a is A minus R.
+const pair_report = """
+  Corrections, in mg
+    Weight          Nominal  Correction  Std. error  Exact
+    R                    1g      +0.500   certified  1/2
+    A                    1g      +2.479       0.016  347/140
+    balance drift  per step      +0.164       0.012  23/140
+
+  Formulas (y1, y2, ... are the readings, and ref is the certified correction)
+    R = ref
+    A = (5*y1 - 6*y2 + 3*y3 + 14*ref) / 14
+    balance drift = (-y1 + 4*y2 + 5*y3) / 14
+
+  Leftover errors (reading minus fit), in mg
+        Comparison  Reading  Leftover  Exact
+    y1  A vs R         +2.0    +0.021  3/140
+    y2  R vs A         -1.8    +0.014  1/70
+    y3  A vs R         +2.3    -0.007  -1/140
+    One reading's standard deviation is 0.027 (1 degree of freedom).
+
+  """
+
+fn with_tool(scene: fn()) {
+  files: [(Str, [u8])] = [("pair", pair), ("binary", [0xff])]
+  scenarios.run(main, autostart: false, files: files, scene)
+}
+
+test "reports on a file, or on standard input" with scenarios {
+  with_tool(() => {
+    expect run_command("pair") == CommandResult { stdout: pair_report }
+    expect run_command("", input: pair) == CommandResult { stdout: pair_report }
+    expect run_command("-", input: pair) == CommandResult { stdout: pair_report }
+  })
+}
+
+test "the reference is printed with every certified digit" with scenarios {
+  with_tool(() => {
+    input = pair.replace("+0.5", "-0.123456789012345678901234567")
+    expect run_command("", input: input).stdout.contains(" -0.12345678901234567890123456700 ")
+  })
+}
+
+test "an undetermined weight gets no number and no formula" with scenarios {
+  with_tool(() => {
+    stdout = run_command("", input: pair + "weight B 1g").stdout
+    expect stdout.contains("\n  B                    1g  undetermined\n")
+    expect not stdout.contains("B =")
+  })
+}
+
+test "a mistake in the input exits with 1, and prints no report" with scenarios {
+  with_tool(() => {
+    expect run_command("", input: pair + "A vs Q = 1")
+      == CommandResult { exit_code: 1, stderr: "calibrate: line 6: there's no weight named `Q`\n" }
+    expect run_command("binary")
+      == CommandResult { exit_code: 1, stderr: "calibrate: the input isn't UTF-8 text\n" }
+    expect run_command("").exit_code == 1
+  })
+}
+
+test "a missing file or a wrong option exits with 2" with scenarios {
+  with_tool(() => {
+    expect run_command("none")
+      == CommandResult { exit_code: 2, stderr: "calibrate: \"none\": no such file or folder\n" }
+    expect run_command("--nope").exit_code == 2
+  })
+}

@@ -1,0 +1,121 @@
+// Writes out a calibration for the technician.
+import big { Integer }
+import unicode
+import ./calibration { Calibration, Finding, Formula, finest_places }
+import ./fraction { Fraction, divide_exactly, gcd, power_of_ten }
+import ./session { Session, mass_text }
+
+// Averaging gives a result finer steps than any one reading has.
+const extra_places = 2
+
+// It has a space, so no weight can have this name.
+const drift_name = "balance drift"
+
+fn section(title: Str, body: Str) -> Text {
+  "{title}\n" + body.lines().map(line => "  {line}\n").join("")
+}
+
+fn finding_cells(finding: Finding, reading_variance: Fraction?, places: Size) -> List<Text> {
+  match finding {
+    :certified(value) => [value.signed_text(places), "certified", value.exact_text()]
+    :estimated(estimate) => {
+      error = reading_variance?.times(estimate.variance).square_root_text(places) else "unknown"
+      [estimate.value.signed_text(places), error, estimate.value.exact_text()]
+    }
+    :undetermined => ["undetermined"]
+  }
+}
+
+fn corrections_section(session: Session, calibration: Calibration, places: Size) -> Text {
+  var rows: List<List<Text>> = [["Weight", "Nominal", "Correction", "Std. error", "Exact"]]
+  for at, weight in session.weights {
+    cells = finding_cells(calibration.corrections[at], calibration.reading_variance, places)
+    rows.push([weight.name, mass_text(weight.nominal)] + cells)
+  }
+
+  drift_cells = finding_cells(calibration.drift, calibration.reading_variance, places)
+  rows.push([drift_name, "per step"] + drift_cells)
+  table = unicode.format_table(rows, [:left, :right, :right, :right])
+  section("Corrections, in {session.unit.name}", table)
+}
+
+// Returns the formula in lowest terms, as in (2*y1 - y3 + 4*ref) / 4.
+fn formula_text(formula: Formula) -> Text {
+  var terms = List<(Integer, Text)>()
+  for at, factor in formula.per_reading { terms.push((factor, "y{at + 1}")) }
+  terms.push((formula.per_certified, "ref"))
+  terms.retain(((factor, _)) => not factor.is_zero())
+
+  var common = copy formula.denominator
+  for (factor, _) in terms { common = gcd(common, factor) }
+
+  var sum = ""
+  for at, (factor, name) in terms {
+    if at > 0 {
+      sum.add(if factor.negative { " - " } else { " + " })
+    } else if factor.negative {
+      sum.add("-")
+    }
+
+    multiple = divide_exactly(factor.abs(), common)
+    sum.add(if multiple.to_int() == 1 { name } else { "{multiple}*{name}" })
+  }
+
+  if common == formula.denominator { return sum }
+  "({sum}) / {divide_exactly(formula.denominator, common)}"
+}
+
+fn formulas_section(session: Session, calibration: Calibration) -> Text {
+  var body = ""
+  for at, weight in session.weights {
+    match calibration.corrections[at] {
+      :certified(_) => body.add("{weight.name} = ref\n")
+      :estimated(estimate) => body.add("{weight.name} = {formula_text(estimate.formula)}\n")
+      :undetermined => {}
+    }
+  }
+
+  if calibration.drift is :estimated(drift) {
+    body.add("{drift_name} = {formula_text(drift.formula)}\n")
+  }
+
+  section("Formulas (y1, y2, ... are the readings, and ref is the certified correction)", body)
+}
+
+fn residuals_section(session: Session, calibration: Calibration, places: Size) -> Text {
+  title = "Leftover errors (reading minus fit), in {session.unit.name}"
+  if session.weighings.is_empty() { return section(title, "There are no comparisons yet.") }
+
+  var rows: List<List<Text>> = [["", "Comparison", "Reading", "Leftover", "Exact"]]
+  for at, weighing in session.weighings {
+    (written, residual) = (weighing.reading, calibration.residuals[at])
+    reading = Fraction { numerator: written.digits, denominator: power_of_ten(written.places) }
+    rows.push([
+      "y{at + 1}",
+      weighing.comparison.text(session.weights),
+      reading.signed_text(written.places),
+      residual.signed_text(places),
+      residual.exact_text(),
+    ])
+  }
+
+  scatter = if calibration.reading_variance is some(variance) {
+    freedom = calibration.fit.degrees_of_freedom().with_noun("degree", "degrees")
+    "One reading's standard deviation is {variance.square_root_text(places)} ({freedom} of freedom)."
+  } else {
+    "No comparison is to spare, so these are zero however noisy the balance is."
+  }
+
+  section(title, unicode.format_table(rows, [:left, :left, :right, :right]) + scatter)
+}
+
+pub fn report(session: Session, calibration: Calibration) -> Text {
+  places = finest_places(session) + extra_places
+  sections = [
+    corrections_section(session, calibration, places),
+    formulas_section(session, calibration),
+    residuals_section(session, calibration, places),
+  ]
+
+  sections.join("\n")
+}
