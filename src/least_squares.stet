@@ -25,6 +25,27 @@ pub data Fit {
 // The number of equations beyond those needed to fix the values, which is what shows their scatter.
 pub fn Fit.degrees_of_freedom(self) -> Int { @residuals.size - (@values.size - @blind_spots.size) }
 
+// Splits the undetermined unknowns into the groups that blind spots link together. The groups, and
+// the unknowns in each, are in order.
+pub fn Fit.confounded_groups(self) -> List<List<Size>> {
+  var groups = List<Set<Size>>()
+  for spot in @blind_spots {
+    var linked = Set<Size>()
+    for unknown, change in spot {
+      if not change.is_zero() { _ = linked.add(unknown) }
+    }
+
+    for group in groups {
+      if group.has_any(linked) { linked.add_all(group) }
+    }
+
+    groups.retain(group => not group.has_any(linked))
+    groups.push(linked)
+  }
+
+  groups.map(group => group.keys().sorted()).sorted()
+}
+
 pub fn dot(factors: [Int], numbers: [Integer]) -> Integer {
   require factors.size == numbers.size
 

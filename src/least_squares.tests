@@ -33,6 +33,11 @@ test "no equations determine nothing" {
   expect fit.degrees_of_freedom() == 0
 }
 
+test "groups the unknowns that can't be told apart" {
+  rows: List<List<Int>> = [[1, 0, 0, 0, 1, 0, 1], [0, 1, 0, 1, 0, 0, 0], [0, 0, 1, 0, 0, 0, 0]]
+  expect solve(equations_of(7, rows, [0, 0, 0])).confounded_groups() == [[0, 4, 6], [1, 3], [5]]
+}
+
 type Factor = Int where -2 <= it <= 2
 
 test "exact targets give back the values that made them" (

@@ -53,6 +53,21 @@ test "an undetermined weight gets no number and no formula" with scenarios {
   })
 }
 
+test "says why a weight is undetermined" with scenarios {
+  with_tool(() => {
+    box = "reference R 1g 0\nweight A 500mg\nweight B 500mg\nweight C 1g\n"
+    expect run_command("", input: box + "R vs A + B = 1").stdout.contains("""
+      Undetermined
+        The balance drift can't show before the second comparison.
+        C isn't in any comparison.
+        The comparisons can't separate A and B.
+
+      """)
+    expect run_command("", input: box + "R vs C = 1\nA vs B = 1\nR vs A + B = 1").stdout
+      .contains("Undetermined\n  The comparisons can't separate A, B and the balance drift.\n\n")
+  })
+}
+
 test "a mistake in the input exits with 1, and prints no report" with scenarios {
   with_tool(() => {
     expect run_command("", input: pair + "A vs Q = 1")

@@ -39,6 +39,32 @@ fn corrections_section(session: Session, calibration: Calibration, places: Size)
   section("Corrections, in {session.unit.name}", table)
 }
 
+// Joins names as in "A, B and C".
+fn list_text(names: [Text]) -> Text {
+  require not names.is_empty()
+
+  last = names.size - 1
+  if last == 0 { names[0] } else { "{names[..last].join(", ")} and {names[last]}" }
+}
+
+// `group` has unknowns of the fit, among which the reference's position stands for the drift.
+fn reason_undetermined(session: Session, group: [Size]) -> Text {
+  var names = group.filter(at => at != session.reference).map(at => session.weights[at].name)
+  if names.is_empty() {
+    return "The {drift_name} can't show before the second comparison."
+  }
+
+  if group.size == 1 { return "{names[0]} isn't in any comparison." }
+  if group.has(session.reference) { names.push("the {drift_name}") }
+  "The comparisons can't separate {list_text(names)}."
+}
+
+fn undetermined_section(session: Session, calibration: Calibration) -> Text? {
+  groups = calibration.fit.confounded_groups()
+  if groups.is_empty() { return none }
+  section("Undetermined", groups.map(group => reason_undetermined(session, group)).join("\n"))
+}
+
 // Returns the formula in lowest terms, as in (2*y1 - y3 + 4*ref) / 4.
 fn formula_text(formula: Formula) -> Text {
   var terms = List<(Integer, Text)>()
@@ -111,11 +137,9 @@ fn residuals_section(session: Session, calibration: Calibration, places: Size) -
 
 pub fn report(session: Session, calibration: Calibration) -> Text {
   places = finest_places(session) + extra_places
-  sections = [
-    corrections_section(session, calibration, places),
-    formulas_section(session, calibration),
-    residuals_section(session, calibration, places),
-  ]
-
+  var sections: List<Text> = [corrections_section(session, calibration, places)]
+  if undetermined_section(session, calibration) is some(text) { sections.push(text) }
+  sections.push(formulas_section(session, calibration))
+  sections.push(residuals_section(session, calibration, places))
   sections.join("\n")
 }
