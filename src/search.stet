@@ -1,0 +1,80 @@
+// Finds every comparison that has a given number of weights and equal nominal totals. It goes a
+// step at a time, since there can be too many to hold, or to wait for.
+import ./session { Comparison, Weight }
+
+pub type Step = found(Comparison) | searching | finished
+
+// A depth-first search, which places weights in their order and tries the left side first.
+pub type Search {
+  pub readonly weights: [Weight],
+  pieces: Size,
+  // `totals_before[n]` is the nominal total of the first n weights.
+  totals_before: List<i128>,
+  left: List<Size> = [],
+  right: List<Size> = [],
+  // The left side's nominal total, minus the right side's.
+  excess: i128 = 0,
+  // The placement to try next.
+  next_weight: Size = 0,
+  next_is_left: Bool = true,
+}
+
+// The weights have to be heaviest first, or some comparisons are missed.
+pub fn Search.new(weights: [Weight], pieces: Size) -> Search {
+  require pieces > 0
+
+  var totals_before: List<i128> = [0]
+  for at, weight in weights { totals_before.push(totals_before[at] + weight.nominal) }
+  Search { weights, pieces, totals_before }
+}
+
+// Returns false if enough weights are placed, too few remain, or even the heaviest that remain
+// couldn't make up the difference.
+fn Search.may_balance(self) -> Bool {
+  wanted = @pieces - @left.size - @right.size
+  end = @next_weight + wanted
+  wanted > 0
+    and end <= @weights.size
+    and @excess.abs() <= @totals_before[end] - @totals_before[@next_weight]
+}
+
+fn Search.place_next(edit self) {
+  if @next_is_left {
+    @left.push(@next_weight)
+    @excess += @weights[@next_weight].nominal
+  } else {
+    @right.push(@next_weight)
+    @excess -= @weights[@next_weight].nominal
+  }
+
+  @next_weight += 1
+  @next_is_left = true
+}
+
+// Takes off the weight that was placed last, and moves on to the placement after that one. Returns
+// false if there was nothing to take off.
+fn Search.back_up(edit self) -> Bool {
+  if @left.last() is some(last) and not (@right.last() is some(other) and other > last) {
+    _ = @left.pop()
+    @excess -= @weights[last].nominal
+    @next_weight = last
+    @next_is_left = false
+  } else {
+    last = @right.pop() else return false
+    @excess += @weights[last].nominal
+    @next_weight = last + 1
+    @next_is_left = true
+  }
+
+  true
+}
+
+pub fn Search.step(edit self) -> Step {
+  if not @may_balance() {
+    return if @back_up() { :searching } else { :finished }
+  }
+
+  @place_next()
+  if @excess != 0 or @left.size + @right.size != @pieces { return :searching }
+  :found(Comparison { left: @left, right: @right })
+}
