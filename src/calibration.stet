@@ -33,6 +33,15 @@ fn sign_in(comparison: Comparison, weight: Size) -> Int {
   if comparison.left.has(weight) { 1 } else if comparison.right.has(weight) { -1 } else { 0 }
 }
 
+// Returns how much of each unknown is in the reading of a comparison that's taken at `position`.
+pub fn equation_row(session: Session, comparison: Comparison, position: Int) -> List<Int> {
+  var row = List.filled(session.weights.size, 0)
+  for weight in comparison.left { row[weight] = 1 }
+  for weight in comparison.right { row[weight] = -1 }
+  row[session.reference] = position
+  row
+}
+
 // The most decimal places that any of the session's numbers has.
 pub fn finest_places(session: Session) -> Size {
   var places = session.certified.places
@@ -45,10 +54,9 @@ fn equations_of(session: Session, places: Size) -> Equations {
   certified = session.certified.scaled_to(places)
   var rows = List<List<Int>>(), targets = List<Integer>()
   for position, weighing in session.weighings {
-    var row = List.filled_by(session.weights.size, weight => sign_in(weighing.comparison, weight))
-    targets.push(weighing.reading.scaled_to(places).sub(certified.mul_int(row[session.reference])))
-    row[session.reference] = position
-    rows.push(row)
+    reference_part = certified.mul_int(sign_in(weighing.comparison, session.reference))
+    rows.push(equation_row(session, weighing.comparison, position))
+    targets.push(weighing.reading.scaled_to(places).sub(reference_part))
   }
 
   Equations { unknowns: session.weights.size, rows, targets }

@@ -112,3 +112,17 @@ pub fn Sample.estimate(self, column: Size) -> Fraction? {
     List.filled_by(taken.size, at => Integer.from_int(readings[at] - taken[at][0] * @certified))
   Fraction { numerator: inner(rest, targets), denominator: denominator.mul_int(1000) }
 }
+
+// Returns how many weights these comparisons determine, and the sum of their variances.
+pub fn precision(taken: [List<Int>], weights: Size) -> (Int, Fraction) {
+  var count = 0, numerator = Integer.from_int(0), denominator = Integer.from_int(1)
+  for column in 1..weights {
+    each_variance = variance(taken, weights, column) else continue
+    count += 1
+    numerator =
+      numerator.mul(each_variance.denominator).add(each_variance.numerator.mul(denominator))
+    denominator = denominator.mul(each_variance.denominator)
+  }
+
+  (count, Fraction { numerator, denominator })
+}

@@ -1,0 +1,123 @@
+// Works out exactly what one more comparison would do for precision, without solving again. That
+// depends only on which weights are compared and when, and not on any reading.
+import big { Integer }
+import ./calibration { equation_row }
+import ./fraction { Fraction }
+import ./least_squares { Fit, dot, dot_big }
+import ./session { Comparison, Session }
+
+// Where the calibration would stand after a comparison.
+pub data Outlook {
+  newly_determined: List<Size>,
+  // Whether it measures something that no earlier comparisons add up to. Even if that determines no
+  // weight yet, it leaves one comparison fewer to make.
+  is_independent: Bool,
+  // Of all the weights that are then determined, as a multiple of one reading's variance.
+  total_variance: Fraction,
+}
+
+pub fn Outlook.is_better_than(self, other: Outlook) -> Bool {
+  if @newly_determined.size != other.newly_determined.size {
+    return @newly_determined.size > other.newly_determined.size
+  }
+
+  if @is_independent != other.is_independent { return @is_independent }
+  @total_variance.compare(other.total_variance) < 0
+}
+
+// The lists of weights leave out the reference.
+pub type Forecaster {
+  session: read Session,
+  fit: read Fit,
+  determined: List<Size>,
+  undetermined: List<Size>,
+  pub readonly total_variance: Fraction,
+}
+
+pub fn Forecaster.new(session: Session, fit: Fit) -> Forecaster {
+  var determined = List<Size>(), undetermined = List<Size>(), total = Integer.from_int(0)
+  for weight, formula in fit.formulas {
+    if weight == session.reference { continue }
+    if formula is none {
+      undetermined.push(weight)
+    } else {
+      determined.push(weight)
+      total = total.add(fit.covariance[weight][weight])
+    }
+  }
+
+  total_variance = Fraction { numerator: total, denominator: fit.denominator }
+  Forecaster { session, fit, determined, undetermined, total_variance }
+}
+
+pub fn Forecaster.outlook(self, comparison: Comparison) -> Outlook {
+  row = equation_row(@session, comparison, @session.weighings.size)
+
+  // How far each blind spot would move this comparison's reading.
+  responses = @fit.blind_spots.map(spot => dot(row, spot))
+  if responses.find_where(response => not response.is_zero()) is some(pivot) {
+    @outlook_of_independent(row, responses, pivot)
+  } else {
+    @outlook_of_repeat(row)
+  }
+}
+
+// Returns each unknown's covariance with the fit's prediction of this row's reading, and the
+// variance of that reading minus the prediction. Both are over the fit's denominator.
+fn Forecaster.prediction(self, row: [Int]) -> (List<Integer>, Integer) {
+  covariances = @fit.covariance.map(others => dot(row, others))
+  surprise = dot(row, covariances).add(@fit.denominator)
+  (covariances, surprise)
+}
+
+// The fit already predicts this reading, so taking it makes variances smaller, by the
+// Sherman-Morrison formula.
+fn Forecaster.outlook_of_repeat(self, row: [Int]) -> Outlook {
+  (covariances, surprise) = @prediction(row)
+  counted = @determined.map(weight => covariances[weight])
+  change = Fraction {
+    numerator: dot_big(counted, counted).neg(),
+    denominator: surprise.mul(@fit.denominator),
+  }
+
+  Outlook {
+    newly_determined: [],
+    is_independent: false,
+    total_variance: @total_variance.plus(change),
+  }
+}
+
+// This reading is used up in removing a blind spot, so it changes no variance that's already known.
+// It determines a weight if every blind spot moves the two in the same ratio, since the weight
+// minus that multiple of the reading is then known already. `responses[pivot]` isn't zero.
+fn Forecaster.outlook_of_independent(
+  self,
+  row: [Int],
+  responses: [Integer],
+  pivot: Size,
+) -> Outlook {
+  spots = @fit.blind_spots
+  response = responses[pivot]
+  newly_determined = @undetermined.filter(weight => {
+    moved = spots[pivot][weight]
+    not moved.is_zero()
+      and (every at, spot in spots { spot[weight].mul(response) == moved.mul(responses[at]) })
+  })
+
+  if newly_determined.is_empty() {
+    return Outlook { newly_determined, is_independent: true, total_variance: @total_variance }
+  }
+
+  // With r = moved / response, a weight's variance is its own - 2 r covariance + r^2 surprise.
+  (covariances, surprise) = @prediction(row)
+  var added = Integer.from_int(0)
+  for weight in newly_determined {
+    moved = spots[pivot][weight]
+    own_part = @fit.covariance[weight][weight].mul(response).mul(response)
+    shared_part = covariances[weight].mul(moved).mul(response).mul_int(2)
+    added = added.add(own_part).sub(shared_part).add(surprise.mul(moved).mul(moved))
+  }
+
+  change = Fraction { numerator: added, denominator: response.mul(response).mul(@fit.denominator) }
+  Outlook { newly_determined, is_independent: true, total_variance: @total_variance.plus(change) }
+}

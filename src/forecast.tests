@@ -1,0 +1,39 @@
+import ./calibration { calibrate }
+import ./model { Sample }
+import ./parse { parse }
+
+// Returns the outlook for the last line, from the lines before it.
+fn outlook_of_last(text: Str) -> Outlook {
+  var session = parse(text)
+  last = session.weighings.pop() else panic("there's a comparison")
+  fit = calibrate(session).fit
+  Forecaster(session, fit).outlook(last.comparison)
+}
+
+test "reversing a comparison cancels drift, and so helps more than repeating it" {
+  start = "reference R 1g 0\nweight A 1g\nA vs R = 0\nA vs R = 0\n"
+  repeated = outlook_of_last(start + "A vs R = 0")
+  reversed = outlook_of_last(start + "R vs A = 0")
+  expect repeated.total_variance.exact_text() == "5/6"
+  expect reversed.total_variance.exact_text() == "5/14"
+  expect reversed.is_better_than(repeated) and not repeated.is_better_than(reversed)
+  expect not repeated.is_better_than(repeated)
+}
+
+test "one comparison can determine two weights" {
+  start = "reference R 2g 0\nweight A 1g\nweight B 1g\nA vs B = 0\nA vs B = 0\n"
+  expect outlook_of_last(start + "R vs A + B = 0").newly_determined == [1, 2]
+}
+
+test "each forecast is what solving again gives" (sample: Sample) {
+  (taken, weights) = (sample.taken(), sample.grams.size)
+  for done in 0..min(taken.size, 8) {
+    shorter = Sample { ..sample, steps: copy sample.steps[..done + 1] }
+    outlook = outlook_of_last(shorter.text(shorter.readings()))
+    (before, after) = (taken[..done], taken[..done + 1])
+    (count, total_variance) = model.precision(after, weights)
+    expect outlook.newly_determined.size == count - model.precision(before, weights).0
+    expect outlook.is_independent == (model.rank(after, weights) > model.rank(before, weights))
+    expect outlook.total_variance.compare(total_variance) == 0
+  }
+}
