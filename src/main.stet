@@ -3,6 +3,7 @@ import io
 import system
 import ./calibration { calibrate }
 import ./parse { parse }
+import ./planner { advise }
 import ./report { report }
 
 // Calibrates a set of weights from balance comparisons against one reference. It reads FILE, or
@@ -30,7 +31,9 @@ fn main() -> u8 {
     return io.report(1, "calibrate: {system.unquoted_line(mistake.message())}")
   }
 
-  io.write_stdout(report(session, calibrate(session))) catch e {
+  calibration = calibrate(session)
+  advice = advise(session, calibration.fit)
+  io.write_stdout(report(session, calibration, advice)) catch e {
     return io.report(3, "calibrate: the report is incomplete: {e}")
   }
 

@@ -23,6 +23,10 @@ const pair_report = """
     y3  A vs R         +2.3    -0.007  -1/140
     One reading's standard deviation is 0.027 (1 degree of freedom).
 
+  Next comparison
+    R vs A
+    It would cut the corrections' total variance from 0.3571 to 0.2692 times one reading's.
+
   """
 
 fn with_tool(scene: fn()) {
@@ -65,6 +69,24 @@ test "says why a weight is undetermined" with scenarios {
       """)
     expect run_command("", input: box + "R vs C = 1\nA vs B = 1\nR vs A + B = 1").stdout
       .contains("Undetermined\n  The comparisons can't separate A, B and the balance drift.\n\n")
+  })
+}
+
+fn advice_for(input: Str) -> Text {
+  stdout = run_command("", input: input).stdout
+  stdout.cut_text("Next comparison\n").1 else panic("there's always advice")
+}
+
+test "says what the next comparison is for" with scenarios {
+  with_tool(() => {
+    expect advice_for(pair + "weight B 1g").ends_with("  It would determine B.\n")
+    expect advice_for("reference R 2g 0\nweight A 1g\nweight B 1g")
+      .starts_with("  A vs B\n  It would determine no new weight yet,")
+
+    apart = "reference R 5g 0\nweight A 1g\nweight B 1g\nA vs B = 0\nA vs B = 0"
+    expect advice_for(apart).starts_with("  A vs B\n  It would only check the others,")
+    expect advice_for("reference R 2g 0\nweight A 1g")
+      == "  No comparison with equal nominal totals was found.\n"
   })
 }
 

@@ -3,10 +3,13 @@ import big { Integer }
 import unicode
 import ./calibration { Calibration, Finding, Formula, finest_places }
 import ./fraction { Fraction, divide_exactly, gcd, power_of_ten }
+import ./planner { Advice, Suggestion }
 import ./session { Session, mass_text }
 
 // Averaging gives a result finer steps than any one reading has.
 const extra_places = 2
+
+const variance_places = 4
 
 // It has a space, so no weight can have this name.
 const drift_name = "balance drift"
@@ -135,11 +138,44 @@ fn residuals_section(session: Session, calibration: Calibration, places: Size) -
   section(title, unicode.format_table(rows, [:left, :left, :right, :right]) + scatter)
 }
 
-pub fn report(session: Session, calibration: Calibration) -> Text {
+fn benefit_text(session: Session, suggestion: Suggestion, variance_now: Fraction) -> Text {
+  outlook = suggestion.outlook
+  if not outlook.newly_determined.is_empty() {
+    names = outlook.newly_determined.map(at => session.weights[at].name)
+    return "It would determine {list_text(names)}."
+  }
+
+  if outlook.is_independent {
+    return "It would determine no new weight yet, but it measures something that the others don't."
+  }
+
+  if outlook.total_variance.compare(variance_now) == 0 {
+    return "It would only check the others, as it makes no correction more precise."
+  }
+
+  before = variance_now.rounded_text(variance_places)
+  after = outlook.total_variance.rounded_text(variance_places)
+  "It would cut the corrections' total variance from {before} to {after} times one reading's."
+}
+
+fn advice_section(session: Session, advice: Advice) -> Text {
+  var lines = List<Text>()
+  if advice.best is some(best) {
+    lines.push(best.comparison.text(session.weights))
+    lines.push(benefit_text(session, best, advice.total_variance))
+  } else {
+    lines.push("No comparison with equal nominal totals was found.")
+  }
+
+  section("Next comparison", lines.join("\n"))
+}
+
+pub fn report(session: Session, calibration: Calibration, advice: Advice) -> Text {
   places = finest_places(session) + extra_places
   var sections: List<Text> = [corrections_section(session, calibration, places)]
   if undetermined_section(session, calibration) is some(text) { sections.push(text) }
   sections.push(formulas_section(session, calibration))
   sections.push(residuals_section(session, calibration, places))
+  sections.push(advice_section(session, advice))
   sections.join("\n")
 }
