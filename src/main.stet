@@ -3,7 +3,7 @@ import io
 import system
 import ./calibration { calibrate }
 import ./parse { parse }
-import ./planner { advise }
+import ./planner { Pieces, Reach, advise, usual_reach }
 import ./report { report }
 
 // Calibrates a set of weights from balance comparisons against one reference. It reads FILE, or
@@ -14,7 +14,10 @@ import ./report { report }
 //     weight A 50g
 //     weight B 50g
 //     R vs A + B = -0.031        # left minus right, in the order taken
-data Options { file: cli.FileOrDash? }
+data Options {
+  file: cli.FileOrDash?,
+  max_weights: Pieces?,  // suggest the best comparison of at most N weights, however long it takes
+}
 
 Options is cli.Cli { file as "FILE" }
 
@@ -32,7 +35,8 @@ fn main() -> u8 {
   }
 
   calibration = calibrate(session)
-  advice = advise(session, calibration.fit)
+  reach: Reach = if options.max_weights is some(most) { :max_pieces(most) } else { usual_reach }
+  advice = advise(session, calibration.fit, reach)
   io.write_stdout(report(session, calibration, advice)) catch e {
     return io.report(3, "calibrate: the report is incomplete: {e}")
   }

@@ -90,6 +90,23 @@ test "says what the next comparison is for" with scenarios {
   })
 }
 
+test "--max-weights limits the suggestion, and the report says so" with scenarios {
+  with_tool(() => {
+    box = "reference R 2g 0\nweight A 1g\nweight B 1g\nA vs B = 0\nA vs B = 0\n"
+    expect advice_for(box) == "  R vs A + B\n  It would determine A and B.\n"
+    expect run_command("--max-weights 3", input: box) == run_command("", input: box)
+    expect run_command("--max-weights 2", input: box).stdout.ends_with("""
+      Next comparison
+        A vs B
+        It would only check the others, as it makes no correction more precise.
+        All comparisons of up to 2 weights were tried, but not all larger ones.
+        To try more, use --max-weights with a larger number.
+
+      """)
+    expect run_command("--max-weights 1", input: box).exit_code == 2
+  })
+}
+
 test "a mistake in the input exits with 1, and prints no report" with scenarios {
   with_tool(() => {
     expect run_command("", input: pair + "A vs Q = 1")

@@ -2,7 +2,7 @@ import ./calibration { calibrate }
 import ./model { Sample }
 import ./parse { parse }
 
-fn advice_for(session: Session) -> Advice { advise(session, calibrate(session).fit) }
+fn advice_for(session: Session) -> Advice { advise(session, calibrate(session).fit, usual_reach) }
 
 test "following the advice determines a box in as few comparisons as there are unknowns" {
   var text = "reference R 100g 0\n"
@@ -48,4 +48,28 @@ test "no possible comparison beats the suggested one" (long: Sample) {
     expect (count, rank, other_variance.compare(variance), pieces_in(other))
       >= (other_count, other_rank, 0, pieces_in(chosen))
   }
+}
+
+type Work = Int where 0 <= it <= 1000
+
+test "a search that's cut short beats all that it says it tried" (sample: Sample, work: Work) {
+  session = parse(sample.text(sample.readings()))
+  fit = calibrate(session).fit
+  advice = advise(session, fit, :max_work(work))
+  pieces = advice.tried_up_to else {
+    expect advice == advice_for(session)
+    return
+  }
+
+  smaller = advise(session, fit, :max_pieces(pieces)).best else return
+  expect advice.best is some(best) and not smaller.outlook.is_better_than(best.outlook)
+}
+
+test "with no work to spare, it still tries every pair" {
+  session = parse("reference R 1g 0\nweight A 1g\nweight B 1g\nweight C 2g\nR vs A = 0\nR vs A = 0")
+  advice = advise(session, calibrate(session).fit, :max_work(0))
+
+  // This is the last pair. It gives B = y1 - 2*y2 + y3, with a variance of 6, and R vs B gives 9.
+  expect advice.best?.comparison.text(session.weights) == "B vs A"
+  expect advice.tried_up_to == 2
 }

@@ -167,6 +167,11 @@ fn advice_section(session: Session, advice: Advice) -> Text {
     lines.push("No comparison with equal nominal totals was found.")
   }
 
+  if advice.tried_up_to is some(pieces) {
+    lines.push("All comparisons of up to {pieces} weights were tried, but not all larger ones.")
+    lines.push("To try more, use --max-weights with a larger number.")
+  }
+
   section("Next comparison", lines.join("\n"))
 }
 
