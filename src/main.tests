@@ -90,6 +90,13 @@ test "says what the next comparison is for" with scenarios {
   })
 }
 
+test "a small gain is shown with enough places to see it" with scenarios {
+  with_tool(() => {
+    input = "reference R 1g 0\nweight A 1g\n" + "A vs R = 0\nR vs A = 0\n".repeat(250)
+    expect advice_for(input).contains(" from 0.002000 to 0.001996 times ")
+  })
+}
+
 test "--max-weights limits the suggestion, and the report says so" with scenarios {
   with_tool(() => {
     box = "reference R 2g 0\nweight A 1g\nweight B 1g\nA vs B = 0\nA vs B = 0\n"

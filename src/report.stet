@@ -9,7 +9,7 @@ import ./session { Session, mass_text }
 // Averaging gives a result finer steps than any one reading has.
 const extra_places = 2
 
-const variance_places = 4
+const fewest_variance_places = 4
 
 // It has a space, so no weight can have this name.
 const drift_name = "balance drift"
@@ -153,8 +153,14 @@ fn benefit_text(session: Session, suggestion: Suggestion, variance_now: Fraction
     return "It would only check the others, as it makes no correction more precise."
   }
 
-  before = variance_now.rounded_text(variance_places)
-  after = outlook.total_variance.rounded_text(variance_places)
+  // After many comparisons, it takes more places to see what one more does.
+  var places = fewest_variance_places
+  while variance_now.rounded_text(places) == outlook.total_variance.rounded_text(places) {
+    places += 1
+  }
+
+  before = variance_now.rounded_text(places)
+  after = outlook.total_variance.rounded_text(places)
   "It would cut the corrections' total variance from {before} to {after} times one reading's."
 }
 
