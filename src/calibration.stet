@@ -90,7 +90,7 @@ pub fn calibrate(session: Session) -> Calibration {
   claim result.corrections.size == session.weights.size
   claim result.corrections[session.reference] is :certified(kept)
     and kept.numerator.value() == session.certified.digits.value()
-    and kept.denominator.value() == 10.power(session.certified.places)
+    and kept.denominator.value() == big.power(10, session.certified.places)
 
   places = finest_places(session)
   fit = least_squares.solve(equations_of(session, places))

@@ -4,7 +4,7 @@ import ./forecast { Forecaster, Outlook }
 import ./fraction { Fraction }
 import ./least_squares { Fit }
 import ./search { Search }
-import ./session { Comparison, Session }
+import ./session { Comparison, Session, is_fair }
 
 // How many weights are in a comparison, on both sides together.
 pub type Pieces = Int where it >= 2
@@ -40,6 +40,9 @@ fn Reach.allows(self, pieces: Size, work: Int) -> Bool {
 }
 
 pub fn advise(session: Session, fit: Fit, reach: Reach) -> Advice {
+  // A suggestion has equal nominal totals, and never puts one weight on both sides.
+  claim if result.best is some(suggestion) { is_fair(suggestion.comparison, session.weights) }
+
   forecaster = Forecaster(session, fit)
   total_variance = forecaster.total_variance
   var best: Suggestion? = none, work = 0

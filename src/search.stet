@@ -1,6 +1,6 @@
 // Finds every comparison that has a given number of weights and equal nominal totals. It goes a
 // step at a time, since there can be too many to hold, or to wait for.
-import ./session { Comparison, Weight }
+import ./session { Comparison, Weight, is_fair, mass_on }
 
 pub type Step = found(Comparison) | searching | finished
 
@@ -18,10 +18,23 @@ pub type Search {
   next_weight: Size = 0,
   next_is_left: Bool = true,
 }
+  claim @pieces > 0 and @next_weight <= @weights.size
+  claim rises_below(@left, @next_weight) and rises_below(@right, @next_weight)
+  claim every on_left in @left {
+    every on_right in @right { on_left != on_right }
+  }
+  claim @excess == mass_on(@left, @weights) - mass_on(@right, @weights)
+
+spec fn rises_below(side: [Size], end: Int) -> Bool {
+  every i in 0..side.size {
+    side[i] < end and (every j in 0..i { side[j] < side[i] })
+  }
+}
 
 // The weights have to be heaviest first, or some comparisons are missed.
 pub fn Search.new(weights: [Weight], pieces: Size) -> Search {
   require pieces > 0
+  claim result.weights == weights
 
   var totals_before: List<i128> = [0]
   for at, weight in weights { totals_before.push(totals_before[at] + weight.nominal) }
@@ -39,6 +52,8 @@ fn Search.may_balance(self) -> Bool {
 }
 
 fn Search.place_next(edit self) {
+  require @next_weight < @weights.size
+
   if @next_is_left {
     @left.push(@next_weight)
     @excess += @weights[@next_weight].nominal
@@ -70,6 +85,9 @@ fn Search.back_up(edit self) -> Bool {
 }
 
 pub fn Search.step(edit self) -> Step {
+  claim @weights == old @weights
+  claim if result is :found(comparison) { is_fair(comparison, @weights) }
+
   if not @may_balance() {
     return if @back_up() { :searching } else { :finished }
   }

@@ -30,6 +30,27 @@ pub data Session {
   weighings: List<Weighing>,
 } where reference < weights.size
 
+pub spec fn mass_on(side: [Size], weights: [Weight]) -> Int {
+  side.sum(at => if at < weights.size { weights[at].nominal } else { 0 })
+}
+
+// Each side has weights from the box, none is used twice, and the nominal totals are equal.
+pub spec fn is_fair(comparison: Comparison, weights: [Weight]) -> Bool {
+  (left, right) = (comparison.left, comparison.right)
+  is_side(left, weights)
+    and is_side(right, weights)
+    and (every at in left { not right.has(at) })
+    and mass_on(left, weights) == mass_on(right, weights)
+}
+
+pub spec fn is_side(side: [Size], weights: [Weight]) -> Bool {
+  side.size > 0
+    and (every at in side { at < weights.size })
+    and (every i in 0..side.size {
+      every j in 0..i { side[i] != side[j] }
+    })
+}
+
 pub fn nominal_total(weights: [Weight], side: [Size]) -> i128 {
   side.sum(at => i128(weights[at].nominal))
 }
