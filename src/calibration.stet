@@ -6,8 +6,9 @@
 // moves over to the readings' side, and the drift takes its place among the unknowns.
 import big { Integer }
 import ./fraction { Fraction, power_of_ten }
-import ./least_squares { Equations, Fit, dot, dot_big }
+import ./least_squares { Equations, Fit }
 import ./session { Comparison, Session }
+import ./sums { dot, dot_big }
 
 // A sum of multiples of each reading and of the certified correction, over a denominator.
 pub data Formula { per_reading: List<Integer>, per_certified: Integer, denominator: Integer }

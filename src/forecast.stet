@@ -3,8 +3,9 @@
 import big { Integer }
 import ./calibration { equation_row }
 import ./fraction { Fraction }
-import ./least_squares { Fit, dot, dot_big }
+import ./least_squares { Fit }
 import ./session { Comparison, Session }
+import ./sums { dot, dot_big }
 
 // Where the calibration would stand after a comparison.
 pub data Outlook {

@@ -1,6 +1,8 @@
 // Exact linear least squares, for equations that may leave some unknowns undetermined.
 import big { Integer }
 import ./fraction { divide_exactly }
+import ./sums { column_of, dot, dot_big }
+import ./verify { is_solution, verify }
 
 // Equation i says that the unknowns, multiplied by `rows[i]`, add up to about `targets[i]`.
 pub data Equations { unknowns: Size, rows: List<List<Int>>, targets: List<Integer> }
@@ -46,27 +48,9 @@ pub fn Fit.confounded_groups(self) -> List<List<Size>> {
   groups.map(group => group.keys().sorted()).sorted()
 }
 
-pub fn dot(factors: [Int], numbers: [Integer]) -> Integer {
-  require factors.size == numbers.size
-
-  var total = Integer.from_int(0)
-  for at, factor in factors {
-    if factor != 0 { total = total.add(numbers[at].mul_int(factor)) }
-  }
-
-  total
-}
-
-pub fn dot_big(factors: [Integer], numbers: [Integer]) -> Integer {
-  require factors.size == numbers.size
-
-  var total = Integer.from_int(0)
-  for at, factor in factors { total = total.add(factor.mul(numbers[at])) }
-  total
-}
-
-fn Equations.column(self, unknown: Size) -> List<Int> {
+pub fn Equations.column(self, unknown: Size) -> List<Int> {
   require unknown < @unknowns
+  claim result == column_of(@rows, unknown)
 
   @rows.map(row => row[unknown])
 }
@@ -105,6 +89,14 @@ fn eliminate(edit matrix: List<List<Integer>>) -> Integer {
 }
 
 pub fn solve(equations: Equations) -> Fit {
+  claim is_solution(result, equations)
+
+  fit = propose_fit(equations)
+  if not verify(fit, equations) { panic("the solver's answer failed its check") }
+  fit
+}
+
+fn propose_fit(equations: Equations) -> Fit {
   size = equations.unknowns
   columns = List.filled_by(size, unknown => equations.column(unknown))
   var matrix = augmented_normal_matrix(columns)

@@ -1,0 +1,143 @@
+// Checks a fit against its equations, without trusting the elimination that found it.
+import big { Integer }
+import ./least_squares { Equations, Fit }
+import ./sums { column_of, dot, dot_big, exact, inner }
+
+pub spec fn is_solution(fit: Fit, equations: Equations) -> Bool {
+  fit.denominator.value() > 0
+    and fit.values.size == equations.unknowns
+    and fit.formulas.size == equations.unknowns
+    and has_true_residuals(fit, equations)
+    and meets_normal_equations(fit, equations)
+    and (every unknown in 0..equations.unknowns { is_accounted_for(unknown, fit, equations) })
+}
+
+pub spec fn has_true_residuals(fit: Fit, equations: Equations) -> Bool {
+  fit.residuals.size == equations.rows.size
+    and (every at in 0..equations.rows.size {
+      fit.residuals[at].value() + inner(equations.rows[at], exact(fit.values))
+        == fit.denominator.value() * equations.targets[at].value()
+    })
+}
+
+pub spec fn meets_normal_equations(fit: Fit, equations: Equations) -> Bool {
+  every unknown in 0..equations.unknowns {
+    inner(column_of(equations.rows, unknown), exact(fit.residuals)) == 0
+  }
+}
+
+// An unknown has a formula that gives its value and takes in no other unknown, or else it can be
+// changed without any equation noticing.
+pub spec fn is_accounted_for(unknown: Int, fit: Fit, equations: Equations) -> Bool {
+  0 <= unknown < fit.formulas.size and unknown < fit.values.size and match fit.formulas[unknown] {
+    some(formula) => isolates(formula, unknown, fit.denominator, equations)
+      and inner(exact(formula), exact(equations.targets)) == fit.values[unknown].value()
+    none => any spot in fit.blind_spots { hides(spot, unknown, equations) }
+  }
+}
+
+pub spec fn isolates(
+  formula: [Integer],
+  unknown: Int,
+  scale: Integer,
+  equations: Equations,
+) -> Bool {
+  formula.size == equations.rows.size
+    and (every other in 0..equations.unknowns {
+      inner(column_of(equations.rows, other), exact(formula))
+        == if other == unknown { scale.value() } else { 0 }
+    })
+}
+
+pub spec fn hides(change: [Integer], unknown: Int, equations: Equations) -> Bool {
+  change.size == equations.unknowns
+    and 0 <= unknown < change.size
+    and change[unknown].value() != 0
+    and (every row in equations.rows { inner(row, exact(change)) == 0 })
+}
+
+pub fn verify(fit: Fit, equations: Equations) -> Bool {
+  claim if result { is_solution(fit, equations) }
+
+  if fit.denominator.negative or fit.denominator.is_zero() { return false }
+  if fit.values.size != equations.unknowns { return false }
+  if fit.formulas.size != equations.unknowns { return false }
+  if not verify_residuals(fit, equations) { return false }
+  if not verify_normal_equations(fit, equations) { return false }
+  for unknown in 0..equations.unknowns {
+    invariant every done in 0..unknown { is_accounted_for(done, fit, equations) }
+
+    if not verify_unknown(unknown, fit, equations) { return false }
+  }
+
+  true
+}
+
+fn verify_residuals(fit: Fit, equations: Equations) -> Bool {
+  require fit.values.size == equations.unknowns
+  claim if result { has_true_residuals(fit, equations) }
+
+  if fit.residuals.size != equations.rows.size { return false }
+  for at, row in equations.rows {
+    rebuilt = fit.residuals[at].add(dot(row, fit.values))
+    if rebuilt.compare(fit.denominator.mul(equations.targets[at])) != 0 { return false }
+  }
+
+  true
+}
+
+fn verify_normal_equations(fit: Fit, equations: Equations) -> Bool {
+  require fit.residuals.size == equations.rows.size
+  claim if result { meets_normal_equations(fit, equations) }
+
+  for unknown in 0..equations.unknowns {
+    if not dot(equations.column(unknown), fit.residuals).is_zero() { return false }
+  }
+
+  true
+}
+
+fn verify_unknown(unknown: Size, fit: Fit, equations: Equations) -> Bool {
+  require unknown < fit.formulas.size, unknown < fit.values.size
+  claim if result { is_accounted_for(unknown, fit, equations) }
+
+  if fit.formulas[unknown] is some(formula) {
+    return verify_isolates(formula, unknown, fit.denominator, equations)
+      and dot_big(formula, equations.targets).compare(fit.values[unknown]) == 0
+  }
+
+  for spot in fit.blind_spots {
+    if verify_hides(spot, unknown, equations) { return true }
+  }
+
+  false
+}
+
+fn verify_isolates(
+  formula: [Integer],
+  unknown: Size,
+  scale: Integer,
+  equations: Equations,
+) -> Bool {
+  claim if result { isolates(formula, unknown, scale, equations) }
+
+  if formula.size != equations.rows.size { return false }
+  for other in 0..equations.unknowns {
+    share = dot(equations.column(other), formula)
+    if share.compare(scale.mul_int(Int(other == unknown))) != 0 { return false }
+  }
+
+  true
+}
+
+fn verify_hides(change: [Integer], unknown: Size, equations: Equations) -> Bool {
+  claim if result { hides(change, unknown, equations) }
+
+  if change.size != equations.unknowns or unknown >= change.size { return false }
+  if change[unknown].is_zero() { return false }
+  for row in equations.rows {
+    if not dot(row, change).is_zero() { return false }
+  }
+
+  true
+}

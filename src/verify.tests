@@ -1,0 +1,35 @@
+import ./least_squares { solve }
+
+fn integers(numbers: [Int]) -> List<Integer> { numbers.map(number => Integer.from_int(number)) }
+
+// The first unknown is measured twice, and the other two only together.
+fn example() -> Equations {
+  Equations { unknowns: 3, rows: [[1, 0, 0], [1, 0, 0], [0, 1, 1]], targets: integers([1, 3, 5]) }
+}
+
+test "accepts the right answer" {
+  fit = solve(example())
+  expect fit.denominator == Integer.from_int(2) and fit.values == integers([4, 10, 0])
+  expect verify(fit, example())
+}
+
+test "rejects false residuals, and a fit that's consistent but not the best" {
+  fit = solve(example())
+  expect not verify(Fit { ..fit, residuals: integers([0, 0, 0]) }, example())
+
+  var worse = Fit { ..fit, values: integers([2, 10, 0]), residuals: integers([0, 4, 0]) }
+  worse.formulas[0] = integers([2, 0, 0])
+  expect not verify(worse, example())
+}
+
+test "rejects a wrong formula, and a wrong verdict either way" {
+  var fit = solve(example())
+  match each(0..4) {
+    0 => fit.formulas[0] = integers([2, 0, 0])  // It gives another value.
+    1 => fit.formulas[0] = integers([4, 0, 0])  // It gives this value, but only by chance.
+    2 => fit.formulas[0] = none
+    else => fit.formulas[1] = integers([0, 0, 2])
+  }
+
+  expect not verify(fit, example())
+}
