@@ -1,7 +1,9 @@
 // Checks a fit against its equations, without trusting the elimination that found it.
+part guarantees
+
 import big { Integer }
 import ./least_squares { Equations, Fit }
-import ./sums { column_of, dot, dot_big, exact, inner }
+import ./sums { column_of, dot, dot_big, exact, inner, item }
 
 pub spec fn is_solution(fit: Fit, equations: Equations) -> Bool {
   fit.denominator.value() > 0
