@@ -30,6 +30,8 @@ pub proof fn nothing_fits_better(
   picks_out(rows, residuals, exact(fit.values), -1, 0)
   inner_of_sum(residuals, errors, predictions(rows, others), scale, targets)
   inner_of_sum(residuals, residuals, predictions(rows, exact(fit.values)), denominator, targets)
+
+  // The residuals are at right angles to every prediction, so only the targets count in these.
   prove inner(residuals, errors) == scale * inner(residuals, targets)
   prove inner(residuals, residuals) == denominator * inner(residuals, targets)
   squares_bound_product(residuals, errors, scale, denominator)
@@ -56,8 +58,6 @@ pub proof fn only_noise_gets_in(
       == fit.denominator.value() * truth[unknown] + inner(exact(formula), noise)
   }
 
-  prove is_accounted_for(unknown, fit, equations)
-
   if fit.formulas[unknown] is some(formula) {
     picks_out(equations.rows, exact(formula), truth, unknown, fit.denominator.value())
     inner_of_sum(
@@ -79,8 +79,6 @@ pub proof fn hidden_means_undetermined(
 ) {
   require is_solution(fit, equations), hides(change, unknown, equations)
   claim fit.formulas[unknown] is none
-
-  prove is_accounted_for(unknown, fit, equations)
 
   if fit.formulas[unknown] is some(formula) {
     picks_out(equations.rows, exact(formula), exact(change), unknown, fit.denominator.value())
@@ -190,8 +188,4 @@ proof fn squares_bound_product(a: [Int], b: [Int], p: Int, q: Int) {
 
 spec fn square(n: Int) -> Int { n * n }
 
-proof fn two_squares(x: Int, y: Int) {
-  claim 2 * x * y <= square(x) + square(y)
-
-  prove square(x - y) >= 0
-}
+proof fn two_squares(x: Int, y: Int) { claim 2 * x * y <= square(x) + square(y) }

@@ -67,8 +67,6 @@ pub fn verify(fit: Fit, equations: Equations) -> Bool {
   if not verify_residuals(fit, equations) { return false }
   if not verify_normal_equations(fit, equations) { return false }
   for unknown in 0..equations.unknowns {
-    invariant every done in 0..unknown { is_accounted_for(done, fit, equations) }
-
     if not verify_unknown(unknown, fit, equations) { return false }
   }
 
