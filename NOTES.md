@@ -18,3 +18,19 @@
 6. A suggested comparison has equal nominal totals, and never puts one weight on both sides.
 7. No other comparison would improve precision more than the suggested one, unless the report says
    which ones it didn't try.
+
+## Other rules
+- There's exactly one reference. Declarations may stand anywhere among the comparisons.
+- Names are case-sensitive. A weight may appear only once in a comparison.
+- A nominal mass is a whole number of micrograms below 2^63, written with its unit and no space.
+  `µg` is read as `ug`. Readings are plain decimals of any length, with no exponent or unit.
+- The first mistake that's found stops the run. Declarations are read before comparisons.
+- Weights are listed heaviest first, and equal ones in the order they were declared.
+- Results have two more decimal places than the finest reading or certified value. Ties round to
+  even, or up for a square root. Only the printing rounds.
+- A standard error is `unknown` until there are more comparisons than the solution needs.
+- Drift's own variance isn't part of the total that a suggestion reduces.
+- Among equally good suggestions of one size, the first that's found wins. The search takes weights
+  in their listed order, and tries the left side first.
+- The search stops by counted work and not by time, so the same input gives the same report. It
+  always tries every pair.
