@@ -60,7 +60,7 @@ measures something new, then the smallest total variance of the corrections, the
 weights. Sides matter, because of drift. Take the reading, add the line with `= READING`, and run it
 again. You can start with no comparisons at all.
 
-For a 26-piece box from 1 mg to 1 kg, every possible comparison is tried, in about 4 seconds. Where
+For a 5-2-2-1 box from 1 mg to 1 kg, every possible comparison is tried, in about 4 seconds. Where
 there are too many, it stops after some seconds and says up to how many weights it tried them all.
 The best one may put most of the box on the balance, so `--max-weights N` asks for the best with at
 most N weights, and tries all of those however long it takes.
