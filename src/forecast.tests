@@ -4,8 +4,8 @@ import ./parse { parse }
 
 // Returns the outlook for the last line, from the lines before it.
 fn outlook_of_last(text: Str) -> Outlook {
-  var session = parse(text)
-  last = session.weighings.pop() else panic("there's a comparison")
+  last = parse(text).weighings.last() else panic("there's a comparison")
+  session = parse(text.trim().cut_last('\n').0)
   fit = calibrate(session).fit
   Forecaster(session, fit).outlook(last.comparison)
 }

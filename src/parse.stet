@@ -1,7 +1,8 @@
 // Reads a session from its text. README.md describes the format.
 import ./fraction { Written, power_of_ten }
 import ./session {
-  Comparison, Micrograms, Session, Unit, Weighing, Weight, mass_text, nominal_total,
+  Comparison, Micrograms, Session, Unit, Weighing, Weight, is_fair, is_side, mass_text,
+  nominal_total,
 }
 
 pub type Problem =
@@ -111,8 +112,20 @@ fn Declarations.add_line(edit self, line: Str) {
 
 // Reads words such as A + B + C. `used` has the weights that this comparison has named already.
 fn parse_side(words: [Str], weights: [Weight], edit used: Set<Size>) -> List<Size> {
+  claim if succeeds { is_side(result, weights) }
+  claim if succeeds {
+    every at in result { used.has(at) and not (old used).has(at) }
+  }
+
   var side = List<Size>()
   for term in words.split_where(word => word == "+") {
+    invariant every at in side {
+      at < weights.size and used.has(at) and not (old used).has(at)
+    }
+
+    invariant every at in old used { used.has(at) }
+    invariant side.is_empty() or is_side(side, weights)
+
     [name] = term else fail Problem.bad_comparison
     at = weights.find_where(weight => weight.name == name) else fail Problem.not_declared(name)
     if not used.add(at) { fail Problem.used_twice(name) }
@@ -124,6 +137,8 @@ fn parse_side(words: [Str], weights: [Weight], edit used: Set<Size>) -> List<Siz
 }
 
 fn parse_comparison(text: Str, weights: [Weight]) -> Comparison {
+  claim if succeeds { is_fair(result, weights) }
+
   spaced = text.replace("+", " + ")
   words = spaced.words().list()
   [left_words, right_words] =
@@ -157,18 +172,18 @@ pub fn parse(text: Str) -> Session {
   reference = weights.find_where(weight => weight.name == reference_name)
     else panic("the reference was added as a weight")
 
-  var weighings = List<Weighing>()
+  var session = Session(declarations.unit else :mg, weights, reference, certified)
   for at, line in lines {
     (sides, some(reading)) = line.cut('=') else continue
     weighing = (Weighing {
-      comparison: parse_comparison(sides, weights),
+      comparison: parse_comparison(sides, session.weights),
       reading: parse_number(reading.trim()),
     }) catch problem {
       fail Mistake { line: at + 1, problem }
     }
 
-    weighings.push(weighing)
+    session.add(weighing)
   }
 
-  Session { unit: declarations.unit else :mg, weights, reference, certified, weighings }
+  session
 }

@@ -1,6 +1,6 @@
 // Finds every comparison that has a given number of weights and equal nominal totals. It goes a
 // step at a time, since there can be too many to hold, or to wait for.
-import ./session { Comparison, Weight, is_fair, mass_on }
+import ./session { Comparison, Weight, is_fair, is_heaviest_first, mass_on }
 
 pub type Step = found(Comparison) | searching | finished
 
@@ -31,9 +31,9 @@ spec fn rises_below(side: [Size], end: Int) -> Bool {
   }
 }
 
-// The weights have to be heaviest first, or some comparisons are missed.
 pub fn Search.new(weights: [Weight], pieces: Size) -> Search {
   require pieces > 0
+  proved require is_heaviest_first(weights)
   claim result.weights == weights
 
   var totals_before: List<i128> = [0]

@@ -18,17 +18,45 @@ pub data Comparison { left: List<Size>, right: List<Size> }
 // The reading is the left side's mass minus the right side's.
 pub data Weighing { comparison: Comparison, reading: Written }
 
-pub data Session {
+pub type Session {
   // Of the readings and all corrections.
-  unit: Unit,
-  // Heaviest first, and including the reference.
-  weights: List<Weight>,
-  reference: Size,
+  pub readonly unit: Unit,
+  // These include the reference.
+  pub readonly weights: List<Weight>,
+  pub readonly reference: Size,
   // The reference's correction, from its certificate.
-  certified: Written,
+  pub readonly certified: Written,
   // In the order they were taken.
-  weighings: List<Weighing>,
+  pub readonly weighings: List<Weighing>,
 } where reference < weights.size
+  claim is_heaviest_first(@weights)
+  // Every comparison has equal nominal totals, and uses no weight twice.
+  claim every weighing in @weighings { is_fair(weighing.comparison, @weights) }
+
+// Starts a session with no comparisons.
+pub fn Session.new(
+  unit: Unit,
+  take weights: List<Weight>,
+  reference: Size,
+  take certified: Written,
+) -> Session {
+  require reference < weights.size
+  proved require is_heaviest_first(weights)
+
+  Session { unit, weights, reference, certified, weighings: [] }
+}
+
+pub fn Session.add(edit self, take weighing: Weighing) {
+  proved require is_fair(weighing.comparison, @weights)
+
+  @weighings.push(weighing)
+}
+
+pub spec fn is_heaviest_first(weights: [Weight]) -> Bool {
+  every later in 0..weights.size {
+    every earlier in 0..later { weights[earlier].nominal >= weights[later].nominal }
+  }
+}
 
 pub spec fn mass_on(side: [Size], weights: [Weight]) -> Int {
   side.sum(at => if at < weights.size { weights[at].nominal } else { 0 })
@@ -52,6 +80,8 @@ pub spec fn is_side(side: [Size], weights: [Weight]) -> Bool {
 }
 
 pub fn nominal_total(weights: [Weight], side: [Size]) -> i128 {
+  claim result == mass_on(side, weights)
+
   side.sum(at => i128(weights[at].nominal))
 }
 
