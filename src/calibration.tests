@@ -1,4 +1,5 @@
-import ./model { Sample }
+import ./model
+import ./samples { Number, Sample, decimal, most_places, ten_to }
 import ./parse { parse }
 
 fn Finding.show(self) -> Text {
@@ -43,40 +44,43 @@ test "the scatter is unknown until a comparison is to spare" {
 }
 
 // Returns the findings in the model's order: the drift, and then W1, W2 and so on.
-fn in_model_order(sample: Sample, readings: [Int]) -> List<Finding> {
-  session = parse(sample.text(readings))
+fn in_model_order(sample: Sample, text: Str) -> List<Finding> {
+  session = parse(text)
   calibration = calibrate(session)
-  List.filled_by(sample.grams.size, column => {
+  List.filled_by(sample.weights(), column => {
     at = session.weights.find_where(weight => weight.name == "W{column}") else panic("declared")
     if column == 0 { calibration.drift } else { calibration.corrections[at] }
   })
 }
 
 test "matches the model" (sample: Sample) {
-  for column, finding in in_model_order(sample, sample.readings()) {
-    expect finding.show() == (sample.estimate(column)?.exact_text() else "undetermined")
+  for column, finding in in_model_order(sample, sample.text()) {
+    expect finding.show() == (model.estimate(sample, column)?.exact_text() else "undetermined")
     if finding is :estimated(estimate) {
-      expect model.variance(sample.taken(), sample.grams.size, column)?.compare(estimate.variance)
+      expect model.variance(sample.taken(), sample.weights(), column)?.compare(estimate.variance)
         == 0
     }
   }
 }
 
-test "adding steady drift to the readings changes no correction" (sample: Sample, drift: i16) {
+test "adding steady drift to the readings changes no correction" (sample: Sample, drift: Number) {
   readings = sample.readings()
-  drifting = List.filled_by(readings.size, at => readings[at] + at * drift)
-  expect in_model_order(sample, drifting)[1..].map(finding => finding.show())
-    == in_model_order(sample, readings)[1..].map(finding => finding.show())
+  drifting = List.filled_by(readings.size, at => {
+    decimal(readings[at].whole().add(drift.whole().mul_int(at)), most_places)
+  })
+
+  expect in_model_order(sample, sample.text_with(drifting))[1..].map(finding => finding.show())
+    == in_model_order(sample, sample.text())[1..].map(finding => finding.show())
 }
 
 test "each formula gives its value" (sample: Sample) {
-  readings = sample.readings()
-  for finding in in_model_order(sample, readings) {
+  readings = sample.readings().map(reading => reading.whole())
+  for finding in in_model_order(sample, sample.text()) {
     :estimated(estimate) = finding else continue
     formula = estimate.formula
-    numerator =
-      dot(readings, formula.per_reading).add(formula.per_certified.mul_int(sample.certified))
-    value = Fraction { numerator, denominator: formula.denominator.mul_int(1000) }
+    numerator = dot_big(readings, formula.per_reading)
+      .add(formula.per_certified.mul(sample.certified.whole()))
+    value = Fraction { numerator, denominator: formula.denominator.mul(ten_to(most_places)) }
     expect value.compare(estimate.value) == 0
   }
 }

@@ -1,5 +1,6 @@
 import ./calibration { calibrate }
-import ./model { Sample }
+import ./model
+import ./samples { Sample }
 import ./parse { parse }
 
 // Returns the outlook for the last line, from the lines before it.
@@ -26,10 +27,10 @@ test "one comparison can determine two weights" {
 }
 
 test "each forecast is what solving again gives" (sample: Sample) {
-  (taken, weights) = (sample.taken(), sample.grams.size)
+  (taken, weights) = (sample.taken(), sample.weights())
   for done in 0..min(taken.size, 8) {
     shorter = Sample { ..sample, steps: copy sample.steps[..done + 1] }
-    outlook = outlook_of_last(shorter.text(shorter.readings()))
+    outlook = outlook_of_last(shorter.text())
     (before, after) = (taken[..done], taken[..done + 1])
     (count, total_variance) = model.precision(after, weights)
     expect outlook.newly_determined.size == count - model.precision(before, weights).0

@@ -2,54 +2,7 @@
 // else out of one weight's column. What's left says all that the readings know about that weight.
 import big { Integer }
 import ./fraction { Fraction }
-
-type Pick = Int where 0 <= it < 1000
-type Mass = Int where 1 <= it <= 3
-type Masses = List<Mass> where 1 <= it.size <= 5
-
-// A session to generate. Weight 0 is the reference, and each step picks one of the comparisons
-// that the box allows. The numbers are in thousandths of a milligram.
-pub data Sample { grams: Masses, certified: i16, steps: List<(Pick, i16)> }
-
-// Every comparison with equal totals, as a sign for each weight: 1 for left, and -1 for right.
-pub fn Sample.possible(self) -> List<List<Int>> {
-  List
-    .filled_by(3.pow(@grams.size), code => {
-      List.filled_by(@grams.size, at => code / 3.pow(at) % 3 - 1)
-    })
-    .filter(signs => {
-      signs.has(1) and List.filled_by(signs.size, at => signs[at] * @grams[at]).sum() == 0
-    })
-}
-
-pub fn Sample.taken(self) -> List<List<Int>> {
-  possible = @possible()
-  if possible.is_empty() { [] } else { @steps.map(step => possible[step.0 % possible.size]) }
-}
-
-pub fn Sample.readings(self) -> List<Int> { List.filled_by(@taken().size, at => Int(@steps[at].1)) }
-
-fn milligrams(thousandths: Int) -> Text {
-  "{if thousandths < 0 { "-" } else { "" }}{thousandths.abs() / 1000}.{(thousandths.abs() % 1000).zero_pad(3)}"
-}
-
-fn side_text(signs: [Int], sign: Int) -> Text {
-  List
-    .filled_by(signs.size, at => at)
-    .filter(at => signs[at] == sign)
-    .map(at => "W{at}")
-    .join(" + ")
-}
-
-pub fn Sample.text(self, readings: [Int]) -> Text {
-  var text = "reference W0 {@grams[0]}g {milligrams(@certified)}\n"
-  for at in 1..@grams.size { text.add("weight W{at} {@grams[at]}g\n") }
-  for at, signs in @taken() {
-    text.add("{side_text(signs, 1)} vs {side_text(signs, -1)} = {milligrams(readings[at])}\n")
-  }
-
-  text
-}
+import ./samples { Sample, most_places, ten_to }
 
 fn inner(a: [Integer], b: [Integer]) -> Integer {
   var total = Integer.from_int(0)
@@ -65,7 +18,11 @@ fn project_out(column: [Integer], basis: [List<Integer>]) -> List<Integer> {
     rest = List.filled_by(rest.size, at => rest[at].mul(length).sub(axis[at].mul(overlap)))
   }
 
-  rest
+  // Without this, the numbers would triple in length with each axis.
+  var common = Integer.from_int(0).magnitude
+  for entry in rest { common = common.gcd(entry.magnitude) }
+  if common.is_zero() { return rest }
+  rest.map(entry => entry.div_rounded(common.to_integer(), :floor) else panic("it isn't zero"))
 }
 
 fn orthogonal_basis(columns: [List<Integer>]) -> List<List<Integer>> {
@@ -105,12 +62,18 @@ pub fn variance(taken: [List<Int>], weights: Size, column: Size) -> Fraction? {
   Fraction { numerator: inner(rest, rest), denominator: denominator.mul(denominator) }
 }
 
-pub fn Sample.estimate(self, column: Size) -> Fraction? {
-  (taken, readings) = (@taken(), @readings())
-  (rest, denominator) = try shares(taken, @grams.size, column)
-  targets =
-    List.filled_by(taken.size, at => Integer.from_int(readings[at] - taken[at][0] * @certified))
-  Fraction { numerator: inner(rest, targets), denominator: denominator.mul_int(1000) }
+// The readings without the reference's part in them, in the samples' finest decimal place.
+fn targets_of(sample: Sample) -> List<Integer> {
+  (taken, readings, certified) = (sample.taken(), sample.readings(), sample.certified.whole())
+  List.filled_by(taken.size, at => readings[at].whole().sub(certified.mul_int(taken[at][0])))
+}
+
+pub fn estimate(sample: Sample, column: Size) -> Fraction? {
+  (rest, denominator) = try shares(sample.taken(), sample.weights(), column)
+  Fraction {
+    numerator: inner(rest, targets_of(sample)),
+    denominator: denominator.mul(ten_to(most_places)),
+  }
 }
 
 // Returns how many weights these comparisons determine, and the sum of their variances.

@@ -1,5 +1,6 @@
 import ./calibration { calibrate }
-import ./model { Sample }
+import ./model
+import ./samples { Sample }
 import ./parse { parse }
 
 fn advice_for(session: Session) -> Advice { advise(session, calibrate(session).fit, usual_reach) }
@@ -30,8 +31,8 @@ fn pieces_in(signs: [Int]) -> Int { signs.count(sign => sign != 0) }
 
 test "no possible comparison beats the suggested one" (long: Sample) {
   sample = Sample { ..long, steps: copy long.steps.first_items(8) }
-  (taken, weights) = (sample.taken(), sample.grams.size)
-  session = parse(sample.text(sample.readings()))
+  (taken, weights) = (sample.taken(), sample.weights())
+  session = parse(sample.text())
   best = advice_for(session).best else {
     expect sample.possible().is_empty()
     return
@@ -53,7 +54,7 @@ test "no possible comparison beats the suggested one" (long: Sample) {
 type Work = Int where 0 <= it <= 1000
 
 test "a search that's cut short beats all that it says it tried" (sample: Sample, work: Work) {
-  session = parse(sample.text(sample.readings()))
+  session = parse(sample.text())
   fit = calibrate(session).fit
   advice = advise(session, fit, :max_work(work))
   pieces = advice.tried_up_to else {

@@ -1,4 +1,4 @@
-import ./model { Sample }
+import ./samples { Sample, balanced }
 
 fn box_of(nominals: [Int]) -> List<Weight> {
   List.filled_by(nominals.size, at => Weight { name: "W{at}", nominal: nominals[at] })
@@ -27,9 +27,9 @@ test "the largest nominal masses don't overflow" {
   expect find_all(box_of(List.filled(4, Int.max_value())), 4).size == 6
 }
 
-test "finds just what trying every placement does" (masses: Sample) {
-  sample = Sample { ..masses, grams: masses.grams.sorted().reversed() }
-  weights = box_of(sample.grams.map(mass => Int(mass)))
+test "finds just what trying every placement does" (sample: Sample) {
+  masses = sample.masses().sorted().reversed()
+  weights = box_of(masses)
   var found = List<List<Int>>()
   for pieces in 1..=weights.size {
     for comparison in find_all(weights, pieces) {
@@ -40,5 +40,5 @@ test "finds just what trying every placement does" (masses: Sample) {
     }
   }
 
-  expect found.sorted() == sample.possible().sorted()
+  expect found.sorted() == balanced(masses).sorted()
 }
