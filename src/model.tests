@@ -76,6 +76,55 @@ pub fn estimate(sample: Sample, column: Size) -> Fraction? {
   }
 }
 
+// The leftover errors are the part of the readings that's at right angles to every column.
+pub fn residuals(sample: Sample) -> List<Fraction> {
+  targets = targets_of(sample)
+  rest = project_out(targets, orthogonal_basis(columns_of(sample.taken(), sample.weights())))
+  (length, overlap) = (inner(rest, rest), inner(rest, targets))
+  denominator = if length.is_zero() { ten_to(0) } else { length.mul(ten_to(most_places)) }
+  rest.map(entry => Fraction { numerator: entry.mul(overlap), denominator })
+}
+
+pub fn degrees_of_freedom(sample: Sample) -> Int {
+  sample.taken().size - rank(sample.taken(), sample.weights())
+}
+
+pub fn reading_variance(sample: Sample) -> Fraction? {
+  freedom = degrees_of_freedom(sample)
+  if freedom == 0 { return none }
+
+  // They all have one denominator.
+  errors = residuals(sample)
+  numerators = errors.map(error => error.numerator)
+  Fraction {
+    numerator: inner(numerators, numerators),
+    denominator: errors[0].denominator.pow(2).mul_int(freedom),
+  }
+}
+
+// Returns the undetermined columns, in the smallest groups that don't affect each other. Two are
+// linked if the part of a change to one that no comparison notices moves the other.
+pub fn confounded_groups(taken: [List<Int>], weights: Size) -> List<List<Int>> {
+  columns = columns_of(taken, weights)
+  noticed = orthogonal_basis(List.filled_by(taken.size, at => columns.map(column => column[at])))
+  all = List.filled_by(weights, column => column)
+  unnoticed = all.map(column => {
+    project_out(all.map(other => Integer.from_int(Int(other == column))), noticed)
+  })
+
+  var groups = List<List<Int>>()
+  for column in all {
+    var group: List<Int> = [column]
+    for _ in 0..weights {
+      group = all.filter(other => group.any(member => not unnoticed[member][other].is_zero()))
+    }
+
+    if not group.is_empty() { groups.push_unique(group) }
+  }
+
+  groups
+}
+
 // Returns how many weights these comparisons determine, and the sum of their variances.
 pub fn precision(taken: [List<Int>], weights: Size) -> (Int, Fraction) {
   var count = 0, numerator = Integer.from_int(0), denominator = Integer.from_int(1)

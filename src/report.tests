@@ -1,10 +1,42 @@
 import ./calibration { calibrate }
 import ./model
-import ./samples { Sample, most_places, ten_to }
 import ./parse { parse }
 import ./planner { advise }
+import ./printed { is_exactly, is_root, is_rounded, whole_number }
+import ./samples { Sample, comparison_text, most_places, ten_to }
 
-fn whole_number(text: Str) -> Integer { Integer.parse_decimal(text) else panic("a whole number") }
+fn report_for(sample: Sample) -> Text {
+  session = parse(sample.text())
+  calibration = calibrate(session)
+  report(session, calibration, advise(session, calibration.fit, :max_pieces(2)))
+}
+
+// Returns the lines under a title, or no lines if there's no such section.
+fn lines_under(title: Str, text: Str) -> List<Text> {
+  found = text.split_text("\n\n").first_where(part => part.starts_with(title)) else return []
+  found.lines()[1..].map(line => Text(line.trim()))
+}
+
+fn unit_of(sample: Sample) -> Text {
+  if sample.unit is :unstated { "mg" } else { sample.unit.name }
+}
+
+fn places_of(sample: Sample) -> Size {
+  finest = sample.readings().map(reading => reading.places).max() else 0
+  max(finest, sample.certified.places) + 2
+}
+
+// In the model, column 0 is the drift's.
+fn name_of(column: Int) -> Text {
+  if column == 0 { "balance drift" } else { "W{column}" }
+}
+
+// Returns the cells of a row of the corrections, after its name and its nominal mass.
+fn cells_for(name: Str, sample: Sample, text: Str) -> List<Text> {
+  rows = lines_under("Corrections, in {unit_of(sample)}\n", text)
+  [row] = rows.filter_map(line => line.strip_prefix("{name} ")) else panic("it has one row")
+  row.replace("per step", "-").words().map(word => Text(word))[1..]
+}
 
 // Works out a formula from its printed text, as a technician would.
 fn evaluate(formula: Str, sample: Sample) -> Fraction {
@@ -28,28 +60,101 @@ fn evaluate(formula: Str, sample: Sample) -> Fraction {
   }
 }
 
-test "each printed formula gives the printed correction, which is the model's" (sample: Sample) {
-  session = parse(sample.text())
-  calibration = calibrate(session)
-  text = report(session, calibration, advise(session, calibration.fit, :max_pieces(2)))
-  lines = text.lines()
-  places =
-    max(sample.readings().map(reading => reading.places).max() else 0, sample.certified.places) + 2
-  for number in 0..sample.weights() {
-    row = lines.first_where(line => line.starts_with("  W{number} ")) else panic("it has a row")
-    cells = row.words().list()
-    formula = lines.filter_map(line => line.strip_prefix("  W{number} = "))
-    expected: Fraction? = if number == 0 {
-      sample.certified.value()
-    } else {
-      model.estimate(sample, number)
-    }
+test "each printed formula gives the printed value, which is the model's" (sample: Sample) {
+  text = report_for(sample)
+  formulas = lines_under("Formulas", text)
+  var expected: List<(Text, Fraction?)> = [("W0", sample.certified.value())]
+  for column in 0..sample.weights() {
+    expected.push((name_of(column), model.estimate(sample, column)))
+  }
 
-    if expected is some(value) {
-      expect cells[2] == value.signed_text(places) and cells[4] == value.exact_text()
+  for (name, estimate) in expected {
+    cells = cells_for(name, sample, text)
+    formula = formulas.filter_map(line => line.strip_prefix("{name} = "))
+    if estimate is some(value) {
+      expect cells[0] == value.signed_text(places_of(sample)) and cells[2] == value.exact_text()
+      expect is_rounded(cells[0], value, places_of(sample)) and is_exactly(cells[2], value)
       expect formula.map(each_formula => evaluate(each_formula, sample).compare(value)) == [0]
     } else {
-      expect cells[2..] == ["undetermined"] and formula.is_empty()
+      expect cells == ["undetermined"] and formula.is_empty()
     }
   }
+}
+
+test "each printed standard error is the model's" (sample: Sample) {
+  text = report_for(sample)
+  expect cells_for("W0", sample, text)[1] == "certified"
+
+  (taken, scatter) = (sample.taken(), model.reading_variance(sample))
+  for column in 0..sample.weights() {
+    multiple = model.variance(taken, sample.weights(), column) else continue
+    error = cells_for(name_of(column), sample, text)[1]
+    if scatter is some(of_one) {
+      variance = Fraction {
+        numerator: of_one.numerator.mul(multiple.numerator),
+        denominator: of_one.denominator.mul(multiple.denominator),
+      }
+
+      expect is_root(error, variance, places_of(sample))
+    } else {
+      expect error == "unknown"
+    }
+  }
+}
+
+test "the printed leftover errors and their scatter are the model's" (sample: Sample) {
+  title = "Leftover errors (reading minus fit), in {unit_of(sample)}\n"
+  lines = lines_under(title, report_for(sample))
+  (taken, readings, places) = (sample.taken(), sample.readings(), places_of(sample))
+  if taken.is_empty() {
+    expect lines == ["There are no comparisons yet."]
+    return
+  }
+
+  expect lines.size == taken.size + 2
+  for at, residual in model.residuals(sample) {
+    words = lines[at + 1].words().list()
+    numbers = words.last_items(3)
+    expect words[..words.size - 3].join(" ") == "y{at + 1} {comparison_text(taken[at])}"
+    expect is_rounded(numbers[0], readings[at].value(), readings[at].places)
+    expect is_rounded(numbers[1], residual, places) and is_exactly(numbers[2], residual)
+  }
+
+  summary = lines[lines.size - 1]
+  if model.reading_variance(sample) is some(variance) {
+    words = summary.trim_prefix("One reading's standard deviation is ").words().list()
+    expect is_root(words[0], variance, places)
+    expect words[1] == "({model.degrees_of_freedom(sample)}"
+  } else {
+    expect summary.starts_with("No comparison is to spare")
+  }
+}
+
+// Returns the names in a list such as "A, B and the balance drift.", in a fixed order.
+fn names_in(list: Str) -> List<Text> {
+  plain = list.trim_suffix(".").replace(" and ", ", ").replace("the ", "")
+  plain.split_text(", ").map(name => Text(name)).sorted()
+}
+
+test "the printed reasons for undetermined are the model's" (sample: Sample) {
+  taken = sample.taken()
+  var groups = List<List<Text>>()
+  for reason in lines_under("Undetermined\n", report_for(sample)) {
+    if reason.strip_prefix("The comparisons can't separate ") is some(list) {
+      expect names_in(list).size > 1
+      groups.push(names_in(list))
+    } else if reason.strip_suffix(" isn't in any comparison.") is some(name) {
+      expect name.trim_prefix("W").to_int() is some(weight)
+        and taken.all(signs => signs[weight] == 0)
+      groups.push([name])
+    } else {
+      expect reason == "The balance drift can't show before the second comparison."
+      expect taken.size < 2
+      groups.push([name_of(0)])
+    }
+  }
+
+  expected = model.confounded_groups(taken, sample.weights())
+  expect groups.sorted()
+    == expected.map(group => group.map(column => name_of(column)).sorted()).sorted()
 }
