@@ -92,6 +92,39 @@ pub proof fn hidden_means_undetermined(
   }
 }
 
+// What these multiples of the blind spots, added up, do to one unknown.
+pub spec fn moved_by(fit: Fit, multiples: [Int], unknown: Int) -> Int {
+  inner(multiples, fit.blind_spots.map(spot => item(exact(spot), unknown)))
+}
+
+// No blind spot is made up of the others: multiples of them that cancel out are all zero.
+pub proof fn blind_spots_are_independent(fit: Fit, equations: Equations, multiples: [Int]) {
+  require is_solution(fit, equations), multiples.size == fit.blind_spots.size
+  require every unknown in 0..equations.unknowns { moved_by(fit, multiples, unknown) == 0 }
+  claim every multiple in multiples { multiple == 0 }
+
+  prove every at in 0..multiples.size { multiples[at] == 0 } by {
+    moves = fit.blind_spots.map(spot => item(exact(spot), fit.anchors[at]))
+    inner_of_one(multiples, moves, at, fit.denominator.value())
+    prove moved_by(fit, multiples, fit.anchors[at]) == 0
+  }
+}
+
+proof fn inner_of_one(factors: [Int], unit: [Int], chosen: Int, share: Int) {
+  require every at in 0..factors.size {
+    item(unit, at) == if at == chosen { share } else { 0 }
+  }
+
+  claim inner(factors, unit) == share * item(factors, chosen)
+
+  sum_same(
+    range_list(0, factors.size),
+    at => item(factors, at) * item(unit, at),
+    at => if at == chosen { share * item(factors, chosen) } else { 0 },
+  )
+  sum_of_one(factors.size, chosen, share * item(factors, chosen))
+}
+
 // Multiples of the equations that cancel all the unknowns but one give just that one, or 0 if it's
 // out of range.
 proof fn picks_out(rows: [List<Int>], multiples: [Int], values: [Int], chosen: Int, share: Int) {

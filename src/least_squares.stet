@@ -22,13 +22,16 @@ pub data Fit {
   covariance: List<List<Integer>>,
   // A basis for the changes to the unknowns that no equation would notice.
   blind_spots: List<List<Integer>>,
+  // For each blind spot, an unknown that it moves by `denominator`, and that no other one moves.
+  anchors: List<Size>,
 }
 
 // The number of equations beyond those needed to fix the values, which is what shows their scatter.
 pub fn Fit.degrees_of_freedom(self) -> Int { @residuals.size - (@values.size - @blind_spots.size) }
 
 // Splits the undetermined unknowns into the groups that blind spots link together. The groups, and
-// the unknowns in each, are in order.
+// the unknowns in each, are in order. The anchors keep a blind spot from being the sum of two
+// unrelated ones, which would join their groups.
 pub fn Fit.confounded_groups(self) -> List<List<Size>> {
   var groups = List<Set<Size>>()
   for spot in @blind_spots {
@@ -105,9 +108,11 @@ fn propose_fit(equations: Equations) -> Fit {
   // Where the identity was, a row with a pivot now has a row of the inverse. One without a pivot
   // has the combination of columns that came to nothing.
   var covariance = List<List<Integer>>(), blind_spots = List<List<Integer>>()
+  var anchors = List<Size>()
   for at, row in matrix {
     if row[at].is_zero() {
       blind_spots.push(copy row[size..])
+      anchors.push(at)
       covariance.push(List.filled(size, Integer.from_int(0)))
     } else {
       covariance.push(copy row[size..])
@@ -128,5 +133,5 @@ fn propose_fit(equations: Equations) -> Fit {
     )
   }
 
-  Fit { denominator, values, residuals, formulas, covariance, blind_spots }
+  Fit { denominator, values, residuals, formulas, covariance, blind_spots, anchors }
 }

@@ -12,6 +12,7 @@ pub spec fn is_solution(fit: Fit, equations: Equations) -> Bool {
     and has_true_residuals(fit, equations)
     and meets_normal_equations(fit, equations)
     and (every unknown in 0..equations.unknowns { is_accounted_for(unknown, fit, equations) })
+    and has_true_blind_spots(fit, equations)
 }
 
 pub spec fn has_true_residuals(fit: Fit, equations: Equations) -> Bool {
@@ -58,6 +59,17 @@ pub spec fn hides(change: [Integer], unknown: Int, equations: Equations) -> Bool
     and (every row in equations.rows { inner(row, exact(change)) == 0 })
 }
 
+// No equation notices a blind spot, and each has an anchor that the others leave alone.
+pub spec fn has_true_blind_spots(fit: Fit, equations: Equations) -> Bool {
+  fit.anchors.size == fit.blind_spots.size
+    and (every at, anchor in fit.anchors {
+      hides(fit.blind_spots[at], anchor, equations)
+        and (every other, spot in fit.blind_spots {
+          item(exact(spot), anchor) == if other == at { fit.denominator.value() } else { 0 }
+        })
+    })
+}
+
 pub fn verify(fit: Fit, equations: Equations) -> Bool {
   claim if result { is_solution(fit, equations) }
 
@@ -70,7 +82,7 @@ pub fn verify(fit: Fit, equations: Equations) -> Bool {
     if not verify_unknown(unknown, fit, equations) { return false }
   }
 
-  true
+  verify_blind_spots(fit, equations)
 }
 
 fn verify_residuals(fit: Fit, equations: Equations) -> Bool {
@@ -137,6 +149,21 @@ fn verify_hides(change: [Integer], unknown: Size, equations: Equations) -> Bool 
   if change[unknown].is_zero() { return false }
   for row in equations.rows {
     if not dot(row, change).is_zero() { return false }
+  }
+
+  true
+}
+
+fn verify_blind_spots(fit: Fit, equations: Equations) -> Bool {
+  claim if result { has_true_blind_spots(fit, equations) }
+
+  if fit.anchors.size != fit.blind_spots.size { return false }
+  for at, anchor in fit.anchors {
+    if not verify_hides(fit.blind_spots[at], anchor, equations) { return false }
+    for other, spot in fit.blind_spots {
+      moved = spot.get(anchor) else return false
+      if moved.compare(fit.denominator.mul_int(Int(other == at))) != 0 { return false }
+    }
   }
 
   true

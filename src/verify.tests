@@ -33,3 +33,29 @@ test "rejects a wrong formula, and a wrong verdict either way" {
 
   expect not verify(fit, example())
 }
+
+// Two pairs of unknowns are only measured together, and the last is measured by itself.
+fn two_pairs() -> Equations {
+  rows: List<List<Int>> = [[1, 1, 0, 0, 0], [0, 0, 1, 1, 0], [0, 0, 0, 0, 1]]
+  Equations { unknowns: 5, rows, targets: integers([1, 3, 5]) }
+}
+
+test "rejects a blind spot that's false, repeated, empty or the sum of two" {
+  var fit = solve(two_pairs())
+  expect fit.blind_spots == [integers([-1, 1, 0, 0, 0]), integers([0, 0, -1, 1, 0])]
+  match each(0..6) {
+    0 => fit.blind_spots[0] = integers([-1, 1, -1, 1, 0])
+    1 => fit.anchors[1] = 4
+    2 => _ = fit.anchors.pop()
+    3 => fit.add_blind_spot([0, 0, 0, 0, 1], 4)
+    4 => fit.add_blind_spot([1, -1, 0, 0, 0], 0)
+    else => fit.add_blind_spot([0, 0, 0, 0, 0], 4)
+  }
+
+  expect not verify(fit, two_pairs())
+}
+
+fn Fit.add_blind_spot(edit self, change: [Int], anchor: Size) {
+  @blind_spots.push(integers(change))
+  @anchors.push(anchor)
+}
