@@ -2,11 +2,6 @@
 // written as whole numbers over a scale, so the claims cover all rational values.
 part of verify
 
-// What each equation gives for these values of the unknowns.
-pub spec fn predictions(rows: [List<Int>], values: [Int]) -> [Int] {
-  rows.map(row => inner(row, values))
-}
-
 // No values, `others` over `scale`, leave a smaller sum of squared errors than the fit's do.
 pub proof fn nothing_fits_better(
   fit: Fit,

@@ -1,7 +1,7 @@
 // Exact linear least squares, for equations that may leave some unknowns undetermined.
 import big { Integer }
 import ./fraction { divide_exactly }
-import ./sums { column_of, dot, dot_big }
+import ./sums { column_of, dot, dot_big, exact, predictions }
 import ./verify { is_solution, verify }
 
 // Equation i says that the unknowns, multiplied by `rows[i]`, add up to about `targets[i]`.
@@ -56,6 +56,13 @@ pub fn Equations.column(self, unknown: Size) -> List<Int> {
   claim result == column_of(@rows, unknown)
 
   @rows.map(row => row[unknown])
+}
+
+pub fn Equations.predict(self, values: [Integer]) -> List<Integer> {
+  require values.size == @unknowns
+  claim exact(result) == predictions(@rows, exact(values))
+
+  @rows.map(row => dot(row, values))
 }
 
 // Returns the rows of the normal matrix, each followed by that row of the identity matrix.
@@ -128,9 +135,7 @@ fn propose_fit(equations: Equations) -> Fit {
   var formulas = List<List<Integer>?>()
   for unknown in 0..size {
     is_determined = blind_spots.all(spot => spot[unknown].is_zero())
-    formulas.push(
-      if is_determined { equations.rows.map(row => dot(row, covariance[unknown])) } else { none }
-    )
+    formulas.push(if is_determined { equations.predict(covariance[unknown]) } else { none })
   }
 
   Fit { denominator, values, residuals, formulas, covariance, blind_spots, anchors }

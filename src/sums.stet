@@ -11,6 +11,11 @@ pub spec fn inner(a: [Int], b: [Int]) -> Int {
 
 pub spec fn column_of(rows: [List<Int>], at: Int) -> [Int] { rows.map(row => item(row, at)) }
 
+// What each equation gives for these values of the unknowns.
+pub spec fn predictions(rows: [List<Int>], values: [Int]) -> [Int] {
+  rows.map(row => inner(row, values))
+}
+
 pub fn dot(factors: [Int], numbers: [Integer]) -> Integer {
   require factors.size == numbers.size
   claim result.value() == inner(factors, exact(numbers))

@@ -3,7 +3,7 @@ part guarantees
 
 import big { Integer }
 import ./least_squares { Equations, Fit }
-import ./sums { column_of, dot, dot_big, exact, inner, item }
+import ./sums { column_of, dot, dot_big, exact, inner, item, predictions }
 
 pub spec fn is_solution(fit: Fit, equations: Equations) -> Bool {
   fit.denominator.value() > 0
@@ -13,6 +13,7 @@ pub spec fn is_solution(fit: Fit, equations: Equations) -> Bool {
     and meets_normal_equations(fit, equations)
     and (every unknown in 0..equations.unknowns { is_accounted_for(unknown, fit, equations) })
     and has_true_blind_spots(fit, equations)
+    and has_true_covariance(fit, equations)
 }
 
 pub spec fn has_true_residuals(fit: Fit, equations: Equations) -> Bool {
@@ -70,6 +71,37 @@ pub spec fn has_true_blind_spots(fit: Fit, equations: Equations) -> Bool {
     })
 }
 
+pub spec fn has_true_covariance(fit: Fit, equations: Equations) -> Bool {
+  fit.covariance.size == equations.unknowns
+    and (every row in fit.covariance { row.size == equations.unknowns })
+    and (every a in 0..equations.unknowns {
+      every b in 0..a { fit.covariance[a][b].value() == fit.covariance[b][a].value() }
+    })
+    and (every unknown, row in fit.covariance { inverts(row, unknown, fit, equations) })
+}
+
+// This row of the covariance, times the normal matrix, is that row of the identity matrix, less
+// what the blind spots hide. It also makes the unknown's formula, if that has one.
+pub spec fn inverts(row: [Integer], unknown: Int, fit: Fit, equations: Equations) -> Bool {
+  shares = predictions(equations.rows, exact(row))
+  (every other in 0..equations.unknowns {
+    inner(column_of(equations.rows, other), shares) + hidden_part(fit, other, unknown)
+      == if other == unknown { fit.denominator.value() } else { 0 }
+  })
+    and (if fit.formulas.get(unknown) is some(some(formula)) {
+      exact(formula) == shares
+    } else {
+      true
+    })
+}
+
+// How far the blind spot with this anchor moves an unknown, or 0 if it isn't an anchor.
+pub spec fn hidden_part(fit: Fit, anchor: Int, unknown: Int) -> Int {
+  at = fit.anchors.find_where(each_anchor => each_anchor == anchor) else return 0
+  spot = fit.blind_spots.get(at) else return 0
+  item(exact(spot), unknown)
+}
+
 pub fn verify(fit: Fit, equations: Equations) -> Bool {
   claim if result { is_solution(fit, equations) }
 
@@ -82,7 +114,7 @@ pub fn verify(fit: Fit, equations: Equations) -> Bool {
     if not verify_unknown(unknown, fit, equations) { return false }
   }
 
-  verify_blind_spots(fit, equations)
+  verify_blind_spots(fit, equations) and verify_covariance(fit, equations)
 }
 
 fn verify_residuals(fit: Fit, equations: Equations) -> Bool {
@@ -164,6 +196,43 @@ fn verify_blind_spots(fit: Fit, equations: Equations) -> Bool {
       moved = spot.get(anchor) else return false
       if moved.compare(fit.denominator.mul_int(Int(other == at))) != 0 { return false }
     }
+  }
+
+  true
+}
+
+fn verify_covariance(fit: Fit, equations: Equations) -> Bool {
+  require fit.formulas.size == equations.unknowns
+  claim if result { has_true_covariance(fit, equations) }
+
+  if fit.covariance.size != equations.unknowns { return false }
+  if fit.covariance.any(row => row.size != equations.unknowns) { return false }
+  for a in 0..equations.unknowns {
+    for b in 0..a {
+      if fit.covariance[a][b].compare(fit.covariance[b][a]) != 0 { return false }
+    }
+  }
+
+  for unknown, row in fit.covariance {
+    if not verify_inverts(row, unknown, fit, equations) { return false }
+  }
+
+  true
+}
+
+fn verify_inverts(row: [Integer], unknown: Size, fit: Fit, equations: Equations) -> Bool {
+  require row.size == equations.unknowns, unknown < fit.formulas.size
+  claim if result { inverts(row, unknown, fit, equations) }
+
+  shares = equations.predict(row)
+  if fit.formulas[unknown] is some(formula) and formula != shares { return false }
+  for other in 0..equations.unknowns {
+    var total = dot(equations.column(other), shares)
+    if fit.anchors.find_where(anchor => anchor == other) is some(at) {
+      total = total.add(fit.blind_spots[at][unknown])
+    }
+
+    if total.compare(fit.denominator.mul_int(Int(other == unknown))) != 0 { return false }
   }
 
   true

@@ -59,3 +59,48 @@ fn Fit.add_blind_spot(edit self, change: [Int], anchor: Size) {
   @blind_spots.push(integers(change))
   @anchors.push(anchor)
 }
+
+test "rejects a covariance with any one entry changed" {
+  var fit = solve(two_pairs())
+  (a, b) = (each(0..5), each(0..5))
+  fit.covariance[a][b] = fit.covariance[a][b].add_int(1)
+  if each(false, true) { fit.covariance[b][a] = fit.covariance[a][b] }
+  expect not verify(fit, two_pairs())
+}
+
+test "rejects a covariance that's lopsided, though it inverts the normal matrix" {
+  var fit = solve(two_pairs())
+  fit.covariance[4] = integers([-1, 1, 0, 0, 1])
+  expect not verify(fit, two_pairs())
+}
+
+test "rejects a missing blind spot, even if others show each unknown to be undetermined" {
+  rows: List<List<Int>> = [[1, 1, 1]]
+  equations = Equations { unknowns: 3, rows, targets: integers([1]) }
+  var fit = Fit { ..solve(equations), blind_spots: [], anchors: [] }
+  fit.add_blind_spot([-2, 1, 1], 1)
+  expect verify_blind_spots(fit, equations) and not verify(fit, equations)
+}
+
+test "rejects a formula that's unbiased and gives the value, but is noisier than it need be" {
+  equations = Equations { ..example(), targets: integers([3, 3, 5]) }
+  var fit = solve(equations)
+  fit.formulas[0] = integers([2, 0, 0])
+  expect verify_unknown(0, fit, equations) and not verify(fit, equations)
+}
+
+test "rejects an answer of the wrong shape" {
+  var fit = solve(example())
+  match each(0..8) {
+    0 => fit.denominator = Integer.from_int(each(0, -2))
+    1 => _ = fit.values.pop()
+    2 => _ = fit.residuals.pop()
+    3 => _ = fit.formulas.pop()
+    4 => fit.formulas[0] = integers([1, 1])
+    5 => _ = fit.blind_spots[0].pop()
+    6 => _ = fit.covariance.pop()
+    else => _ = fit.covariance[2].pop()
+  }
+
+  expect not verify(fit, example())
+}
