@@ -1,7 +1,11 @@
 // Checks a fit against its equations, without trusting the elimination that found it.
-part guarantees
+part guarantees, precision
 
 import big { Integer }
+import ./algebra {
+  combination, inner_commutes, inner_of_one, inner_of_sum, picks_out, squares_bound_product,
+  transposes,
+}
 import ./least_squares { Equations, Fit }
 import ./sums { column_of, dot, dot_big, exact, inner, item, predictions }
 
