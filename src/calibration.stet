@@ -4,11 +4,16 @@
 //
 // Unknown j of the fit is the correction of weight j. The reference's correction is known, so it
 // moves over to the readings' side, and the drift takes its place among the unknowns.
+part calibration_proofs
+
 import big { Integer }
-import ./fraction { Fraction, power_of_ten }
+import ./algebra { inner_of_one, picks_out }
+import ./balance { Values, is_inseparable, is_unnoticed, predicted, total_on, unknowns_of }
+import ./fraction { Fraction, in_places, power_of_ten }
 import ./least_squares { Equations, Fit }
-import ./session { Comparison, Session }
-import ./sums { dot, dot_big }
+import ./session { Comparison, Session, Weighing, is_fair }
+import ./sums { dot, dot_big, exact, inner, item, predictions }
+import ./verify { hides, is_accounted_for, is_solution }
 
 // A sum of multiples of each reading and of the certified correction, over a denominator.
 pub data Formula { per_reading: List<Integer>, per_certified: Integer, denominator: Integer }
@@ -30,12 +35,22 @@ pub data Calibration {
   fit: Fit,
 }
 
+// As in `unknowns_of`, the reference's position stands for the drift.
+pub spec fn finding_of(unknown: Int, calibration: Calibration, session: Session) -> Finding {
+  if unknown == session.reference { return calibration.drift }
+  calibration.corrections.get(unknown) else :undetermined
+}
+
 fn sign_in(comparison: Comparison, weight: Size) -> Int {
   if comparison.left.has(weight) { 1 } else if comparison.right.has(weight) { -1 } else { 0 }
 }
 
 // Returns how much of each unknown is in the reading of a comparison that's taken at `position`.
 pub fn equation_row(session: Session, comparison: Comparison, position: Int) -> List<Int> {
+  claim if is_fair(comparison, session.weights) {
+    is_row_for(result, session, comparison, position)
+  }
+
   var row = List.filled(session.weights.size, 0)
   for weight in comparison.left { row[weight] = 1 }
   for weight in comparison.right { row[weight] = -1 }
@@ -45,6 +60,8 @@ pub fn equation_row(session: Session, comparison: Comparison, position: Int) -> 
 
 // The most decimal places that any of the session's numbers has.
 pub fn finest_places(session: Session) -> Size {
+  claim is_fine_enough(result, session)
+
   var places = session.certified.places
   for weighing in session.weighings { places = max(places, weighing.reading.places) }
   places
@@ -52,9 +69,18 @@ pub fn finest_places(session: Session) -> Size {
 
 // The targets are whole numbers of the last of these decimal places.
 fn equations_of(session: Session, places: Size) -> Equations {
+  proved require is_fine_enough(places, session)
+  claim states(result, session, places)
+
   certified = session.certified.scaled_to(places)
   var rows = List<List<Int>>(), targets = List<Integer>()
   for position, weighing in session.weighings {
+    invariant rows.size == position and targets.size == position
+    invariant every at in 0..position {
+      is_row_for(rows[at], session, session.weighings[at].comparison, at)
+        and targets[at].value() == target_for(session.weighings[at], session, places)
+    }
+
     reference_part = certified.mul_int(sign_in(weighing.comparison, session.reference))
     rows.push(equation_row(session, weighing.comparison, position))
     targets.push(weighing.reading.scaled_to(places).sub(reference_part))
@@ -93,8 +119,21 @@ pub fn calibrate(session: Session) -> Calibration {
     and kept.numerator.value() == session.certified.digits.value()
     and kept.denominator.value() == big.power(10, session.certified.places)
 
+  // A weight is undetermined exactly when the comparisons can't separate it from other weights or
+  // from drift. The same goes for the drift.
+  claim every unknown in 0..session.weights.size {
+    (finding_of(unknown, result, session) is :undetermined) == is_inseparable(unknown, session)
+  }
+
   places = finest_places(session)
-  fit = least_squares.solve(equations_of(session, places))
+  equations = equations_of(session, places)
+  fit = least_squares.solve(equations)
+  prove every unknown in 0..session.weights.size {
+    (fit.formulas[unknown] is none) == is_inseparable(unknown, session)
+  } by {
+    verdict_is_right(fit, equations, session, places, unknown)
+  }
+
   scale = fit.denominator.mul(power_of_ten(places))
 
   var corrections = List.filled_by(session.weights.size, at => finding_for(at, session, fit, scale))

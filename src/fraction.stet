@@ -9,7 +9,11 @@ pub data Fraction { numerator: Integer, denominator: Integer }
 // A number as it was written: `digits` divided by 10 to the power `places`.
 pub data Written { digits: Integer, places: Size }
 
-pub fn power_of_ten(exponent: Size) -> Integer { Integer.from_int(10).pow(exponent) }
+pub fn power_of_ten(exponent: Size) -> Integer {
+  claim result.value() == big.power(10, exponent)
+
+  Integer.from_int(10).pow(exponent)
+}
 
 // Reads a decimal number such as 12, -0.030 or +.5.
 pub fn Written.parse(text: Str) -> Written? {
@@ -20,9 +24,14 @@ pub fn Written.parse(text: Str) -> Written? {
   Written { digits, places: decimals.size }
 }
 
+pub spec fn in_places(number: Written, places: Int) -> Int {
+  number.digits.value() * big.power(10, places - number.places)
+}
+
 // Returns the number as a whole count of 10 to the power -`places`.
 pub fn Written.scaled_to(self, places: Size) -> Integer {
   require places >= @places
+  claim result.value() == in_places(self, places)
 
   @digits.mul(power_of_ten(places - @places))
 }

@@ -1,0 +1,130 @@
+// Carries the solver's guarantees over to the session. Nothing here runs.
+part of calibration
+
+spec fn sign_of(comparison: Comparison, weight: Int) -> Int {
+  Int(comparison.left.any(at => at == weight)) - Int(comparison.right.any(at => at == weight))
+}
+
+spec fn is_row_for(row: [Int], session: Session, comparison: Comparison, position: Int) -> Bool {
+  row.size == session.weights.size
+    and (every at in 0..row.size {
+      row[at] == if at == session.reference { position } else { sign_of(comparison, at) }
+    })
+}
+
+spec fn is_fine_enough(places: Int, session: Session) -> Bool {
+  session.certified.places <= places
+    and (every weighing in session.weighings { weighing.reading.places <= places })
+}
+
+// The equations are the session's comparisons, in whole numbers of the last of these places.
+spec fn states(equations: Equations, session: Session, places: Int) -> Bool {
+  is_fine_enough(places, session)
+    and equations.unknowns == session.weights.size
+    and equations.rows.size == session.weighings.size
+    and (every at, weighing in session.weighings {
+      is_row_for(equations.rows[at], session, weighing.comparison, at)
+        and equations.targets[at].value() == target_for(weighing, session, places)
+    })
+}
+
+spec fn target_for(weighing: Weighing, session: Session, places: Int) -> Int {
+  in_places(weighing.reading, places)
+    - sign_of(weighing.comparison, session.reference) * in_places(session.certified, places)
+}
+
+proof fn total_by_weights(side: [Size], corrections: [Int], size: Int) {
+  require every at in side { at < size }
+  require every i in 0..side.size {
+    every j in 0..i { side[i] != side[j] }
+  }
+
+  claim total_on(side, corrections)
+    == range_list(0, size)
+      .sum(weight => if side.any(at => at == weight) { item(corrections, weight) } else { 0 })
+
+  if side.last() is some(last) {
+    rest = side[..side.size - 1]
+    total_by_weights(rest, corrections, size)
+    sum_differs_at(
+      range_list(0, size),
+      last,
+      weight => if side.any(at => at == weight) { item(corrections, weight) } else { 0 },
+      weight => if rest.any(at => at == weight) { item(corrections, weight) } else { 0 },
+    )
+  }
+}
+
+// An equation's row gives what the balance would read, but for the reference's part in it.
+proof fn row_predicts(row: [Int], session: Session, position: Int, values: Values) {
+  require 0 <= position < session.weighings.size
+
+  spec comparison = session.weighings[position].comparison
+
+  require is_row_for(row, session, comparison, position)
+
+  claim predicted(session, position, values)
+    == inner(row, unknowns_of(values, session))
+      + sign_of(comparison, session.reference) * item(values.corrections, session.reference)
+
+  (corrections, unknowns) = (values.corrections, unknowns_of(values, session))
+  all = range_list(0, row.size)
+  prove is_fair(comparison, session.weights)
+  total_by_weights(comparison.left, corrections, row.size)
+  total_by_weights(comparison.right, corrections, row.size)
+  prove total_on(comparison.left, corrections) - total_on(comparison.right, corrections)
+    == all.sum(at => sign_of(comparison, at) * item(corrections, at))
+  sum_differs_at(
+    all,
+    session.reference,
+    at => item(row, at) * item(unknowns, at),
+    at => sign_of(comparison, at) * item(corrections, at),
+  )
+}
+
+// The values that have these unknowns, and this correction for the reference.
+spec fn values_from(unknowns: [Int], session: Session, certified: Int) -> Values {
+  Values {
+    corrections: range_list(0, session.weights.size).map(at => {
+      if at == session.reference { certified } else { item(unknowns, at) }
+    }),
+    drift: item(unknowns, session.reference),
+  }
+}
+
+proof fn verdict_is_right(
+  fit: Fit,
+  equations: Equations,
+  session: Session,
+  places: Int,
+  unknown: Size,
+) {
+  require is_solution(fit, equations),
+    states(equations, session, places),
+    unknown < session.weights.size
+  claim (fit.formulas[unknown] is none) == is_inseparable(unknown, session)
+
+  prove is_accounted_for(unknown, fit, equations)
+
+  if fit.formulas[unknown] is some(formula) {
+    prove every change: Values {
+      if is_unnoticed(change, session) { item(unknowns_of(change, session), unknown) == 0 }
+    } by {
+      unknowns = unknowns_of(change, session)
+      prove every at in 0..formula.size { inner(equations.rows[at], unknowns) == 0 } by {
+        row_predicts(equations.rows[at], session, at, change)
+      }
+
+      picks_out(equations.rows, exact(formula), unknowns, unknown, fit.denominator.value())
+      inner_of_one(exact(formula), predictions(equations.rows, unknowns), -1, 0)
+    }
+  } else if fit.blind_spots.first_where(spot => hides(spot, unknown, equations)) is some(spot) {
+    change = values_from(exact(spot), session, 0)
+    prove unknowns_of(change, session) == exact(spot)
+    prove every at in 0..session.weighings.size { predicted(session, at, change) == 0 } by {
+      row_predicts(equations.rows[at], session, at, change)
+    }
+
+    prove is_unnoticed(change, session)
+  }
+}
