@@ -138,3 +138,16 @@ pub proof fn squares_bound_product(a: [Int], b: [Int], p: Int, q: Int) {
 spec fn square(n: Int) -> Int { n * n }
 
 proof fn two_squares(x: Int, y: Int) { claim 2 * x * y <= square(x) + square(y) }
+
+pub spec fn times(factor: Int, numbers: [Int]) -> [Int] { numbers.map(number => factor * number) }
+
+pub proof fn inner_of_multiple(a: [Int], factor: Int, b: [Int]) {
+  claim inner(a, times(factor, b)) == factor * inner(a, b)
+
+  sum_scaled(
+    range_list(0, a.size),
+    factor,
+    at => item(a, at) * item(b, at),
+    at => item(a, at) * item(times(factor, b), at),
+  )
+}

@@ -1,7 +1,9 @@
 // What a session means, in the technician's terms. The claims on `calibrate` are made in these, so
 // they mustn't use the calibration's code. Nothing here runs.
+import big
+import ./fraction { Fraction, Written }
 import ./session { Session }
-import ./sums { item }
+import ./sums { inner, item }
 
 // A correction for each weight, and the balance's drift from one comparison to the next.
 pub spec data Values { corrections: List<Int>, drift: Int }
@@ -38,4 +40,43 @@ pub spec fn is_inseparable(unknown: Int, session: Session) -> Bool {
   any change: Values {
     is_unnoticed(change, session) and item(unknowns_of(change, session), unknown) != 0
   }
+}
+
+// One way that the readings could have come about: values, and an error in each reading. They're
+// all whole numbers over `scale`, so that this covers all fractions.
+pub spec data Account { scale: Int, values: Values, errors: List<Int> }
+
+// The reference has its certified correction, and each reading is its prediction plus its error.
+pub spec fn explains(account: Account, session: Session) -> Bool {
+  account.scale > 0
+    and account.values.corrections.size == session.weights.size
+    and account.errors.size == session.weighings.size
+    and is_written(session.certified, account.values.corrections[session.reference], account.scale)
+    and (every at, weighing in session.weighings {
+      is_written(
+        weighing.reading,
+        predicted(session, at, account.values) + account.errors[at],
+        account.scale,
+      )
+    })
+}
+
+pub spec fn is_written(number: Written, numerator: Int, denominator: Int) -> Bool {
+  number.digits.value() * denominator == numerator * big.power(10, number.places)
+}
+
+pub spec fn is_ratio(number: Fraction, numerator: Int, denominator: Int) -> Bool {
+  number.numerator.value() * denominator == numerator * number.denominator.value()
+}
+
+// No other account of the readings has a smaller sum of squared errors.
+pub spec fn is_best_fit(best: Account, session: Session) -> Bool {
+  explains(best, session)
+    and (every other: Account {
+      if explains(other, session) { fits_as_well(best, other) }
+    })
+}
+
+pub spec fn fits_as_well(a: Account, b: Account) -> Bool {
+  inner(a.errors, a.errors) * b.scale * b.scale <= inner(b.errors, b.errors) * a.scale * a.scale
 }

@@ -7,13 +7,16 @@
 part calibration_proofs
 
 import big { Integer }
-import ./algebra { inner_of_one, picks_out }
-import ./balance { Values, is_inseparable, is_unnoticed, predicted, total_on, unknowns_of }
-import ./fraction { Fraction, in_places, power_of_ten }
+import ./algebra { inner_commutes, inner_of_multiple, inner_of_one, picks_out, times }
+import ./balance {
+  Account, Values, explains, fits_as_well, is_best_fit, is_inseparable, is_ratio, is_unnoticed,
+  is_written, predicted, total_on, unknowns_of,
+}
+import ./fraction { Fraction, Written, in_places, power_of_ten }
 import ./least_squares { Equations, Fit }
 import ./session { Comparison, Session, Weighing, is_fair }
 import ./sums { dot, dot_big, exact, inner, item, predictions }
-import ./verify { hides, is_accounted_for, is_solution }
+import ./verify { hides, is_accounted_for, is_solution, nothing_fits_better }
 
 // A sum of multiples of each reading and of the certified correction, over a denominator.
 pub data Formula { per_reading: List<Integer>, per_certified: Integer, denominator: Integer }
@@ -39,6 +42,21 @@ pub data Calibration {
 pub spec fn finding_of(unknown: Int, calibration: Calibration, session: Session) -> Finding {
   if unknown == session.reference { return calibration.drift }
   calibration.corrections.get(unknown) else :undetermined
+}
+
+// The calibration gives this account's values, wherever it gives one, and its errors.
+pub spec fn reports(calibration: Calibration, account: Account, session: Session) -> Bool {
+  (every unknown, value in unknowns_of(account.values, session) {
+    match finding_of(unknown, calibration, session) {
+      :estimated(estimate) => is_ratio(estimate.value, value, account.scale)
+      :undetermined => true
+      :certified(_) => false
+    }
+  })
+    and calibration.residuals.size == account.errors.size
+    and (every at, error in account.errors {
+      is_ratio(calibration.residuals[at], error, account.scale)
+    })
 }
 
 fn sign_in(comparison: Comparison, weight: Size) -> Int {
@@ -125,6 +143,11 @@ pub fn calibrate(session: Session) -> Calibration {
     (finding_of(unknown, result, session) is :undetermined) == is_inseparable(unknown, session)
   }
 
+  // The corrections, the drift and the leftover errors are those of a best fit to the readings.
+  claim any best: Account {
+    is_best_fit(best, session) and reports(result, best, session)
+  }
+
   places = finest_places(session)
   equations = equations_of(session, places)
   fit = least_squares.solve(equations)
@@ -143,11 +166,16 @@ pub fn calibrate(session: Session) -> Calibration {
   }
 
   drift = replace(edit corrections[session.reference], :certified(certified))
-  Calibration {
+  spec best = account_of(fit, session, places)
+  proof fit_is_best(fit, equations, session, places)
+  calibration = Calibration {
     corrections,
     drift,
     residuals: fit.residuals.map(numerator => Fraction { numerator, denominator: scale }),
     reading_variance: reading_variance(fit, scale),
     fit,
   }
+
+  prove reports(calibration, best, session)
+  calibration
 }

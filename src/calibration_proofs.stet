@@ -128,3 +128,102 @@ proof fn verdict_is_right(
     prove is_unnoticed(change, session)
   }
 }
+
+spec fn account_of(fit: Fit, session: Session, places: Int) -> Account {
+  certified = fit.denominator.value() * in_places(session.certified, places)
+  Account {
+    scale: fit.denominator.value() * big.power(10, places),
+    values: values_from(exact(fit.values), session, certified),
+    errors: exact(fit.residuals),
+  }
+}
+
+proof fn adds_exponents(a: Int, b: Int) {
+  require a >= 0, b >= 0
+  claim big.power(10, a + b) == big.power(10, a) * big.power(10, b)
+}
+
+// Writing a number with more places doesn't change it.
+proof fn keeps_value(number: Written, places: Int, numerator: Int, denominator: Int) {
+  require number.places <= places
+  claim is_written(number, numerator, denominator)
+    == (in_places(number, places) * denominator == numerator * big.power(10, places))
+
+  adds_exponents(number.places, places - number.places)
+}
+
+proof fn fit_explains(fit: Fit, equations: Equations, session: Session, places: Int) {
+  require is_solution(fit, equations), states(equations, session, places)
+  claim explains(account_of(fit, session, places), session)
+
+  best = account_of(fit, session, places)
+  prove unknowns_of(best.values, session) == exact(fit.values)
+  keeps_value(session.certified, places, best.values.corrections[session.reference], best.scale)
+  prove every at, weighing in session.weighings {
+    is_written(weighing.reading, predicted(session, at, best.values) + best.errors[at], best.scale)
+  } by {
+    row_predicts(equations.rows[at], session, at, best.values)
+    reading = predicted(session, at, best.values) + best.errors[at]
+    (sign, denominator) = (sign_of(weighing.comparison, session.reference), fit.denominator.value())
+    prove reading
+      == denominator * equations.targets[at].value()
+        + sign * denominator * in_places(session.certified, places)
+    prove equations.targets[at].value()
+      == in_places(weighing.reading, places) - sign * in_places(session.certified, places)
+    prove reading == fit.denominator.value() * in_places(weighing.reading, places)
+    keeps_value(weighing.reading, places, reading, best.scale)
+  }
+}
+
+// Any account of the readings, moved to the equations' decimal place, meets the equations.
+proof fn account_meets_equations(
+  account: Account,
+  equations: Equations,
+  session: Session,
+  places: Int,
+) {
+  require explains(account, session), states(equations, session, places)
+
+  spec unknowns = times(big.power(10, places), unknowns_of(account.values, session))
+  spec errors = times(big.power(10, places), account.errors)
+  claim every at, row in equations.rows {
+    account.scale * equations.targets[at].value() == inner(row, unknowns) + errors[at]
+  } by {
+    reading = predicted(session, at, account.values) + account.errors[at]
+    keeps_value(session.weighings[at].reading, places, reading, account.scale)
+    keeps_value(
+      session.certified,
+      places,
+      account.values.corrections[session.reference],
+      account.scale,
+    )
+    row_predicts(row, session, at, account.values)
+    inner_of_multiple(row, big.power(10, places), unknowns_of(account.values, session))
+  }
+}
+
+proof fn fit_is_best(fit: Fit, equations: Equations, session: Session, places: Int) {
+  require is_solution(fit, equations), states(equations, session, places)
+  claim is_best_fit(account_of(fit, session, places), session)
+
+  fit_explains(fit, equations, session, places)
+  prove every other: Account {
+    if explains(other, session) { fits_as_well(account_of(fit, session, places), other) }
+  } by {
+    shift = big.power(10, places)
+    errors = times(shift, other.errors)
+    account_meets_equations(other, equations, session, places)
+    nothing_fits_better(
+      fit,
+      equations,
+      times(shift, unknowns_of(other.values, session)),
+      other.scale,
+      errors,
+    )
+    prove inner(errors, errors) == shift * shift * inner(other.errors, other.errors) by {
+      inner_of_multiple(errors, shift, other.errors)
+      inner_commutes(errors, other.errors)
+      inner_of_multiple(other.errors, shift, other.errors)
+    }
+  }
+}
