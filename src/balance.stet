@@ -61,6 +61,12 @@ pub spec fn explains(account: Account, session: Session) -> Bool {
     })
 }
 
+// The readings, over the account's scale.
+pub spec fn readings_of(account: Account, session: Session) -> [Int] {
+  range_list(0, session.weighings.size)
+    .map(at => predicted(session, at, account.values) + item(account.errors, at))
+}
+
 pub spec fn is_written(number: Written, numerator: Int, denominator: Int) -> Bool {
   number.digits.value() * denominator == numerator * big.power(10, number.places)
 }

@@ -4,19 +4,22 @@
 //
 // Unknown j of the fit is the correction of weight j. The reference's correction is known, so it
 // moves over to the readings' side, and the drift takes its place among the unknowns.
-part calibration_proofs
+part calibration_terms, calibration_proofs
 
 import big { Integer }
-import ./algebra { inner_commutes, inner_of_multiple, inner_of_one, picks_out, times }
+import ./algebra { inner_commutes, inner_of_multiple, inner_of_one, inner_of_sum, picks_out, times }
 import ./balance {
   Account, Values, explains, fits_as_well, is_best_fit, is_inseparable, is_ratio, is_unnoticed,
-  is_written, predicted, total_on, unknowns_of,
+  is_written, predicted, readings_of, total_on, unknowns_of,
 }
 import ./fraction { Fraction, Written, in_places, power_of_ten }
 import ./least_squares { Equations, Fit }
 import ./session { Comparison, Session, Weighing, is_fair }
 import ./sums { dot, dot_big, exact, inner, item, predictions }
-import ./verify { hides, is_accounted_for, is_solution, nothing_fits_better }
+import ./verify {
+  hides, is_accounted_for, is_solution, nothing_fits_better, only_noise_gets_in,
+  covariance_is_of_formulas,
+}
 
 // A sum of multiples of each reading and of the certified correction, over a denominator.
 pub data Formula { per_reading: List<Integer>, per_certified: Integer, denominator: Integer }
@@ -36,27 +39,6 @@ pub data Calibration {
   // Estimated from the residuals, if there are more comparisons than the solution needs.
   reading_variance: Fraction?,
   fit: Fit,
-}
-
-// As in `unknowns_of`, the reference's position stands for the drift.
-pub spec fn finding_of(unknown: Int, calibration: Calibration, session: Session) -> Finding {
-  if unknown == session.reference { return calibration.drift }
-  calibration.corrections.get(unknown) else :undetermined
-}
-
-// The calibration gives this account's values, wherever it gives one, and its errors.
-pub spec fn reports(calibration: Calibration, account: Account, session: Session) -> Bool {
-  (every unknown, value in unknowns_of(account.values, session) {
-    match finding_of(unknown, calibration, session) {
-      :estimated(estimate) => is_ratio(estimate.value, value, account.scale)
-      :undetermined => true
-      :certified(_) => false
-    }
-  })
-    and calibration.residuals.size == account.errors.size
-    and (every at, error in account.errors {
-      is_ratio(calibration.residuals[at], error, account.scale)
-    })
 }
 
 fn sign_in(comparison: Comparison, weight: Size) -> Int {
@@ -109,8 +91,11 @@ fn equations_of(session: Session, places: Size) -> Equations {
 
 // `scale` is the denominator that puts the fit's values in the session's unit.
 fn finding_for(unknown: Size, session: Session, fit: Fit, scale: Integer) -> Finding {
+  claim is_handed_on(result, unknown, fit, session, scale.value())
+
   per_reading = fit.formulas[unknown] else return :undetermined
   signs = session.weighings.map(weighing => sign_in(weighing.comparison, session.reference))
+  prove signs == reference_signs(session)
   per_certified = dot(signs, per_reading).neg()
   :estimated(Estimate {
     value: Fraction { numerator: fit.values[unknown], denominator: scale },
@@ -123,6 +108,13 @@ fn finding_for(unknown: Size, session: Session, fit: Fit, scale: Integer) -> Fin
 }
 
 fn reading_variance(fit: Fit, scale: Integer) -> Fraction? {
+  claim (result is none) == (fit.degrees_of_freedom() == 0)
+  claim if result is some(variance) {
+    fit.degrees_of_freedom() > 0
+      and variance.numerator.value() == inner(exact(fit.residuals), exact(fit.residuals))
+      and variance.denominator.value() == scale.value() * scale.value() * fit.degrees_of_freedom()
+  }
+
   if fit.degrees_of_freedom() == 0 { return none }
   Fraction {
     numerator: dot_big(fit.residuals, fit.residuals),
@@ -143,20 +135,30 @@ pub fn calibrate(session: Session) -> Calibration {
     (finding_of(unknown, result, session) is :undetermined) == is_inseparable(unknown, session)
   }
 
-  // The corrections, the drift and the leftover errors are those of a best fit to the readings.
+  // The corrections, the drift, the leftover errors and their scatter are those of a best fit to
+  // the readings.
   claim any best: Account {
-    is_best_fit(best, session) and reports(result, best, session)
+    is_best_fit(best, session)
+      and reports(result, best, session)
+      and reports_scatter(result, best, session)
+  }
+
+  // Each formula gives its value, and has the variance that's reported. Whatever the true values
+  // are, neither the drift nor another weight gets into it.
+  claim every unknown in 0..session.weights.size {
+    if finding_of(unknown, result, session) is :estimated(estimate) {
+      is_sound(estimate, unknown, session)
+    }
+  }
+
+  // The blind spots and covariances that the report and the planner use are this session's.
+  claim any equations: Equations {
+    states(equations, session, finest_places(session)) and is_solution(result.fit, equations)
   }
 
   places = finest_places(session)
   equations = equations_of(session, places)
   fit = least_squares.solve(equations)
-  prove every unknown in 0..session.weights.size {
-    (fit.formulas[unknown] is none) == is_inseparable(unknown, session)
-  } by {
-    verdict_is_right(fit, equations, session, places, unknown)
-  }
-
   scale = fit.denominator.mul(power_of_ten(places))
 
   var corrections = List.filled_by(session.weights.size, at => finding_for(at, session, fit, scale))
@@ -166,8 +168,6 @@ pub fn calibrate(session: Session) -> Calibration {
   }
 
   drift = replace(edit corrections[session.reference], :certified(certified))
-  spec best = account_of(fit, session, places)
-  proof fit_is_best(fit, equations, session, places)
   calibration = Calibration {
     corrections,
     drift,
@@ -176,6 +176,8 @@ pub fn calibrate(session: Session) -> Calibration {
     fit,
   }
 
-  prove reports(calibration, best, session)
+  spec best = account_of(calibration.fit, session, places)
+  prove reports(calibration, best, session) and reports_scatter(calibration, best, session)
+  proof keeps_promises(calibration, equations, session, places)
   calibration
 }

@@ -175,6 +175,35 @@ proof fn fit_explains(fit: Fit, equations: Equations, session: Session, places: 
   }
 }
 
+proof fn target_is_reading(
+  account: Account,
+  equations: Equations,
+  session: Session,
+  places: Int,
+  at: Int,
+) {
+  require explains(account, session),
+    states(equations, session, places),
+    0 <= at < session.weighings.size
+
+  spec shift = big.power(10, places)
+  spec certified = account.values.corrections[session.reference]
+  spec reading = predicted(session, at, account.values) + account.errors[at]
+  spec sign = sign_of(session.weighings[at].comparison, session.reference)
+  claim account.scale * equations.targets[at].value() == shift * reading - shift * certified * sign
+
+  written = session.weighings[at].reading
+  prove equations.targets[at].value()
+    == in_places(written, places) - sign * in_places(session.certified, places)
+  prove in_places(written, places) * account.scale == reading * shift by {
+    keeps_value(written, places, reading, account.scale)
+  }
+
+  prove in_places(session.certified, places) * account.scale == certified * shift by {
+    keeps_value(session.certified, places, certified, account.scale)
+  }
+}
+
 // Any account of the readings, moved to the equations' decimal place, meets the equations.
 proof fn account_meets_equations(
   account: Account,
@@ -189,14 +218,7 @@ proof fn account_meets_equations(
   claim every at, row in equations.rows {
     account.scale * equations.targets[at].value() == inner(row, unknowns) + errors[at]
   } by {
-    reading = predicted(session, at, account.values) + account.errors[at]
-    keeps_value(session.weighings[at].reading, places, reading, account.scale)
-    keeps_value(
-      session.certified,
-      places,
-      account.values.corrections[session.reference],
-      account.scale,
-    )
+    target_is_reading(account, equations, session, places, at)
     row_predicts(row, session, at, account.values)
     inner_of_multiple(row, big.power(10, places), unknowns_of(account.values, session))
   }
@@ -224,6 +246,174 @@ proof fn fit_is_best(fit: Fit, equations: Equations, session: Session, places: I
       inner_of_multiple(errors, shift, other.errors)
       inner_commutes(errors, other.errors)
       inner_of_multiple(other.errors, shift, other.errors)
+    }
+  }
+}
+
+spec fn reference_signs(session: Session) -> [Int] {
+  session.weighings.map(weighing => sign_of(weighing.comparison, session.reference))
+}
+
+spec fn is_taken_from(
+  estimate: Estimate,
+  unknown: Int,
+  fit: Fit,
+  session: Session,
+  scale: Int,
+) -> Bool {
+  formula = estimate.formula
+  fit.formulas.get(unknown) is some(some(multiples))
+    and formula.per_reading == multiples
+    and formula.per_certified.value() == -inner(reference_signs(session), exact(multiples))
+    and formula.denominator.value() == fit.denominator.value()
+    and estimate.value.numerator.value() == item(exact(fit.values), unknown)
+    and estimate.value.denominator.value() == scale
+    and fit.covariance.get(unknown) is some(row)
+    and estimate.variance.numerator.value() == item(exact(row), unknown)
+    and estimate.variance.denominator.value() == fit.denominator.value()
+}
+
+proof fn estimate_is_sound(
+  estimate: Estimate,
+  unknown: Size,
+  fit: Fit,
+  equations: Equations,
+  session: Session,
+  places: Int,
+) {
+  require is_solution(fit, equations),
+    states(equations, session, places),
+    unknown < session.weights.size
+  require is_taken_from(
+    estimate,
+    unknown,
+    fit,
+    session,
+    fit.denominator.value() * big.power(10, places),
+  )
+  claim is_sound(estimate, unknown, session)
+
+  prove is_accounted_for(unknown, fit, equations)
+  prove has_formulas_variance(estimate, session) by {
+    covariance_is_of_formulas(fit, equations, unknown, unknown)
+  }
+
+  (multiples, value) = (exact(estimate.formula.per_reading), fit.values[unknown].value())
+  (denominator, shift) = (fit.denominator.value(), big.power(10, places))
+  prove every truth: Account {
+    if explains(truth, session) {
+      is_off_by_noise(estimate, item(unknowns_of(truth.values, session), unknown), truth)
+    }
+  } by {
+    account_meets_equations(truth, equations, session, places)
+    unknowns = unknowns_of(truth.values, session)
+    only_noise_gets_in(
+      fit,
+      equations,
+      unknown,
+      times(shift, unknowns),
+      truth.scale,
+      times(shift, truth.errors),
+    )
+    inner_of_multiple(multiples, shift, truth.errors)
+    total = denominator * item(unknowns, unknown) + inner(multiples, truth.errors)
+    cross_multiplies(estimate.value, total, denominator, shift, truth.scale)
+  }
+
+  prove every truth: Account {
+    if explains(truth, session) { follows_formula(estimate, truth, session) }
+  } by {
+    applies_to_readings(multiples, truth, equations, session, places)
+    total = inner(multiples, readings_of(truth, session))
+      + estimate.formula.per_certified.value() * truth.values.corrections[session.reference]
+    prove truth.scale * value == shift * total
+    cross_multiplies(estimate.value, total, denominator, shift, truth.scale)
+  }
+}
+
+proof fn cross_multiplies(number: Fraction, total: Int, denominator: Int, shift: Int, scale: Int) {
+  require number.denominator.value() == denominator * shift
+  require scale * number.numerator.value() == shift * total
+  claim is_ratio(number, total, denominator * scale)
+}
+
+// Multiples of the targets are the same multiples of the readings, less the reference's part.
+proof fn applies_to_readings(
+  multiples: [Int],
+  account: Account,
+  equations: Equations,
+  session: Session,
+  places: Int,
+) {
+  require explains(account, session), states(equations, session, places)
+  require multiples.size == session.weighings.size
+
+  spec shift = big.power(10, places)
+  spec certified = account.values.corrections[session.reference]
+  spec readings = readings_of(account, session)
+  spec signs = reference_signs(session)
+  claim account.scale * inner(multiples, exact(equations.targets))
+    == shift * inner(multiples, readings) - shift * certified * inner(signs, multiples)
+
+  (own, reference_part) = (times(shift, readings), times(-shift * certified, signs))
+  prove every at in 0..multiples.size {
+    item(own, at) + item(reference_part, at) == account.scale * item(exact(equations.targets), at)
+  } by {
+    target_is_reading(account, equations, session, places, at)
+    prove item(own, at) == shift * (predicted(session, at, account.values) + account.errors[at])
+    prove item(reference_part, at)
+      == -shift * certified * sign_of(session.weighings[at].comparison, session.reference)
+  }
+
+  inner_of_sum(multiples, own, reference_part, account.scale, exact(equations.targets))
+  inner_of_multiple(multiples, shift, readings)
+  inner_of_multiple(multiples, -shift * certified, signs)
+  inner_commutes(multiples, signs)
+}
+
+spec fn is_handed_on(
+  finding: Finding,
+  unknown: Int,
+  fit: Fit,
+  session: Session,
+  scale: Int,
+) -> Bool {
+  match finding {
+    :estimated(estimate) => is_taken_from(estimate, unknown, fit, session, scale)
+    :undetermined => fit.formulas.get(unknown) is some(none)
+    :certified(_) => false
+  }
+}
+
+// Findings that hand on a checked fit of the session's equations are right about the session.
+proof fn keeps_promises(
+  calibration: Calibration,
+  equations: Equations,
+  session: Session,
+  places: Int,
+) {
+  spec fit = calibration.fit
+  spec best = account_of(fit, session, places)
+
+  require is_solution(fit, equations), states(equations, session, places)
+  require every unknown in 0..session.weights.size {
+    is_handed_on(finding_of(unknown, calibration, session), unknown, fit, session, best.scale)
+  }
+
+  claim is_best_fit(best, session) by { fit_is_best(fit, equations, session, places) }
+  claim every unknown in 0..session.weights.size {
+    (finding_of(unknown, calibration, session) is :undetermined) == is_inseparable(unknown, session)
+  } by {
+    verdict_is_right(fit, equations, session, places, unknown)
+  }
+
+  claim every unknown in 0..session.weights.size {
+    if finding_of(unknown, calibration, session) is :estimated(estimate) {
+      is_sound(estimate, unknown, session)
+    }
+  } by {
+    if finding_of(unknown, calibration, session) is :estimated(estimate) {
+      estimate_is_sound(estimate, unknown, fit, equations, session, places)
     }
   }
 }

@@ -1,0 +1,65 @@
+// The terms in which `calibrate` claims what it reports. Nothing here runs.
+part of calibration
+
+// As in `unknowns_of`, the reference's position stands for the drift.
+pub spec fn finding_of(unknown: Int, calibration: Calibration, session: Session) -> Finding {
+  if unknown == session.reference { return calibration.drift }
+  calibration.corrections.get(unknown) else :undetermined
+}
+
+// The calibration gives this account's values, wherever it gives one, and its errors.
+pub spec fn reports(calibration: Calibration, account: Account, session: Session) -> Bool {
+  (every unknown, value in unknowns_of(account.values, session) {
+    match finding_of(unknown, calibration, session) {
+      :estimated(estimate) => is_ratio(estimate.value, value, account.scale)
+      :undetermined => true
+      :certified(_) => false
+    }
+  })
+    and calibration.residuals.size == account.errors.size
+    and (every at, error in account.errors {
+      is_ratio(calibration.residuals[at], error, account.scale)
+    })
+}
+
+pub spec fn is_sound(estimate: Estimate, unknown: Int, session: Session) -> Bool {
+  has_formulas_variance(estimate, session)
+    and (every truth: Account {
+      if explains(truth, session) {
+        follows_formula(estimate, truth, session)
+          and is_off_by_noise(estimate, item(unknowns_of(truth.values, session), unknown), truth)
+      }
+    })
+}
+
+// The formula, applied to the readings and the certified correction, gives the estimate.
+pub spec fn follows_formula(estimate: Estimate, account: Account, session: Session) -> Bool {
+  formula = estimate.formula
+  total = inner(exact(formula.per_reading), readings_of(account, session))
+    + formula.per_certified.value() * item(account.values.corrections, session.reference)
+  is_ratio(estimate.value, total, formula.denominator.value() * account.scale)
+}
+
+// The estimate is the true value, plus its formula applied to the errors alone.
+pub spec fn is_off_by_noise(estimate: Estimate, true_value: Int, truth: Account) -> Bool {
+  denominator = estimate.formula.denominator.value()
+  noise = inner(exact(estimate.formula.per_reading), truth.errors)
+  is_ratio(estimate.value, denominator * true_value + noise, denominator * truth.scale)
+}
+
+// The formula has a multiple of each reading, and the variance is the sum of their squares.
+pub spec fn has_formulas_variance(estimate: Estimate, session: Session) -> Bool {
+  (multiples, denominator) =
+    (exact(estimate.formula.per_reading), estimate.formula.denominator.value())
+  multiples.size == session.weighings.size
+    and denominator > 0
+    and is_ratio(estimate.variance, inner(multiples, multiples), denominator * denominator)
+}
+
+// One reading's variance is the sum of the squared errors, over the degrees of freedom.
+pub spec fn reports_scatter(calibration: Calibration, best: Account, session: Session) -> Bool {
+  freedom = session.weighings.size - (session.weights.size - calibration.fit.blind_spots.size)
+  variance = calibration.reading_variance else return freedom == 0
+  freedom > 0
+    and is_ratio(variance, inner(best.errors, best.errors), best.scale * best.scale * freedom)
+}
