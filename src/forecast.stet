@@ -17,7 +17,32 @@ pub data Outlook {
   total_variance: Fraction,
 }
 
+// More weights determined come first, then measuring something new, then a smaller total variance.
+pub spec fn outranks(a: Outlook, b: Outlook) -> Bool {
+  (more, newer) = (
+    a.newly_determined.size - b.newly_determined.size,
+    Int(a.is_independent) - Int(b.is_independent),
+  )
+  more > 0
+    or (more == 0 and (newer > 0 or (newer == 0 and is_below(a.total_variance, b.total_variance))))
+}
+
+spec fn is_below(a: Fraction, b: Fraction) -> Bool {
+  a.numerator.value() * b.denominator.value() < b.numerator.value() * a.denominator.value()
+}
+
+// Whatever outranks `a` also outranks all that `a` does.
+pub proof fn outranking_carries_on(better: Outlook, a: Outlook, worse: Outlook) {
+  claim if outranks(better, a) and outranks(a, worse) { outranks(better, worse) }
+
+  prove better.total_variance.denominator.value() > 0
+    and a.total_variance.denominator.value() > 0
+    and worse.total_variance.denominator.value() > 0
+}
+
 pub fn Outlook.is_better_than(self, other: Outlook) -> Bool {
+  claim result == outranks(self, other)
+
   if @newly_determined.size != other.newly_determined.size {
     return @newly_determined.size > other.newly_determined.size
   }

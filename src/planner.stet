@@ -1,9 +1,9 @@
 // Chooses the next comparison, by trying those with two weights, then those with three, and so on.
 // In a tie the earlier one stays, so a suggestion has no more weights than it needs.
-import ./forecast { Forecaster, Outlook }
+import ./forecast { Forecaster, Outlook, outranking_carries_on, outranks }
 import ./fraction { Fraction }
 import ./least_squares { Fit }
-import ./search { Search }
+import ./search { Search, fits_in_box, is_candidate, pieces_in }
 import ./session { Comparison, Session, is_fair }
 
 // How many weights are in a comparison, on both sides together.
@@ -39,16 +39,61 @@ fn Reach.allows(self, pieces: Size, work: Int) -> Bool {
   }
 }
 
+// There's a suggestion, and a comparison with this outlook is no better.
+spec fn is_covered(outlook: Outlook, best: Suggestion?) -> Bool {
+  best is some(leader) and not outranks(outlook, leader.outlook)
+}
+
 pub fn advise(session: Session, fit: Fit, reach: Reach) -> Advice {
   // A suggestion has equal nominal totals, and never puts one weight on both sides.
   claim if result.best is some(suggestion) { is_fair(suggestion.comparison, session.weights) }
 
+  // No comparison has a better forecast, apart from any larger ones that it says it didn't try.
+  claim if result.best is some(suggestion) {
+    identical(suggestion.outlook, Forecaster(session, fit).outlook(suggestion.comparison))
+  }
+
+  claim every other: Comparison {
+    if is_candidate(other, session.weights)
+        and pieces_in(other) <= (result.tried_up_to else pieces_in(other)) {
+      if Forecaster(session, fit).outlook(other) returns outlook {
+        is_covered(outlook, result.best)
+      }
+    }
+  }
+
+  // It tries every pair, and all that --max-weights allows, and suggests nothing larger than that.
+  claim if result.tried_up_to is some(tried) { tried >= 2 }
+  claim if reach is :max_pieces(most) {
+    (result.tried_up_to else most) == most
+      and (if result.best is some(suggestion) {
+        pieces_in(suggestion.comparison) <= most
+      } else {
+        true
+      })
+  }
+
   forecaster = Forecaster(session, fit)
   total_variance = forecaster.total_variance
   var best: Suggestion? = none, work = 0
-  for pieces in 2..=session.weights.size {
+  for pieces in 2..session.weights.size + 1 {
+    invariant every other: Comparison {
+      if is_candidate(other, session.weights) and pieces_in(other) < pieces {
+        if forecaster.outlook(other) returns outlook { is_covered(outlook, best) }
+      }
+    }
+
     var search = Search(session.weights, pieces)
     loop {
+      invariant search.weights == session.weights and search.pieces == pieces
+      invariant every other: Comparison {
+        if is_candidate(other, session.weights)
+            and pieces_in(other) <= pieces
+            and not search.owes(other) {
+          if forecaster.outlook(other) returns outlook { is_covered(outlook, best) }
+        }
+      }
+
       if not reach.allows(pieces, work) {
         return Advice { best, tried_up_to: pieces - 1, total_variance }
       }
@@ -58,12 +103,24 @@ pub fn advise(session: Session, fit: Fit, reach: Reach) -> Advice {
           work += forecast_work(fit, pieces)
           outlook = forecaster.outlook(comparison)
           if best is some(leader) and not outlook.is_better_than(leader.outlook) { continue }
+          prove every rival: Outlook {
+            if is_covered(rival, best) { not outranks(rival, outlook) }
+          } by {
+            if best is some(leader) { outranking_carries_on(rival, outlook, leader.outlook) }
+          }
+
           best = Suggestion { comparison, outlook }
         }
         :searching => work += 1
         :finished => break
       }
     }
+  }
+
+  prove every other: Comparison {
+    if is_candidate(other, session.weights) { pieces_in(other) <= session.weights.size }
+  } by {
+    fits_in_box(other, session.weights)
   }
 
   Advice { best, tried_up_to: none, total_variance }

@@ -27,7 +27,7 @@ fn signs_of(comparison: Comparison, session: Session) -> List<Int> {
   })
 }
 
-fn pieces_in(signs: [Int]) -> Int { signs.count(sign => sign != 0) }
+fn weights_in(signs: [Int]) -> Int { signs.count(sign => sign != 0) }
 
 test "no possible comparison beats the suggested one" (long: Sample) {
   sample = Sample { ..long, steps: copy long.steps.first_items(8) }
@@ -46,8 +46,8 @@ test "no possible comparison beats the suggested one" (long: Sample) {
   for other in sample.possible() {
     (other_count, other_variance) = model.precision(taken + [other], weights)
     other_rank = model.rank(taken + [other], weights)
-    expect (count, rank, other_variance.compare(variance), pieces_in(other))
-      >= (other_count, other_rank, 0, pieces_in(chosen))
+    expect (count, rank, other_variance.compare(variance), weights_in(other))
+      >= (other_count, other_rank, 0, weights_in(chosen))
   }
 }
 

@@ -68,6 +68,13 @@ proof fn heaviest_bound(weights: [Weight], left: [Size], right: [Size], from: In
   }
 }
 
+pub proof fn fits_in_box(comparison: Comparison, weights: [Weight]) {
+  require is_heaviest_first(weights), is_candidate(comparison, weights)
+  claim pieces_in(comparison) <= weights.size
+
+  heaviest_bound(weights, comparison.left, comparison.right, 0)
+}
+
 proof fn mass_is_not_negative(side: [Size], weights: [Weight]) { claim mass_on(side, weights) >= 0 }
 
 // On the way to any fair comparison, the weights that remain can make up the difference.
