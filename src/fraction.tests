@@ -9,7 +9,9 @@ test "reads decimals exactly" {
 }
 
 test "refuses what isn't a decimal" {
-  expect Written.parse(each("", ".", "-", "-.", ".-5", "1.2.3", "1e3", "1,5", "--1", "1 2")) is none
+  expect Written.parse(
+    each("", ".", "-", "-.", ".-5", "1.2.3", "1e3", "1,5", "--1", "1 2", "1_0", "0x1", "+-1")
+  ) is none
 }
 
 test "prints lowest terms" {

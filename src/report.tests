@@ -1,14 +1,14 @@
 import ./calibration { calibrate }
 import ./model
 import ./parse { parse }
-import ./planner { advise }
+import ./planner { advise, usual_reach }
 import ./printed { is_exactly, is_root, is_rounded, whole_number }
 import ./samples { Sample, comparison_text, most_places, ten_to }
 
 fn report_for(sample: Sample) -> Text {
   session = parse(sample.text())
   calibration = calibrate(session)
-  report(session, calibration, advise(session, calibration.fit, :max_pieces(2)))
+  report(session, calibration, advise(session, calibration.fit, usual_reach))
 }
 
 // Returns the lines under a title, or no lines if there's no such section.
@@ -157,4 +157,71 @@ test "the printed reasons for undetermined are the model's" (sample: Sample) {
   expected = model.confounded_groups(taken, sample.weights())
   expect groups.sorted()
     == expected.map(group => group.map(column => name_of(column)).sorted()).sorted()
+}
+
+test "weights are listed heaviest first, and equal ones as declared" (sample: Sample) {
+  masses = sample.masses()
+  rows = lines_under("Corrections", report_for(sample))[1..=masses.size]
+  for at, weight in List.filled_by(masses.size, at => at).sorted_by(at => (-masses[at], at)) {
+    cells = rows[at].words().list()
+    amount = cells[1].trim_chars(ascii_set("kmug"))
+    size = match cells[1].trim_prefix(amount) {
+      "kg" => 1_000_000_000
+      "g" => 1_000_000
+      "mg" => 1000
+      else => 1
+    }
+
+    expect cells[0] == "W{weight}"
+    expect amount.to_int().map(count => count * size) == masses[weight] * sample.smallest.micrograms
+  }
+}
+
+// Returns a printed comparison as the model has them, if it names no weight twice.
+fn signs_in(comparison: Str, weights: Size) -> List<Int>? {
+  (left, right) = comparison.cut_text(" vs ")
+  var signs = List.filled(weights, 0)
+  for (side, sign) in [(left, 1), (try right, -1)] {
+    for name in side.split_text(" + ") {
+      weight = try name.trim_prefix("W").to_int()
+      if signs[weight] != 0 { return none }
+      signs[weight] = sign
+    }
+  }
+
+  signs
+}
+
+test "the printed suggestion is balanced, and would do what the report says" (sample: Sample) {
+  lines = lines_under("Next comparison", report_for(sample))
+  if sample.possible().is_empty() {
+    expect lines == ["No comparison with equal nominal totals was found."]
+    return
+  }
+
+  (before, weights, benefit) = (sample.taken(), sample.weights(), lines[1])
+  chosen = signs_in(lines[0], weights) else panic("it names no weight twice")
+  expect sample.possible().has(chosen) and lines.size == 2
+
+  after = before + [chosen]
+  gained = List.filled_by(weights, column => column).filter(column => {
+    column > 0
+      and model.variance(before, weights, column) is none
+      and model.variance(after, weights, column) is not none
+  })
+
+  (now, then) = (model.precision(before, weights).1, model.precision(after, weights).1)
+  if not gained.is_empty() {
+    expect names_in(benefit.trim_prefix("It would determine "))
+      == gained.map(column => name_of(column))
+  } else if model.rank(after, weights) > model.rank(before, weights) {
+    expect benefit.starts_with("It would determine no new weight yet")
+  } else if then.compare(now) == 0 {
+    expect benefit.starts_with("It would only check the others")
+  } else {
+    words = benefit.trim_prefix("It would cut the corrections' total variance from ").words().list()
+    places = words[0].cut('.').1?.size else 0
+    expect places >= 4 and words[0] != words[2]
+    expect is_rounded(words[0], now, places) and is_rounded(words[2], then, places)
+  }
 }
