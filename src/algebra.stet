@@ -78,11 +78,6 @@ pub proof fn inner_of_one(factors: [Int], unit: [Int], chosen: Int, share: Int) 
 
   claim inner(factors, unit) == share * item(factors, chosen)
 
-  sum_same(
-    range_list(0, factors.size),
-    at => item(factors, at) * item(unit, at),
-    at => if at == chosen { share * item(factors, chosen) } else { 0 },
-  )
   sum_of_one(factors.size, chosen, share * item(factors, chosen))
 }
 

@@ -69,7 +69,6 @@ proof fn row_predicts(row: [Int], session: Session, position: Int, values: Value
 
   (corrections, unknowns) = (values.corrections, unknowns_of(values, session))
   all = range_list(0, row.size)
-  prove is_fair(comparison, session.weights)
   total_by_weights(comparison.left, corrections, row.size)
   total_by_weights(comparison.right, corrections, row.size)
   prove total_on(comparison.left, corrections) - total_on(comparison.right, corrections)
@@ -104,8 +103,6 @@ proof fn verdict_is_right(
     unknown < session.weights.size
   claim (fit.formulas[unknown] is none) == is_inseparable(unknown, session)
 
-  prove is_accounted_for(unknown, fit, equations)
-
   if fit.formulas[unknown] is some(formula) {
     prove every change: Values {
       if is_unnoticed(change, session) { item(unknowns_of(change, session), unknown) == 0 }
@@ -124,8 +121,6 @@ proof fn verdict_is_right(
     prove every at in 0..session.weighings.size { predicted(session, at, change) == 0 } by {
       row_predicts(equations.rows[at], session, at, change)
     }
-
-    prove is_unnoticed(change, session)
   }
 }
 
@@ -138,18 +133,11 @@ spec fn account_of(fit: Fit, session: Session, places: Int) -> Account {
   }
 }
 
-proof fn adds_exponents(a: Int, b: Int) {
-  require a >= 0, b >= 0
-  claim big.power(10, a + b) == big.power(10, a) * big.power(10, b)
-}
-
 // Writing a number with more places doesn't change it.
 proof fn keeps_value(number: Written, places: Int, numerator: Int, denominator: Int) {
   require number.places <= places
   claim is_written(number, numerator, denominator)
     == (in_places(number, places) * denominator == numerator * big.power(10, places))
-
-  adds_exponents(number.places, places - number.places)
 }
 
 proof fn fit_explains(fit: Fit, equations: Equations, session: Session, places: Int) {
@@ -168,9 +156,6 @@ proof fn fit_explains(fit: Fit, equations: Equations, session: Session, places: 
     prove reading
       == denominator * equations.targets[at].value()
         + sign * denominator * in_places(session.certified, places)
-    prove equations.targets[at].value()
-      == in_places(weighing.reading, places) - sign * in_places(session.certified, places)
-    prove reading == fit.denominator.value() * in_places(weighing.reading, places)
     keeps_value(weighing.reading, places, reading, best.scale)
   }
 }
@@ -197,10 +182,6 @@ proof fn target_is_reading(
     == in_places(written, places) - sign * in_places(session.certified, places)
   prove in_places(written, places) * account.scale == reading * shift by {
     keeps_value(written, places, reading, account.scale)
-  }
-
-  prove in_places(session.certified, places) * account.scale == certified * shift by {
-    keeps_value(session.certified, places, certified, account.scale)
   }
 }
 
@@ -243,7 +224,6 @@ proof fn fit_is_best(fit: Fit, equations: Equations, session: Session, places: I
       errors,
     )
     prove inner(errors, errors) == shift * shift * inner(other.errors, other.errors) by {
-      inner_of_multiple(errors, shift, other.errors)
       inner_commutes(errors, other.errors)
       inner_of_multiple(other.errors, shift, other.errors)
     }
@@ -361,14 +341,10 @@ proof fn applies_to_readings(
   } by {
     target_is_reading(account, equations, session, places, at)
     prove item(own, at) == shift * (predicted(session, at, account.values) + account.errors[at])
-    prove item(reference_part, at)
-      == -shift * certified * sign_of(session.weighings[at].comparison, session.reference)
   }
 
   inner_of_sum(multiples, own, reference_part, account.scale, exact(equations.targets))
-  inner_of_multiple(multiples, shift, readings)
   inner_of_multiple(multiples, -shift * certified, signs)
-  inner_commutes(multiples, signs)
 }
 
 spec fn is_handed_on(

@@ -34,10 +34,6 @@ spec fn is_below(a: Fraction, b: Fraction) -> Bool {
 // Whatever outranks `a` also outranks all that `a` does.
 pub proof fn outranking_carries_on(better: Outlook, a: Outlook, worse: Outlook) {
   claim if outranks(better, a) and outranks(a, worse) { outranks(better, worse) }
-
-  prove better.total_variance.denominator.value() > 0
-    and a.total_variance.denominator.value() > 0
-    and worse.total_variance.denominator.value() > 0
 }
 
 pub fn Outlook.is_better_than(self, other: Outlook) -> Bool {

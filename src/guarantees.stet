@@ -28,6 +28,8 @@ pub proof fn nothing_fits_better(
 
   // The residuals are at right angles to every prediction, so only the targets count in these.
   prove inner(residuals, errors) == scale * inner(residuals, targets)
+
+  // This is the same, for the fit's own values.
   prove inner(residuals, residuals) == denominator * inner(residuals, targets)
   squares_bound_product(residuals, errors, scale, denominator)
 }

@@ -124,7 +124,6 @@ fn parse_side(words: [Str], weights: [Weight], edit used: Set<Size>) -> List<Siz
     }
 
     invariant every at in old used { used.has(at) }
-    invariant side.is_empty() or is_side(side, weights)
 
     [name] = term else fail Problem.bad_comparison
     at = weights.find_where(weight => weight.name == name) else fail Problem.not_declared(name)

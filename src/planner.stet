@@ -85,7 +85,6 @@ pub fn advise(session: Session, fit: Fit, reach: Reach) -> Advice {
 
     var search = Search(session.weights, pieces)
     loop {
-      invariant search.weights == session.weights and search.pieces == pieces
       invariant every other: Comparison {
         if is_candidate(other, session.weights)
             and pieces_in(other) <= pieces

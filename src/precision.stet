@@ -22,7 +22,6 @@ pub proof fn blind_spots_are_independent(fit: Fit, equations: Equations, multipl
   prove every at in 0..multiples.size { multiples[at] == 0 } by {
     moves = column_of(exact_rows(fit.blind_spots), fit.anchors[at])
     inner_of_one(multiples, moves, at, fit.denominator.value())
-    inner_commutes(multiples, moves)
     prove blind_change(fit, multiples)[fit.anchors[at]] == 0
   }
 }
@@ -54,7 +53,6 @@ pub proof fn covariance_is_of_formulas(fit: Fit, equations: Equations, a: Size, 
   }
 
   if fit.formulas[a] is some(for_a) {
-    prove inverts(fit.covariance[b], b, fit, equations)
     picks_out(equations.rows, exact(for_a), exact(fit.covariance[b]), a, fit.denominator.value())
   }
 }
@@ -109,7 +107,6 @@ proof fn recovers(fit: Fit, equations: Equations, factors: [Int], values: [Int])
     transposes(covariance, factors, moments)
     inner_commutes(moments, predictions(covariance, factors))
     transposes(rows, seen, predictions(covariance, factors))
-    inner_commutes(seen, formula)
   }
 }
 

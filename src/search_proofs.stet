@@ -57,6 +57,7 @@ proof fn heaviest_bound(weights: [Weight], left: [Size], right: [Size], from: In
   decreases weights.size - from
 
   if from == weights.size {
+    // No weights remain, so both sides are empty.
     prove left.first() is none and right.first() is none
   } else if left.first() is some(first) and first == from {
     heaviest_bound(weights, left[1..], right, from + 1)
@@ -64,7 +65,6 @@ proof fn heaviest_bound(weights: [Weight], left: [Size], right: [Size], from: In
     heaviest_bound(weights, left, right[1..], from + 1)
   } else {
     heaviest_bound(weights, left, right, from + 1)
-    prove total_before(weights, end + 1) == total_before(weights, end) + weights[end].nominal
   }
 }
 
@@ -74,8 +74,6 @@ pub proof fn fits_in_box(comparison: Comparison, weights: [Weight]) {
 
   heaviest_bound(weights, comparison.left, comparison.right, 0)
 }
-
-proof fn mass_is_not_negative(side: [Size], weights: [Weight]) { claim mass_on(side, weights) >= 0 }
 
 // On the way to any fair comparison, the weights that remain can make up the difference.
 proof fn stays_in_reach(
@@ -95,11 +93,6 @@ proof fn stays_in_reach(
 
   (more_left, more_right) = (wanted.left[left.size..], wanted.right[right.size..])
   heaviest_bound(weights, more_left, more_right, next)
-  mass_is_not_negative(more_left, weights)
-  mass_is_not_negative(more_right, weights)
-  prove wanted.left == left + more_left and wanted.right == right + more_right
-  prove mass_on(wanted.left, weights) == mass_on(left, weights) + mass_on(more_left, weights)
-  prove mass_on(wanted.right, weights) == mass_on(right, weights) + mass_on(more_right, weights)
 }
 
 proof fn placing_loses_nothing(
@@ -117,6 +110,4 @@ proof fn placing_loses_nothing(
   spec new_right = if is_left { right } else { right + [next] }
   claim is_pending(wanted, new_left, new_right, next + 1, true)
     or (wanted.left == new_left and wanted.right == new_right)
-
-  prove new_left[..left.size] == left and new_right[..right.size] == right
 }
