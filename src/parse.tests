@@ -27,6 +27,8 @@ test "the unit is milligrams unless it's given, and the reference needn't be hea
 test "refuses a comparison that couldn't have been made" {
   expect complaint(box + "R vs A = 1")
     == "line 4: the nominal totals differ: 1g on the left, 500mg on the right"
+  expect complaint(box + "A vs R = 1")
+    == "line 4: the nominal totals differ: 500mg on the left, 1g on the right"
   expect complaint(box + "A vs A = 1") == "line 4: `A` is in this comparison twice"
   expect complaint(box + "R vs A + A = 1") == "line 4: `A` is in this comparison twice"
   expect complaint(box + "A vs b = 1") == "line 4: there's no weight named `b`"
