@@ -18,6 +18,10 @@
 6. A suggested comparison has equal nominal totals, and never puts one weight on both sides.
 7. No other comparison would improve precision more than the suggested one, unless the report says
    which ones it didn't try.
+8. A comparison in the input is refused unless it has equal nominal totals and no weight twice.
+9. A standard error is that of its formula, with one reading's scatter taken from the leftover
+   errors.
+10. Each reason for "undetermined" names one whole group that can't be separated, and no more.
 
 ## Other rules
 - There's exactly one reference. Declarations may stand anywhere among the comparisons.

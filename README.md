@@ -67,19 +67,47 @@ most N weights, and tries all of those however long it takes.
 
 ## How far to trust it
 
+The proofs start from the session once it's been read, and stop before the report is printed. They
+cover the runs that finish, and take the big-number library's arithmetic as right.
+
 **Proved, for every session:**
+- Every comparison that's accepted has weights on both sides, equal nominal totals, and no weight
+  twice. So does every suggestion.
 - The calibration gives the reference exactly its certified correction.
-- A suggested comparison has weights on both sides, equal nominal totals, and no weight twice.
+- The equations that are solved are the session's comparisons, with one more step of drift in each.
+- The search misses no comparison of the sizes that it says it tried, and none of those has a better
+  forecast than the suggested one. If any exists, there's a suggestion. The forecasts themselves are
+  only tested.
+- Every pair is tried. With `--max-weights N`, so is everything up to N weights, and nothing larger
+  is suggested.
 
-**Checked on every run,** in exact arithmetic. The program stops with no report if the solver's
-answer fails the check. It's proved that an answer that passes has these properties, for the
-equations that the solver was given:
-- No other values leave a smaller sum of squared errors.
-- Each formula gives its unknown's value, and neither drift nor another unknown gets into it.
-- An unknown is undetermined exactly when it could be changed without any equation noticing.
+**Checked on every run,** in exact arithmetic. The solver isn't proved, so the program checks its
+answer, and stops with no report if that fails. It's proved that a calibration that passes has these
+properties:
+- A weight is undetermined exactly when it could be changed, along with other weights or the drift,
+  without any reading showing it. The same goes for the drift.
+- The corrections, the drift and the leftover errors are those of a best fit. No other values, with
+  the reference at its certified value, leave a smaller sum of squared errors.
+- Each formula, applied to the readings, gives its value. That value is the true one plus the
+  formula applied to the noise, so neither steady drift nor another weight gets into it.
+- Each variance is that of its formula, for readings whose noise is equal and independent. One
+  reading's variance is the sum of the squared leftover errors, over the degrees of freedom.
+- The changes that no reading would show are listed in full, and none is made up of the others. The
+  degrees of freedom and the reasons for `undetermined` come from that list. The covariances that
+  the forecasts start from are right too.
 
-**Only tested,** by examples and against an independent slow model on generated boxes of up to five
-weights:
-- Reading the input, and turning comparisons, drift and the reference into those equations.
-- Turning the answer into the report: its numbers, formulas, standard errors and rounding.
-- That a suggestion is found when there is one, and that none is better.
+**Only tested:**
+- That the text is read as the right weights and numbers, and that valid input is accepted.
+- That the solver's answer always passes its check.
+- Each forecast of what a comparison would determine and the variance it would leave, and that a tie
+  goes to the fewest weights.
+- Sorting the undetermined weights into the groups that the reasons name.
+- The command's options and exit codes, and all the printing: rounding, formulas, leftover errors,
+  the suggestion, and the square roots that give the standard errors.
+
+The tests use examples, and compare the printed report with an independent slow model on generated
+sessions. Those have up to five weights of any mix of 1, 2 and 3, or eight across two decades, with
+every unit and a mix of 0 to 20 decimal places. Larger boxes are only run as a few fixed examples.
+
+`stet prove --list-claims` prints the claims. src/balance.stet defines the terms that they use for
+readings and drift, so it's the place to check that they mean what you do.
