@@ -74,3 +74,21 @@ test "with no work to spare, it still tries every pair" {
   expect advice.best?.comparison.text(session.weights) == "B vs A"
   expect advice.tried_up_to == 2
 }
+
+test "the advice never stalls while there's something new to measure" (long: Sample, work: Work) {
+  sample = Sample { ..long, steps: copy long.steps.first_items(8) }
+  var text = sample.text(), taken = sample.taken()
+  weights = sample.weights()
+  loop {
+    session = parse(text)
+    best = advise(session, calibrate(session).fit, :max_work(work)).best else break
+    chosen = signs_of(best.comparison, session)
+    expect sample.possible().has(chosen)
+    if model.rank(taken + [chosen], weights) == model.rank(taken, weights) { break }
+    text.add("{best.comparison.text(session.weights)} = 0\n")
+    taken.push(chosen)
+  }
+
+  rank = model.rank(taken, weights)
+  expect sample.possible().all(other => model.rank(taken + [other], weights) == rank)
+}
