@@ -22,6 +22,9 @@
 9. A standard error is that of its formula, with one reading's scatter taken from the leftover
    errors.
 10. Each reason for "undetermined" names one whole group that can't be separated, and no more.
+11. If any comparison would measure something new, the suggested one does, so following the advice
+    determines all that can be determined. Only `--max-weights`, or a box with many unrelated
+    nominal masses, can prevent that, and the report then says that it didn't try everything.
 
 ## Other rules
 - There's exactly one reference. Declarations may stand anywhere among the comparisons.

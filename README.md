@@ -62,8 +62,11 @@ again. You can start with no comparisons at all.
 
 For a 5-2-2-1 box from 1 mg to 1 kg, every possible comparison is tried, in about 4 seconds. Where
 there are too many, it stops after some seconds and says up to how many weights it tried them all.
-The best one may put most of the box on the balance, so `--max-weights N` asks for the best with at
-most N weights, and tries all of those however long it takes.
+If none of those measures anything new, it also looks for a larger one that does, such as the
+reference against twenty equal weights.
+
+The best comparison may put most of the box on the balance, so `--max-weights N` asks for the best
+with at most N weights, and tries all of those however long it takes.
 
 ## How far to trust it
 
@@ -101,6 +104,7 @@ properties:
 - That the solver's answer always passes its check.
 - Each forecast of what a comparison would determine and the variance it would leave, and that a tie
   goes to the fewest weights.
+- That a search that stops early still suggests something new to measure, if there is anything.
 - Sorting the undetermined weights into the groups that the reasons name.
 - The command's options and exit codes, and all the printing: rounding, formulas, leftover errors,
   the suggestion, and the square roots that give the standard errors.

@@ -72,11 +72,23 @@ pub fn Forecaster.new(session: Session, fit: Fit) -> Forecaster {
   Forecaster { session, fit, determined, undetermined, total_variance }
 }
 
-pub fn Forecaster.outlook(self, comparison: Comparison) -> Outlook {
-  row = equation_row(@session, comparison, @session.weighings.size)
+fn Forecaster.next_row(self, comparison: Comparison) -> List<Int> {
+  equation_row(@session, comparison, @session.weighings.size)
+}
 
-  // How far each blind spot would move this comparison's reading.
-  responses = @fit.blind_spots.map(spot => dot(row, spot))
+fn Forecaster.responses_to(self, row: [Int]) -> List<Integer> {
+  @fit.blind_spots.map(spot => dot(row, spot))
+}
+
+// How far each blind spot would move this comparison's reading. That alone decides whether it
+// measures something new, and which weights it determines.
+pub fn Forecaster.responses(self, comparison: Comparison) -> List<Integer> {
+  @responses_to(@next_row(comparison))
+}
+
+pub fn Forecaster.outlook(self, comparison: Comparison) -> Outlook {
+  row = @next_row(comparison)
+  responses = @responses_to(row)
   if responses.find_where(response => not response.is_zero()) is some(pivot) {
     @outlook_of_independent(row, responses, pivot)
   } else {

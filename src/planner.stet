@@ -1,10 +1,12 @@
 // Chooses the next comparison, by trying those with two weights, then those with three, and so on.
-// In a tie the earlier one stays, so a suggestion has no more weights than it needs.
+// In a tie the earlier one stays, so a suggestion has no more weights than it needs. If the work
+// runs out before any of them measures something new, it tries a shortlist of larger ones.
 import ./forecast { Forecaster, Outlook, outranking_carries_on, outranks }
 import ./fraction { Fraction }
 import ./least_squares { Fit }
 import ./search { Search, fits_in_box, is_candidate, pieces_in }
 import ./session { Comparison, Session, is_fair }
+import ./shortlist { shortlist }
 
 // How many weights are in a comparison, on both sides together.
 pub type Pieces = Int where it >= 2
@@ -42,6 +44,24 @@ fn Reach.allows(self, pieces: Size, work: Int) -> Bool {
 // There's a suggestion, and a comparison with this outlook is no better.
 spec fn is_covered(outlook: Outlook, best: Suggestion?) -> Bool {
   best is some(leader) and not outranks(outlook, leader.outlook)
+}
+
+// Makes this comparison the suggestion, if it's better than the best so far.
+fn consider(take comparison: Comparison, forecaster: Forecaster, edit best: Suggestion?) {
+  outlook = forecaster.outlook(comparison)
+  if best is some(leader) and not outlook.is_better_than(leader.outlook) { return }
+  prove every rival: Outlook {
+    if is_covered(rival, best) { not outranks(rival, outlook) }
+  } by {
+    if best is some(leader) { outranking_carries_on(rival, outlook, leader.outlook) }
+  }
+
+  best = Suggestion { comparison, outlook }
+}
+
+// Something is undetermined, and the suggestion would do nothing about it.
+fn is_stalled(best: Suggestion?, fit: Fit) -> Bool {
+  not fit.blind_spots.is_empty() and not (best?.outlook.is_independent else false)
 }
 
 pub fn advise(session: Session, fit: Fit, reach: Reach) -> Advice {
@@ -94,21 +114,19 @@ pub fn advise(session: Session, fit: Fit, reach: Reach) -> Advice {
       }
 
       if not reach.allows(pieces, work) {
+        if reach is :max_work(_) and is_stalled(best, fit) {
+          for comparison in shortlist(session.weights, draft => forecaster.responses(draft)) {
+            consider(comparison, forecaster, edit best)
+          }
+        }
+
         return Advice { best, tried_up_to: pieces - 1, total_variance }
       }
 
       match search.step() {
         :found(comparison) => {
           work += forecast_work(fit, pieces)
-          outlook = forecaster.outlook(comparison)
-          if best is some(leader) and not outlook.is_better_than(leader.outlook) { continue }
-          prove every rival: Outlook {
-            if is_covered(rival, best) { not outranks(rival, outlook) }
-          } by {
-            if best is some(leader) { outranking_carries_on(rival, outlook, leader.outlook) }
-          }
-
-          best = Suggestion { comparison, outlook }
+          consider(comparison, forecaster, edit best)
         }
         :searching => work += 1
         :finished => break

@@ -29,7 +29,7 @@ pub type Search {
   claim is_heaviest_first(@weights) and @totals_before.size == @weights.size + 1
   claim every end, total in @totals_before { total == total_before(@weights, end) }
 
-spec fn rises_below(side: [Size], end: Int) -> Bool {
+pub spec fn rises_below(side: [Size], end: Int) -> Bool {
   every i in 0..side.size {
     side[i] < end and (every j in 0..i { side[j] < side[i] })
   }
