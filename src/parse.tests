@@ -78,3 +78,8 @@ test "refuses a bad nominal mass" {
 test "no text makes it panic" (before: Text, after: Text) {
   _ = complaint(box + each("", "weight C ", "A vs B = ", "A vs ") + before + after)
 }
+
+test "a comment doesn't hide the readings after a lone carriage return" {
+  read = parse(box + "A vs B = 1 # first\rB vs A = 2\rA vs B = 3\n")
+  expect read.weighings.size == 3
+}
