@@ -1,3 +1,5 @@
+import ./samples { Sample }
+
 const box = "reference R 1g +0.010\nweight A 500mg\nweight B 0.5g\n"
 
 fn complaint(text: Str) -> Text {
@@ -82,4 +84,23 @@ test "no text makes it panic" (before: Text, after: Text) {
 test "a comment doesn't hide the readings after a lone carriage return" {
   read = parse(box + "A vs B = 1 # first\rB vs A = 2\rA vs B = 3\n")
   expect read.weighings.size == 3
+}
+
+// All that Unicode counts as a forced line break.
+const endings: List<Text> = ["\n", "\r\n", "\r", "\u{b}", "\u{c}", "\u{85}", "\u{2028}", "\u{2029}"]
+
+// How a line is finished: whether it has a comment, and which ending it has.
+type Ending = Int where 0 <= it < 8
+type Finishes = List<(Bool, Ending)> where it.size > 0
+
+test "comments and line endings change nothing that's read" (sample: Sample, finishes: Finishes) {
+  plain = sample.text()
+  var text = ""
+  for at, line in plain.lines() {
+    (has_comment, ending) = finishes[at % finishes.size]
+    text.add(line + (if has_comment { " # W0 vs W1 = 9" } else { "" }) + endings[ending])
+  }
+
+  expect parse(text) == parse(plain)
+  expect complaint(text + "?").starts_with("line {plain.lines().size + 1}: ")
 }
