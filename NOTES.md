@@ -28,6 +28,7 @@
 
 ## Other rules
 - There's exactly one reference. Declarations may stand anywhere among the comparisons.
+- A line, and any comment on it, ends at LF, CR LF, CR or any other Unicode line break.
 - Names are case-sensitive. A weight may appear only once in a comparison.
 - A nominal mass is a whole number of micrograms below 2^63, written with its unit and no space.
   `µg` is read as `ug`. Readings are plain decimals of any length, with no exponent or unit.

@@ -1,4 +1,5 @@
 // Reads a session from its text. README.md describes the format.
+import unicode
 import ./fraction { Written, power_of_ten }
 import ./session {
   Comparison, Micrograms, Session, Unit, Weighing, Weight, is_fair, is_side, mass_text,
@@ -152,9 +153,15 @@ fn parse_comparison(text: Str, weights: [Weight]) -> Comparison {
   Comparison { left, right }
 }
 
+// A comment has to end wherever an editor might show a new line, or it could hide a reading.
+fn is_line_break(char: Char) -> Bool {
+  char is '\n' | '\r' | '\u{b}' | '\u{c}' | '\u{85}' | '\u{2028}' | '\u{2029}'
+}
+
 pub fn parse(text: Str) -> Session {
   // Some editors begin a file with a byte-order mark.
-  lines = text.trim_prefix("\u{feff}").lines().map(line => line.cut('#').0)
+  plain = text.trim_prefix("\u{feff}").replace("\r\n", "\n")
+  lines = unicode.split_where(plain, char => is_line_break(char)).map(line => line.cut('#').0)
 
   // The declarations are read first, so that they can stand anywhere among the comparisons.
   var declarations = Declarations {}
