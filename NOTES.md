@@ -4,9 +4,18 @@
 - **Where does drift start?** The spec asks for one drift term and gives only the order of the
   comparisons. So they count as evenly spaced, and the balance as reading true at the first:
   comparison number i carries (i - 1) steps of drift. A balance that was already off zero at the
-  first comparison would need a second term, and isn't corrected for.
+  first comparison would need a second term, and isn't corrected for. It can go unseen: if A equals
+  the reference and the balance is 0.010 off zero, `A vs R` three times gives A = +0.010 with a
+  standard error of 0. With a second term, A would be undetermined until the sides were swapped.
+- **How should a spoiled reading be left out?** Removing its line moves every later comparison one
+  step earlier, so drift gets into the corrections. A line such as `skip` could keep its place.
 - **What does "most improve precision" measure?** Here it's the sum of the variances of the
   corrections, with every reading equally noisy. Determining a weight comes before that.
+  The balance's capacity and range aren't known, so a suggestion may mix 200 g with 1 mg, and
+  readings from a coarse balance count as much as those from a fine one.
+- **Is a good suggestion enough for a large box?** The search stops early for twenty equal weights,
+  or a 5-2-2-1 box of 27 or more. It says so, but a better comparison may exist, and trying them all
+  can take many minutes.
 
 ## Rules that must always hold
 1. The reference keeps exactly its certified value.

@@ -25,7 +25,8 @@ A correction is true mass minus nominal mass. A name is any word without `+`, `=
 `vs`.
 
 **Zero the balance for the first comparison, don't zero it again, and keep an even pace.** The second
-reading is taken to hold one step of drift, the third two steps, and so on.
+reading is taken to hold one step of drift, the third two steps, and so on. So if you delete a bad
+reading or comment it out, the later ones are given too little drift.
 
 ## The report
 
@@ -60,10 +61,10 @@ measures something new, then the smallest total variance of the corrections, the
 weights. Sides matter, because of drift. Take the reading, add the line with `= READING`, and run it
 again. You can start with no comparisons at all.
 
-For a 5-2-2-1 box from 1 mg to 1 kg, every possible comparison is tried, in about 4 seconds. Where
-there are too many, it stops after some seconds and says up to how many weights it tried them all.
-If none of those measures anything new, it also looks for a larger one that does, such as the
-reference against twenty equal weights.
+For a 5-2-2-1 box from 1 mg to 1 kg, of up to 26 weights with the reference, every possible
+comparison is tried, in about 4 seconds. Where there are too many, it stops after some seconds and
+says up to how many weights it tried them all. If none of those measures anything new, it also looks
+for a larger one that does, such as the reference against twenty equal weights.
 
 The best comparison may put most of the box on the balance, so `--max-weights N` asks for the best
 with at most N weights, and tries all of those however long it takes.
@@ -79,8 +80,8 @@ cover the runs that finish, and take the big-number library's arithmetic as righ
 - The calibration gives the reference exactly its certified correction.
 - The equations that are solved are the session's comparisons, with one more step of drift in each.
 - The search misses no comparison of the sizes that it says it tried, and none of those has a better
-  forecast than the suggested one. If any exists, there's a suggestion. The forecasts themselves are
-  only tested.
+  forecast than the suggested one. If there's any of those sizes, there's a suggestion. The
+  forecasts themselves are only tested.
 - Every pair is tried. With `--max-weights N`, so is everything up to N weights, and nothing larger
   is suggested.
 
@@ -104,7 +105,8 @@ properties:
 - That the solver's answer always passes its check.
 - Each forecast of what a comparison would determine and the variance it would leave, and that a tie
   goes to the fewest weights.
-- That a search that stops early still suggests something new to measure, if there is anything.
+- How far past pairs the search gets without `--max-weights`, and that one that stops early still
+  suggests something new to measure, if there is anything.
 - Sorting the undetermined weights into the groups that the reasons name.
 - The command's options and exit codes, and all the printing: rounding, formulas, leftover errors,
   the suggestion, and the square roots that give the standard errors.
