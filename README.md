@@ -25,8 +25,16 @@ A correction is true mass minus nominal mass. A name is any word without `+`, `=
 `vs`.
 
 **Zero the balance for the first comparison, don't zero it again, and keep an even pace.** The second
-reading is taken to hold one step of drift, the third two steps, and so on. So if you delete a bad
-reading or comment it out, the later ones are given too little drift.
+reading is taken to hold one step of drift, the third two steps, and so on.
+
+**If you spoil a reading or take a break, write `skip`.** Don't just delete a bad reading or comment
+it out, since the later ones would be given too little drift, and the corrections would be wrong.
+
+    skip # A vs R = 9.9      # in place of a spoiled reading: one step, with no reading
+    skip 5                   # a pause as long as 5 readings, from 1 to 1000000
+
+A skip before the first comparison counts too, for time that passed after you zeroed the balance. One
+at the end counts for the suggestion.
 
 ## The report
 

@@ -5,19 +5,19 @@ import ./fraction { Fraction, Written }
 import ./session { Session }
 import ./sums { inner, item }
 
-// A correction for each weight, and the balance's drift from one comparison to the next.
+// A correction for each weight, and the balance's drift from one step to the next.
 pub spec data Values { corrections: List<Int>, drift: Int }
 
 pub spec fn total_on(side: [Size], corrections: [Int]) -> Int {
   side.sum(at => item(corrections, at))
 }
 
-// What a balance with no noise would read at this position, counting from 0.
+// What a balance with no noise would read for the comparison at this position, counting from 0.
 pub spec fn predicted(session: Session, position: Int, values: Values) -> Int {
   weighing = session.weighings.get(position) else return 0
   total_on(weighing.comparison.left, values.corrections)
     - total_on(weighing.comparison.right, values.corrections)
-    + position * values.drift
+    + weighing.step * values.drift
 }
 
 // A change to the drift and the other weights, with the reference fixed, that no reading shows.

@@ -1,6 +1,6 @@
-// Turns a session into a correction for each weight. Comparison i, counting from 0, is modeled as
+// Turns a session into a correction for each weight. Each comparison is modeled as
 //
-//     reading = corrections on the left - corrections on the right + i * drift + error
+//     reading = corrections on the left - corrections on the right + step * drift + error
 //
 // Unknown j of the fit is the correction of weight j. The reference's correction is known, so it
 // moves over to the readings' side, and the drift takes its place among the unknowns.
@@ -32,7 +32,7 @@ pub type Finding = certified(Fraction) | estimated(Estimate) | undetermined
 pub data Calibration {
   // One for each of the session's weights.
   corrections: List<Finding>,
-  // From one comparison to the next.
+  // From one step to the next.
   drift: Finding,
   // Each reading, minus what the corrections and the drift predict for it.
   residuals: List<Fraction>,
@@ -45,16 +45,14 @@ fn sign_in(comparison: Comparison, weight: Size) -> Int {
   if comparison.left.has(weight) { 1 } else if comparison.right.has(weight) { -1 } else { 0 }
 }
 
-// Returns how much of each unknown is in the reading of a comparison that's taken at `position`.
-pub fn equation_row(session: Session, comparison: Comparison, position: Int) -> List<Int> {
-  claim if is_fair(comparison, session.weights) {
-    is_row_for(result, session, comparison, position)
-  }
+// Returns how much of each unknown is in the reading of a comparison that's taken at `step`.
+pub fn equation_row(session: Session, comparison: Comparison, step: Int) -> List<Int> {
+  claim if is_fair(comparison, session.weights) { is_row_for(result, session, comparison, step) }
 
   var row = List.filled(session.weights.size, 0)
   for weight in comparison.left { row[weight] = 1 }
   for weight in comparison.right { row[weight] = -1 }
-  row[session.reference] = position
+  row[session.reference] = step
   row
 }
 
@@ -77,12 +75,12 @@ fn equations_of(session: Session, places: Size) -> Equations {
   for position, weighing in session.weighings {
     invariant rows.size == position and targets.size == position
     invariant every at in 0..position {
-      is_row_for(rows[at], session, session.weighings[at].comparison, at)
+      is_row_for(rows[at], session, session.weighings[at].comparison, session.weighings[at].step)
         and targets[at].value() == target_for(session.weighings[at], session, places)
     }
 
     reference_part = certified.mul_int(sign_in(weighing.comparison, session.reference))
-    rows.push(equation_row(session, weighing.comparison, position))
+    rows.push(equation_row(session, weighing.comparison, weighing.step))
     targets.push(weighing.reading.scaled_to(places).sub(reference_part))
   }
 

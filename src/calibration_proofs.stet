@@ -5,10 +5,10 @@ spec fn sign_of(comparison: Comparison, weight: Int) -> Int {
   Int(comparison.left.any(at => at == weight)) - Int(comparison.right.any(at => at == weight))
 }
 
-spec fn is_row_for(row: [Int], session: Session, comparison: Comparison, position: Int) -> Bool {
+spec fn is_row_for(row: [Int], session: Session, comparison: Comparison, step: Int) -> Bool {
   row.size == session.weights.size
     and (every at in 0..row.size {
-      row[at] == if at == session.reference { position } else { sign_of(comparison, at) }
+      row[at] == if at == session.reference { step } else { sign_of(comparison, at) }
     })
 }
 
@@ -23,7 +23,7 @@ spec fn states(equations: Equations, session: Session, places: Int) -> Bool {
     and equations.unknowns == session.weights.size
     and equations.rows.size == session.weighings.size
     and (every at, weighing in session.weighings {
-      is_row_for(equations.rows[at], session, weighing.comparison, at)
+      is_row_for(equations.rows[at], session, weighing.comparison, weighing.step)
         and equations.targets[at].value() == target_for(weighing, session, places)
     })
 }
@@ -61,7 +61,7 @@ proof fn row_predicts(row: [Int], session: Session, position: Int, values: Value
 
   spec comparison = session.weighings[position].comparison
 
-  require is_row_for(row, session, comparison, position)
+  require is_row_for(row, session, comparison, session.weighings[position].step)
 
   claim predicted(session, position, values)
     == inner(row, unknowns_of(values, session))

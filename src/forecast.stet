@@ -73,7 +73,7 @@ pub fn Forecaster.new(session: Session, fit: Fit) -> Forecaster {
 }
 
 fn Forecaster.next_row(self, comparison: Comparison) -> List<Int> {
-  equation_row(@session, comparison, @session.weighings.size)
+  equation_row(@session, comparison, @session.next_step)
 }
 
 fn Forecaster.responses_to(self, row: [Int]) -> List<Integer> {

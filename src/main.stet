@@ -14,6 +14,8 @@ import ./report { report }
 //     weight A 50g
 //     weight B 50g
 //     R vs A + B = -0.031        # left minus right, in the order taken
+//     skip                       # a spoiled reading, which still takes a step of drift
+//     skip 5                     # a pause of 5 steps
 data Options {
   file: cli.FileOrDash?,
   max_weights: Pieces?,  // suggest the best comparison of at most N weights, however long it takes

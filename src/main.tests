@@ -131,3 +131,92 @@ test "a missing file or a wrong option exits with 2" with scenarios {
     expect run_command("--nope").exit_code == 2
   })
 }
+
+fn expect_report(input: Str, stdout: Str) {
+  with_tool(() => {
+    expect run_command("", input: input) == CommandResult { stdout }
+  })
+}
+
+test "a skip keeps a spoiled reading's step of drift" with scenarios {
+  input = """
+    reference R 1g 0
+    weight A 1g
+    A vs R = 2.0
+    R vs A = -1.9
+    skip # A vs R = 9.9, door opened
+    A vs R = 2.3
+    A vs R = 2.4
+    """
+
+  expect_report(input, """
+    Corrections, in mg
+      Weight          Nominal  Correction  Std. error  Exact
+      R                    1g       0.000   certified  0
+      A                    1g      +2.000       0.000  2
+      balance drift  per step      +0.100       0.000  1/10
+
+    Formulas (y1, y2, ... are the readings, and ref is the certified correction)
+      R = ref
+      A = (13*y1 - 16*y2 + 4*y3 + y4 + 34*ref) / 34
+      balance drift = (-3*y1 + 5*y2 + 3*y3 + 5*y4) / 34
+
+    Leftover errors (reading minus fit), in mg
+          Comparison  Reading  Leftover  Exact
+      y1  A vs R         +2.0     0.000  0
+      y2  R vs A         -1.9     0.000  0
+      y3  A vs R         +2.3     0.000  0
+      y4  A vs R         +2.4     0.000  0
+      One reading's standard deviation is 0.000 (2 degrees of freedom).
+
+    Next comparison
+      R vs A
+      It would cut the corrections' total variance from 0.3824 to 0.2008 times one reading's.
+
+    """)
+}
+
+test "skips count at the start and at the end, and a weight may be named skip" with scenarios {
+  input = """
+    reference R 1g +0.5
+    weight skip 1g
+    skip
+    skip vs R = 1.6
+    skip 2
+    skip
+    R vs skip = -1.0
+    skip 20
+    """
+
+  expect_report(input, """
+    Corrections, in mg
+      Weight          Nominal  Correction  Std. error  Exact
+      R                    1g      +0.500   certified  1/2
+      skip                 1g      +2.000     unknown  2
+      balance drift  per step      +0.100     unknown  1/10
+
+    Formulas (y1, y2, ... are the readings, and ref is the certified correction)
+      R = ref
+      skip = (5*y1 - y2 + 6*ref) / 6
+      balance drift = (y1 + y2) / 6
+
+    Leftover errors (reading minus fit), in mg
+          Comparison  Reading  Leftover  Exact
+      y1  skip vs R      +1.6     0.000  0
+      y2  R vs skip      -1.0     0.000  0
+      No comparison is to spare, so these are zero however noisy the balance is.
+
+    Next comparison
+      skip vs R
+      It would cut the corrections' total variance from 0.7222 to 0.4328 times one reading's.
+
+    """)
+}
+
+test "a wrong skip exits with 1, and names its line" with scenarios {
+  with_tool(() => {
+    stderr = "calibrate: line 4: expected `skip`, or `skip N` with N in digits from 1 to 1000000\n"
+    expect run_command("", input: "reference R 1g 0\nweight A 1g\nA vs R = 1\nskip 0\n")
+      == CommandResult { exit_code: 1, stderr }
+  })
+}

@@ -2,8 +2,7 @@
 import unicode
 import ./fraction { Written, power_of_ten }
 import ./session {
-  Comparison, Micrograms, Session, Unit, Weighing, Weight, is_fair, is_side, mass_text,
-  nominal_total,
+  Comparison, Micrograms, Pause, Session, Unit, Weight, is_fair, is_side, mass_text, nominal_total,
 }
 
 pub type Problem =
@@ -11,6 +10,7 @@ pub type Problem =
   | bad_unit_line
   | bad_reference_line
   | bad_weight_line
+  | bad_skip_line
   | bad_comparison
   | bad_name(Text)
   | bad_nominal(Text)
@@ -33,11 +33,13 @@ pub fn Mistake.message(self) -> Text {
 
 fn Problem.message(self) -> Text {
   match self {
-    :unknown_line => "expected unit, reference, weight, or a comparison such as `A vs B + C = 0.03`"
+    :unknown_line =>
+      "expected unit, reference, weight, skip, or a comparison such as `A vs B + C = 0.03`"
     :bad_unit_line => "expected `unit` and one of kg, g, mg and ug"
     :bad_reference_line =>
       "expected `reference NAME NOMINAL CORRECTION`, as in `reference R 1kg +0.2`"
     :bad_weight_line => "expected `weight NAME NOMINAL`, as in `weight A 500g`"
+    :bad_skip_line => "expected `skip`, or `skip N` with N in digits from 1 to 1000000"
     :bad_comparison => "expected a comparison such as `A vs B + C = 0.03`"
     :bad_name(name) => "`{name}` can't be a name, which is any printable word but `vs`, with no +"
     :bad_nominal(text) => "`{text}` isn't a nominal mass, such as 1kg, 0.5g, 20mg or 500ug"
@@ -75,11 +77,22 @@ fn in_micrograms(amount: Written, unit: Unit) -> Micrograms? {
   Micrograms.of(try division.quotient.to_int())
 }
 
+// Reads the words after `skip`.
+fn parse_pause(words: [Str]) -> Pause? {
+  match words {
+    [] => 1
+    [digits] => Pause.of(try digits.parse_digits(10))
+    else => none
+  }
+}
+
 // What the lines other than comparisons have said so far.
 type Declarations {
   unit: Unit? = none,
   reference: (Text, Written)? = none,
   nominals: Map<Text, Micrograms> = Map(),
+  // By the position of the line, since it matters which comparisons a skip comes between.
+  skips: Map<Int, Pause> = Map(),
 }
 
 fn Declarations.add_weight(edit self, name: Str, nominal: Str) {
@@ -91,8 +104,9 @@ fn Declarations.add_weight(edit self, name: Str, nominal: Str) {
   @nominals[name] = parse_nominal(nominal)
 }
 
-fn Declarations.add_line(edit self, line: Str) {
-  match line.words().list() {
+fn Declarations.add_line(edit self, at: Int, line: Str) {
+  words = line.words().list()
+  match words {
     [] => {}
     ["unit", unit] => {
       if @unit is not none { fail Problem.second_unit }
@@ -104,6 +118,7 @@ fn Declarations.add_line(edit self, line: Str) {
       @reference = (name, parse_number(correction))
     }
     ["weight", name, nominal] => @add_weight(name, nominal)
+    ["skip", ..] => @skips[at] = parse_pause(words[1..]) else fail Problem.bad_skip_line
     ["unit", ..] => fail Problem.bad_unit_line
     ["reference", ..] => fail Problem.bad_reference_line
     ["weight", ..] => fail Problem.bad_weight_line
@@ -167,7 +182,7 @@ pub fn parse(text: Str) -> Session {
   var declarations = Declarations {}
   for at, line in lines {
     if line.has('=') { continue }
-    declarations.add_line(line) catch problem { fail Mistake { line: at + 1, problem } }
+    declarations.add_line(at, line) catch problem { fail Mistake { line: at + 1, problem } }
   }
 
   (reference_name, certified) = declarations.reference
@@ -180,15 +195,14 @@ pub fn parse(text: Str) -> Session {
 
   var session = Session(declarations.unit else :mg, weights, reference, certified)
   for at, line in lines {
+    if declarations.skips.get(at) is some(steps) { session.skip(steps) }
     (sides, some(reading)) = line.cut('=') else continue
-    weighing = (Weighing {
-      comparison: parse_comparison(sides, session.weights),
-      reading: parse_number(reading.trim()),
-    }) catch problem {
+    session.add(
+      parse_comparison(sides, session.weights),
+      parse_number(reading.trim()),
+    ) catch problem {
       fail Mistake { line: at + 1, problem }
     }
-
-    session.add(weighing)
   }
 
   session

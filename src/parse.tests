@@ -78,7 +78,7 @@ test "refuses a bad nominal mass" {
 }
 
 test "no text makes it panic" (before: Text, after: Text) {
-  _ = complaint(box + each("", "weight C ", "A vs B = ", "A vs ") + before + after)
+  _ = complaint(box + each("", "weight C ", "A vs B = ", "A vs ", "skip ") + before + after)
 }
 
 test "a comment doesn't hide the readings after a lone carriage return" {
@@ -103,4 +103,18 @@ test "comments and line endings change nothing that's read" (sample: Sample, fin
 
   expect parse(text) == parse(plain)
   expect complaint(text + "?").starts_with("line {plain.lines().size + 1}: ")
+}
+
+test "a comparison carries the steps of all the comparisons and skips above it" {
+  read =
+    parse("skip\n" + box + "A vs B = 1\nskip 007\n skip\t# A vs B = 9\nB vs A = 2\nskip 1000000")
+  expect read.weighings.map(weighing => weighing.step) == [1, 10]
+  expect read.next_step == 1_000_011
+  expect parse(box + "skip " + "0".repeat(40) + "1").next_step == 1
+}
+
+test "refuses anything after skip but digits from 1 to 1000000" {
+  rest = each("0", "1000001", "18446744073709551617", "+1", "-1", "1.0", "1_0", "1e3", "1 2", "A")
+  expect parse(box + "skip {rest}") fails Mistake { line: some(4), problem: :bad_skip_line }
+  expect complaint(box + each("skip = 1", "skip A vs B = 1", "skip1")).starts_with("line 4: ")
 }

@@ -15,8 +15,11 @@ pub table Unit | exponent: Size {
 // Which weights are on each side, by their positions in the session's `weights`.
 pub data Comparison { left: List<Size>, right: List<Size> }
 
-// The reading is the left side's mass minus the right side's.
-pub data Weighing { comparison: Comparison, reading: Written }
+// The reading is the left side's mass minus the right side's, and holds `step` steps of drift.
+pub data Weighing { comparison: Comparison, reading: Written, step: Size }
+
+// How many steps one skip can take up.
+pub type Pause = Int where 1 <= it <= 1_000_000
 
 pub type Session {
   // Of the readings and all corrections.
@@ -28,6 +31,8 @@ pub type Session {
   pub readonly certified: Written,
   // In the order they were taken.
   pub readonly weighings: List<Weighing>,
+  // How many steps all the comparisons and skips take up.
+  pub readonly next_step: Size,
 } where reference < weights.size
   claim is_heaviest_first(@weights)
   // Every comparison has equal nominal totals, and uses no weight twice.
@@ -42,14 +47,26 @@ pub fn Session.new(
 ) -> Session {
   require reference < weights.size
   proved require is_heaviest_first(weights)
+  claim result.weighings.is_empty() and result.next_step == 0
 
-  Session { unit, weights, reference, certified, weighings: [] }
+  Session { unit, weights, reference, certified, weighings: [], next_step: 0 }
 }
 
-pub fn Session.add(edit self, take weighing: Weighing) {
-  proved require is_fair(weighing.comparison, @weights)
+// A comparison carries all the steps before it, and takes up one more.
+pub fn Session.add(edit self, take comparison: Comparison, take reading: Written) {
+  proved require is_fair(comparison, @weights)
+  claim @weighings == old @weighings + [Weighing { comparison, reading, step: old @next_step }]
+  claim @next_step == old @next_step + 1
 
-  @weighings.push(weighing)
+  @weighings.push(Weighing { comparison, reading, step: @next_step })
+  @next_step += 1
+}
+
+// A skip takes up its steps, and has no reading.
+pub fn Session.skip(edit self, steps: Pause) {
+  claim @weighings == old @weighings and @next_step == old @next_step + steps
+
+  @next_step += steps
 }
 
 pub spec fn is_heaviest_first(weights: [Weight]) -> Bool {
