@@ -57,16 +57,15 @@ test "matches the model" (sample: Sample) {
   for column, finding in in_model_order(sample, sample.text()) {
     expect finding.show() == (model.estimate(sample, column)?.exact_text() else "undetermined")
     if finding is :estimated(estimate) {
-      expect model.variance(sample.taken(), sample.weights(), column)?.compare(estimate.variance)
-        == 0
+      expect model.variance(sample.design(), column)?.compare(estimate.variance) == 0
     }
   }
 }
 
 test "adding steady drift to the readings changes no correction" (sample: Sample, drift: Number) {
-  readings = sample.readings()
+  (readings, steps) = (sample.readings(), sample.design().drift_steps)
   drifting = List.filled_by(readings.size, at => {
-    decimal(readings[at].whole().add(drift.whole().mul_int(at)), most_places)
+    decimal(readings[at].whole().add(drift.whole().mul_int(steps[at])), most_places)
   })
 
   expect in_model_order(sample, sample.text_with(drifting))[1..].map(finding => finding.show())

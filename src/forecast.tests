@@ -1,6 +1,6 @@
 import ./calibration { calibrate }
 import ./model
-import ./samples { Sample }
+import ./samples { Sample, comparison_text }
 import ./parse { parse }
 
 // Returns the outlook for the last line, from the lines before it.
@@ -27,14 +27,15 @@ test "one comparison can determine two weights" {
 }
 
 test "each forecast is what solving again gives" (sample: Sample) {
-  (taken, weights) = (sample.taken(), sample.weights())
+  taken = sample.taken()
   for done in 0..min(taken.size, 8) {
-    shorter = Sample { ..sample, steps: copy sample.steps[..done + 1] }
-    outlook = outlook_of_last(shorter.text())
-    (before, after) = (taken[..done], taken[..done + 1])
-    (count, total_variance) = model.precision(after, weights)
-    expect outlook.newly_determined.size == count - model.precision(before, weights).0
-    expect outlook.is_independent == (model.rank(after, weights) > model.rank(before, weights))
+    shorter = Sample { ..sample, steps: copy sample.steps[..done] }
+    outlook = outlook_of_last(shorter.text() + "{comparison_text(taken[done])} = 0")
+    before = shorter.design()
+    after = before.then(taken[done])
+    (count, total_variance) = model.precision(after)
+    expect outlook.newly_determined.size == count - model.precision(before).0
+    expect outlook.is_independent == (model.rank(after) > model.rank(before))
     expect outlook.total_variance.compare(total_variance) == 0
   }
 }

@@ -2,7 +2,7 @@
 // else out of one weight's column. What's left says all that the readings know about that weight.
 import big { Integer }
 import ./fraction { Fraction }
-import ./samples { Sample, most_places, ten_to }
+import ./samples { Design, Sample, most_places, ten_to }
 
 fn inner(a: [Integer], b: [Integer]) -> Integer {
   var total = Integer.from_int(0)
@@ -36,29 +36,30 @@ fn orthogonal_basis(columns: [List<Integer>]) -> List<List<Integer>> {
 }
 
 // Column 0 is the drift's, and the others are the weights'.
-fn columns_of(taken: [List<Int>], weights: Size) -> List<List<Integer>> {
-  List.filled_by(weights, column => {
-    List.filled_by(
-      taken.size,
-      at => Integer.from_int(if column == 0 { at } else { taken[at][column] }),
-    )
+fn columns_of(design: Design) -> List<List<Integer>> {
+  List.filled_by(design.weights, column => {
+    factors = if column == 0 {
+      design.drift_steps
+    } else {
+      design.taken.map(signs => signs[column])
+    }
+
+    factors.map(factor => Integer.from_int(factor))
   })
 }
 
-pub fn rank(taken: [List<Int>], weights: Size) -> Int {
-  orthogonal_basis(columns_of(taken, weights)).size
-}
+pub fn rank(design: Design) -> Int { orthogonal_basis(columns_of(design)).size }
 
 // Returns the multiple of each reading that's in a column's estimate, if there is an estimate.
-fn shares(taken: [List<Int>], weights: Size, column: Size) -> (List<Integer>, Integer)? {
-  var others = columns_of(taken, weights)
+fn shares(design: Design, column: Size) -> (List<Integer>, Integer)? {
+  var others = columns_of(design)
   own = others.remove(column)
   rest = project_out(own, orthogonal_basis(others))
   if inner(rest, own).is_zero() { none } else { (copy rest, inner(rest, own)) }
 }
 
-pub fn variance(taken: [List<Int>], weights: Size, column: Size) -> Fraction? {
-  (rest, denominator) = try shares(taken, weights, column)
+pub fn variance(design: Design, column: Size) -> Fraction? {
+  (rest, denominator) = try shares(design, column)
   Fraction { numerator: inner(rest, rest), denominator: denominator.mul(denominator) }
 }
 
@@ -69,7 +70,7 @@ fn targets_of(sample: Sample) -> List<Integer> {
 }
 
 pub fn estimate(sample: Sample, column: Size) -> Fraction? {
-  (rest, denominator) = try shares(sample.taken(), sample.weights(), column)
+  (rest, denominator) = try shares(sample.design(), column)
   Fraction {
     numerator: inner(rest, targets_of(sample)),
     denominator: denominator.mul(ten_to(most_places)),
@@ -79,15 +80,13 @@ pub fn estimate(sample: Sample, column: Size) -> Fraction? {
 // The leftover errors are the part of the readings that's at right angles to every column.
 pub fn residuals(sample: Sample) -> List<Fraction> {
   targets = targets_of(sample)
-  rest = project_out(targets, orthogonal_basis(columns_of(sample.taken(), sample.weights())))
+  rest = project_out(targets, orthogonal_basis(columns_of(sample.design())))
   (length, overlap) = (inner(rest, rest), inner(rest, targets))
   denominator = if length.is_zero() { ten_to(0) } else { length.mul(ten_to(most_places)) }
   rest.map(entry => Fraction { numerator: entry.mul(overlap), denominator })
 }
 
-pub fn degrees_of_freedom(sample: Sample) -> Int {
-  sample.taken().size - rank(sample.taken(), sample.weights())
-}
+pub fn degrees_of_freedom(sample: Sample) -> Int { sample.taken().size - rank(sample.design()) }
 
 pub fn reading_variance(sample: Sample) -> Fraction? {
   freedom = degrees_of_freedom(sample)
@@ -104,10 +103,11 @@ pub fn reading_variance(sample: Sample) -> Fraction? {
 
 // Returns the undetermined columns, in the smallest groups that don't affect each other. Two are
 // linked if the part of a change to one that no comparison notices moves the other.
-pub fn confounded_groups(taken: [List<Int>], weights: Size) -> List<List<Int>> {
-  columns = columns_of(taken, weights)
-  noticed = orthogonal_basis(List.filled_by(taken.size, at => columns.map(column => column[at])))
-  all = List.filled_by(weights, column => column)
+pub fn confounded_groups(design: Design) -> List<List<Int>> {
+  columns = columns_of(design)
+  noticed =
+    orthogonal_basis(List.filled_by(design.taken.size, at => columns.map(column => column[at])))
+  all = List.filled_by(columns.size, column => column)
   unnoticed = all.map(column => {
     project_out(all.map(other => Integer.from_int(Int(other == column))), noticed)
   })
@@ -115,7 +115,7 @@ pub fn confounded_groups(taken: [List<Int>], weights: Size) -> List<List<Int>> {
   var groups = List<List<Int>>()
   for column in all {
     var group: List<Int> = [column]
-    for _ in 0..weights {
+    for _ in all {
       group = all.filter(other => group.any(member => not unnoticed[member][other].is_zero()))
     }
 
@@ -126,10 +126,10 @@ pub fn confounded_groups(taken: [List<Int>], weights: Size) -> List<List<Int>> {
 }
 
 // Returns how many weights these comparisons determine, and the sum of their variances.
-pub fn precision(taken: [List<Int>], weights: Size) -> (Int, Fraction) {
+pub fn precision(design: Design) -> (Int, Fraction) {
   var count = 0, numerator = Integer.from_int(0), denominator = Integer.from_int(1)
-  for column in 1..weights {
-    each_variance = variance(taken, weights, column) else continue
+  for column in 1..design.weights {
+    each_variance = variance(design, column) else continue
     count += 1
     numerator =
       numerator.mul(each_variance.denominator).add(each_variance.numerator.mul(denominator))

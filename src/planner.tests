@@ -31,7 +31,7 @@ fn weights_in(signs: [Int]) -> Int { signs.count(sign => sign != 0) }
 
 test "no possible comparison beats the suggested one" (long: Sample) {
   sample = Sample { ..long, steps: copy long.steps.first_items(8) }
-  (taken, weights) = (sample.taken(), sample.weights())
+  design = sample.design()
   session = parse(sample.text())
   best = advice_for(session).best else {
     expect sample.possible().is_empty()
@@ -41,11 +41,11 @@ test "no possible comparison beats the suggested one" (long: Sample) {
   chosen = signs_of(best.comparison, session)
   expect sample.possible().has(chosen)
 
-  (count, variance) = model.precision(taken + [chosen], weights)
-  rank = model.rank(taken + [chosen], weights)
+  (count, variance) = model.precision(design.then(chosen))
+  rank = model.rank(design.then(chosen))
   for other in sample.possible() {
-    (other_count, other_variance) = model.precision(taken + [other], weights)
-    other_rank = model.rank(taken + [other], weights)
+    (other_count, other_variance) = model.precision(design.then(other))
+    other_rank = model.rank(design.then(other))
     expect (count, rank, other_variance.compare(variance), weights_in(other))
       >= (other_count, other_rank, 0, weights_in(chosen))
   }
@@ -77,18 +77,17 @@ test "with no work to spare, it still tries every pair" {
 
 test "the advice never stalls while there's something new to measure" (long: Sample, work: Work) {
   sample = Sample { ..long, steps: copy long.steps.first_items(8) }
-  var text = sample.text(), taken = sample.taken()
-  weights = sample.weights()
+  var text = sample.text(), design = sample.design()
   loop {
     session = parse(text)
     best = advise(session, calibrate(session).fit, :max_work(work)).best else break
     chosen = signs_of(best.comparison, session)
     expect sample.possible().has(chosen)
-    if model.rank(taken + [chosen], weights) == model.rank(taken, weights) { break }
+    if model.rank(design.then(chosen)) == model.rank(design) { break }
     text.add("{best.comparison.text(session.weights)} = 0\n")
-    taken.push(chosen)
+    design = design.then(chosen)
   }
 
-  rank = model.rank(taken, weights)
-  expect sample.possible().all(other => model.rank(taken + [other], weights) == rank)
+  rank = model.rank(design)
+  expect sample.possible().all(other => model.rank(design.then(other)) == rank)
 }

@@ -85,9 +85,9 @@ test "each printed standard error is the model's" (sample: Sample) {
   text = report_for(sample)
   expect cells_for("W0", sample, text)[1] == "certified"
 
-  (taken, scatter) = (sample.taken(), model.reading_variance(sample))
+  (design, scatter) = (sample.design(), model.reading_variance(sample))
   for column in 0..sample.weights() {
-    multiple = model.variance(taken, sample.weights(), column) else continue
+    multiple = model.variance(design, column) else continue
     error = cells_for(name_of(column), sample, text)[1]
     if scatter is some(of_one) {
       variance = Fraction {
@@ -154,7 +154,7 @@ test "the printed reasons for undetermined are the model's" (sample: Sample) {
     }
   }
 
-  expected = model.confounded_groups(taken, sample.weights())
+  expected = model.confounded_groups(sample.design())
   expect groups.sorted()
     == expected.map(group => group.map(column => name_of(column)).sorted()).sorted()
 }
@@ -199,22 +199,22 @@ test "the printed suggestion is balanced, and would do what the report says" (sa
     return
   }
 
-  (before, weights, benefit) = (sample.taken(), sample.weights(), lines[1])
+  (before, weights, benefit) = (sample.design(), sample.weights(), lines[1])
   chosen = signs_in(lines[0], weights) else panic("it names no weight twice")
   expect sample.possible().has(chosen) and lines.size == 2
 
-  after = before + [chosen]
+  after = before.then(chosen)
   gained = List.filled_by(weights, column => column).filter(column => {
     column > 0
-      and model.variance(before, weights, column) is none
-      and model.variance(after, weights, column) is not none
+      and model.variance(before, column) is none
+      and model.variance(after, column) is not none
   })
 
-  (now, then) = (model.precision(before, weights).1, model.precision(after, weights).1)
+  (now, then) = (model.precision(before).1, model.precision(after).1)
   if not gained.is_empty() {
     expect names_in(benefit.trim_prefix("It would determine "))
       == gained.map(column => name_of(column))
-  } else if model.rank(after, weights) > model.rank(before, weights) {
+  } else if model.rank(after) > model.rank(before) {
     expect benefit.starts_with("It would determine no new weight yet")
   } else if then.compare(now) == 0 {
     expect benefit.starts_with("It would only check the others")

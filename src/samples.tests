@@ -27,6 +27,15 @@ type Places = Int where 0 <= it <= most_places
 // A reading or a certified correction: `digits` divided by 10 to the power `places`.
 pub data Number { digits: i32, places: Places }
 
+// A small skip often lines the drift up with a weight, and a large one makes the numbers long.
+type Few = Int where 1 <= it <= 3
+type Many = Int where 1 <= it <= 1_000_000
+pub type Length = unstated | few(Few) | many(Many)
+
+// `place` picks a comparison for it to come before, or else the end.
+pub data Skip { place: Pick, length: Length }
+pub type Pace = even | skipping(List<Skip>)
+
 // Weight 0 is the reference, and each step picks one of the comparisons that the box allows.
 pub data Sample {
   box: Box,
@@ -34,6 +43,18 @@ pub data Sample {
   unit: Unit,
   certified: Number,
   steps: List<(Pick, Number)>,
+  pace: Pace,
+}
+
+// All that a session says apart from its numbers: what was compared, and when.
+pub data Design { weights: Size, taken: List<List<Int>>, drift_steps: List<Int>, next_step: Int }
+
+pub fn Design.then(self, signs: [Int]) -> Design {
+  var longer = copy self
+  longer.taken.push(copy signs)
+  longer.drift_steps.push(@next_step)
+  longer.next_step += 1
+  longer
 }
 
 pub fn ten_to(exponent: Size) -> Integer { Integer.from_int(10).pow(exponent) }
@@ -93,6 +114,42 @@ pub fn Sample.taken(self) -> List<List<Int>> {
 
 pub fn Sample.readings(self) -> List<Number> { List.filled_by(@taken().size, at => @steps[at].1) }
 
+fn Length.steps(self) -> Int {
+  match self {
+    :unstated => 1
+    :few(steps) => steps
+    :many(steps) => steps
+  }
+}
+
+// Returns the skips before each comparison, and then those at the end.
+fn Sample.gaps(self) -> List<List<Length>> {
+  var gaps = List.filled(@taken().size + 1, List<Length>())
+  if @pace is :skipping(skips) {
+    for skip in skips { gaps[skip.place % gaps.size].push(skip.length) }
+  }
+
+  gaps
+}
+
+pub fn Sample.design(self) -> Design {
+  (taken, gaps) = (@taken(), @gaps())
+  above = List.filled_by(gaps.size, at => {
+    at + gaps[..=at].sum(gap => gap.sum(length => length.steps()))
+  })
+
+  Design {
+    weights: @weights(),
+    drift_steps: above[..taken.size],
+    next_step: above[taken.size],
+    taken,
+  }
+}
+
+fn skips_text(gap: [Length]) -> Text {
+  gap.map(length => if length is :unstated { "skip\n" } else { "skip {length.steps()}\n" }).join("")
+}
+
 // Each weight's mass is written in a different unit from the one before.
 fn Sample.nominal_text(self, weight: Size) -> Text {
   micrograms = Integer.from_int(@masses()[weight] * @smallest.micrograms)
@@ -114,8 +171,13 @@ pub fn Sample.text_with(self, readings: [Text]) -> Text {
   var text = if @unit is :unstated { "" } else { "unit {@unit.name}\n" }
   text.add("reference W0 {@nominal_text(0)} {@certified.text()}\n")
   for at in 1..@weights() { text.add("weight W{at} {@nominal_text(at)}\n") }
-  for at, signs in @taken() { text.add("{comparison_text(signs)} = {readings[at]}\n") }
-  text
+
+  gaps = @gaps()
+  for at, signs in @taken() {
+    text.add(skips_text(gaps[at]) + "{comparison_text(signs)} = {readings[at]}\n")
+  }
+
+  text + skips_text(gaps[gaps.size - 1])
 }
 
 pub fn Sample.text(self) -> Text { @text_with(@readings().map(reading => reading.text())) }
