@@ -24,8 +24,8 @@ A side can be a group, as in `R vs A + B = 0.03`, and the two sides' nominal tot
 A correction is true mass minus nominal mass. A name is any word without `+`, `=` or `#`, other than
 `vs`.
 
-**Zero the balance for the first comparison, don't zero it again, and keep an even pace.** The second
-reading is taken to hold one step of drift, the third two steps, and so on.
+**Zero the balance at the start, don't zero it again, and keep an even pace.** The first reading is
+taken to hold no drift, the second one step of it, the third two steps, and so on.
 
 **If you spoil a reading or take a break, write `skip`.** Don't just delete a bad reading or comment
 it out, since the later ones would be given too little drift, and the corrections would be wrong.
@@ -35,6 +35,15 @@ it out, since the later ones would be given too little drift, and the correction
 
 A skip before the first comparison counts too, for time that passed after you zeroed the balance. One
 at the end counts for the suggestion.
+
+**If the balance may not have read zero at the start, write `zero unknown`,** once, anywhere.
+
+    zero unknown             # every reading also holds one unknown constant
+
+Without it, a balance that reads 0.010 high can put 0.010 into a correction, and the report looks
+fine. With it, the constant is solved for, and shown as `balance zero`. That takes one more
+comparison, and some with the sides swapped: `A vs R` alone, however often, leaves A undetermined.
+It doesn't allow for zeroing the balance again partway through.
 
 ## The report
 
@@ -60,9 +69,9 @@ at the end counts for the suggestion.
       R vs A
       It would cut the corrections' total variance from 0.3571 to 0.2692 times one reading's.
 
-A weight that can't be separated from others or from drift is shown as `undetermined`, with the
-reason. The standard errors come from the scatter of the readings alone, and leave out the
-uncertainty of the reference. Air buoyancy isn't corrected for.
+A weight that can't be separated from others, from drift or from an unknown zero is shown as
+`undetermined`, with the reason. The standard errors come from the scatter of the readings alone, and
+leave out the uncertainty of the reference. Air buoyancy isn't corrected for.
 
 The next comparison is the one that determines the most weights. After that it prefers one that
 measures something new, then the smallest total variance of the corrections, then the fewest

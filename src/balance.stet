@@ -5,8 +5,9 @@ import ./fraction { Fraction, Written }
 import ./session { Session }
 import ./sums { inner, item }
 
-// A correction for each weight, and the balance's drift from one step to the next.
-pub spec data Values { corrections: List<Int>, drift: Int }
+// A correction for each weight, the balance's drift from one step to the next, and what the empty
+// balance would read at step 0. That last one only counts if the session says that it's unknown.
+pub spec data Values { corrections: List<Int>, drift: Int, zero: Int }
 
 pub spec fn total_on(side: [Size], corrections: [Int]) -> Int {
   side.sum(at => item(corrections, at))
@@ -18,24 +19,35 @@ pub spec fn predicted(session: Session, position: Int, values: Values) -> Int {
   total_on(weighing.comparison.left, values.corrections)
     - total_on(weighing.comparison.right, values.corrections)
     + weighing.step * values.drift
+    + if session.has_unknown_zero { values.zero } else { 0 }
 }
 
-// A change to the drift and the other weights, with the reference fixed, that no reading shows.
+// A change to the balance and the other weights, with the reference fixed, that no reading shows.
 pub spec fn is_unnoticed(change: Values, session: Session) -> Bool {
   change.corrections.size == session.weights.size
     and change.corrections[session.reference] == 0
     and (every position in 0..session.weighings.size { predicted(session, position, change) == 0 })
 }
 
+pub spec fn unknowns_in(session: Session) -> Int {
+  session.weights.size + Int(session.has_unknown_zero)
+}
+
 // What the comparisons are to find: each weight's correction, with the drift in place of the
-// reference's.
+// reference's, and then the balance's zero if that's unknown.
 pub spec fn unknowns_of(values: Values, session: Session) -> [Int] {
-  range_list(0, session.weights.size).map(at => {
-    if at == session.reference { values.drift } else { item(values.corrections, at) }
+  range_list(0, unknowns_in(session)).map(at => {
+    if at == session.reference {
+      values.drift
+    } else if at == session.weights.size {
+      values.zero
+    } else {
+      item(values.corrections, at)
+    }
   })
 }
 
-// The comparisons can't separate this unknown from other weights or from drift.
+// The comparisons can't separate this unknown from other weights, the drift or an unknown zero.
 pub spec fn is_inseparable(unknown: Int, session: Session) -> Bool {
   any change: Values {
     is_unnoticed(change, session) and item(unknowns_of(change, session), unknown) != 0

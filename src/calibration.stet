@@ -1,16 +1,17 @@
 // Turns a session into a correction for each weight. Each comparison is modeled as
 //
-//     reading = corrections on the left - corrections on the right + step * drift + error
+//     reading = corrections on the left - corrections on the right + step * drift + zero + error
 //
 // Unknown j of the fit is the correction of weight j. The reference's correction is known, so it
-// moves over to the readings' side, and the drift takes its place among the unknowns.
+// moves over to the readings' side, and the drift takes its place among the unknowns. The zero is
+// 0, unless the session says that it's unknown. Then it's one more unknown, after the weights.
 part calibration_terms, calibration_proofs
 
 import big { Integer }
 import ./algebra { inner_commutes, inner_of_multiple, inner_of_one, inner_of_sum, picks_out, times }
 import ./balance {
   Account, Values, explains, fits_as_well, is_best_fit, is_inseparable, is_ratio, is_unnoticed,
-  is_written, predicted, readings_of, total_on, unknowns_of,
+  is_written, predicted, readings_of, total_on, unknowns_in, unknowns_of,
 }
 import ./fraction { Fraction, Written, in_places, power_of_ten }
 import ./least_squares { Equations, Fit }
@@ -34,7 +35,9 @@ pub data Calibration {
   corrections: List<Finding>,
   // From one step to the next.
   drift: Finding,
-  // Each reading, minus what the corrections and the drift predict for it.
+  // What the empty balance would read at step 0, if the session says that's unknown.
+  zero: Finding?,
+  // Each reading, minus what the corrections, the drift and the zero predict for it.
   residuals: List<Fraction>,
   // Estimated from the residuals, if there are more comparisons than the solution needs.
   reading_variance: Fraction?,
@@ -53,6 +56,7 @@ pub fn equation_row(session: Session, comparison: Comparison, step: Int) -> List
   for weight in comparison.left { row[weight] = 1 }
   for weight in comparison.right { row[weight] = -1 }
   row[session.reference] = step
+  if session.has_unknown_zero { row.push(1) }
   row
 }
 
@@ -84,7 +88,7 @@ fn equations_of(session: Session, places: Size) -> Equations {
     targets.push(weighing.reading.scaled_to(places).sub(reference_part))
   }
 
-  Equations { unknowns: session.weights.size, rows, targets }
+  Equations { unknowns: session.weights.size + Int(session.has_unknown_zero), rows, targets }
 }
 
 // `scale` is the denominator that puts the fit's values in the session's unit.
@@ -127,14 +131,15 @@ pub fn calibrate(session: Session) -> Calibration {
     and kept.numerator.value() == session.certified.digits.value()
     and kept.denominator.value() == big.power(10, session.certified.places)
 
-  // A weight is undetermined exactly when the comparisons can't separate it from other weights or
-  // from drift. The same goes for the drift.
-  claim every unknown in 0..session.weights.size {
+  // A weight is undetermined exactly when the comparisons can't separate it from other weights,
+  // from drift or from an unknown zero. The same goes for the drift and the zero.
+  claim (result.zero is not none) == session.has_unknown_zero
+  claim every unknown in 0..unknowns_in(session) {
     (finding_of(unknown, result, session) is :undetermined) == is_inseparable(unknown, session)
   }
 
-  // The corrections, the drift, the leftover errors and their scatter are those of a best fit to
-  // the readings.
+  // The corrections, the drift, the zero, the leftover errors and their scatter are those of a best
+  // fit to the readings.
   claim any best: Account {
     is_best_fit(best, session)
       and reports(result, best, session)
@@ -142,8 +147,8 @@ pub fn calibrate(session: Session) -> Calibration {
   }
 
   // Each formula gives its value, and has the variance that's reported. Whatever the true values
-  // are, neither the drift nor another weight gets into it.
-  claim every unknown in 0..session.weights.size {
+  // are, no other weight gets into it, and nor does the drift or an unknown zero.
+  claim every unknown in 0..unknowns_in(session) {
     if finding_of(unknown, result, session) is :estimated(estimate) {
       is_sound(estimate, unknown, session)
     }
@@ -169,6 +174,11 @@ pub fn calibrate(session: Session) -> Calibration {
   calibration = Calibration {
     corrections,
     drift,
+    zero: if session.has_unknown_zero {
+      finding_for(session.weights.size, session, fit, scale)
+    } else {
+      none
+    },
     residuals: fit.residuals.map(numerator => Fraction { numerator, denominator: scale }),
     reading_variance: reading_variance(fit, scale),
     fit,

@@ -6,10 +6,11 @@ spec fn sign_of(comparison: Comparison, weight: Int) -> Int {
 }
 
 spec fn is_row_for(row: [Int], session: Session, comparison: Comparison, step: Int) -> Bool {
-  row.size == session.weights.size
-    and (every at in 0..row.size {
+  row.size == unknowns_in(session)
+    and (every at in 0..session.weights.size {
       row[at] == if at == session.reference { step } else { sign_of(comparison, at) }
     })
+    and (if session.has_unknown_zero { row[session.weights.size] == 1 })
 }
 
 spec fn is_fine_enough(places: Int, session: Session) -> Bool {
@@ -20,7 +21,7 @@ spec fn is_fine_enough(places: Int, session: Session) -> Bool {
 // The equations are the session's comparisons, in whole numbers of the last of these places.
 spec fn states(equations: Equations, session: Session, places: Int) -> Bool {
   is_fine_enough(places, session)
-    and equations.unknowns == session.weights.size
+    and equations.unknowns == unknowns_in(session)
     and equations.rows.size == session.weighings.size
     and (every at, weighing in session.weighings {
       is_row_for(equations.rows[at], session, weighing.comparison, weighing.step)
@@ -88,6 +89,7 @@ spec fn values_from(unknowns: [Int], session: Session, certified: Int) -> Values
       if at == session.reference { certified } else { item(unknowns, at) }
     }),
     drift: item(unknowns, session.reference),
+    zero: item(unknowns, session.weights.size),
   }
 }
 
@@ -100,7 +102,7 @@ proof fn verdict_is_right(
 ) {
   require is_solution(fit, equations),
     states(equations, session, places),
-    unknown < session.weights.size
+    unknown < unknowns_in(session)
   claim (fit.formulas[unknown] is none) == is_inseparable(unknown, session)
 
   if fit.formulas[unknown] is some(formula) {
@@ -264,7 +266,7 @@ proof fn estimate_is_sound(
 ) {
   require is_solution(fit, equations),
     states(equations, session, places),
-    unknown < session.weights.size
+    unknown < unknowns_in(session)
   require is_taken_from(
     estimate,
     unknown,
@@ -373,18 +375,18 @@ proof fn keeps_promises(
   spec best = account_of(fit, session, places)
 
   require is_solution(fit, equations), states(equations, session, places)
-  require every unknown in 0..session.weights.size {
+  require every unknown in 0..unknowns_in(session) {
     is_handed_on(finding_of(unknown, calibration, session), unknown, fit, session, best.scale)
   }
 
   claim is_best_fit(best, session) by { fit_is_best(fit, equations, session, places) }
-  claim every unknown in 0..session.weights.size {
+  claim every unknown in 0..unknowns_in(session) {
     (finding_of(unknown, calibration, session) is :undetermined) == is_inseparable(unknown, session)
   } by {
     verdict_is_right(fit, equations, session, places, unknown)
   }
 
-  claim every unknown in 0..session.weights.size {
+  claim every unknown in 0..unknowns_in(session) {
     if finding_of(unknown, calibration, session) is :estimated(estimate) {
       is_sound(estimate, unknown, session)
     }

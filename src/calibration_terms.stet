@@ -1,9 +1,10 @@
 // The terms in which `calibrate` claims what it reports. Nothing here runs.
 part of calibration
 
-// As in `unknowns_of`, the reference's position stands for the drift.
+// As in `unknowns_of`, the reference's position stands for the drift, and the zero comes last.
 pub spec fn finding_of(unknown: Int, calibration: Calibration, session: Session) -> Finding {
   if unknown == session.reference { return calibration.drift }
+  if unknown == session.weights.size { return calibration.zero else :undetermined }
   calibration.corrections.get(unknown) else :undetermined
 }
 
@@ -58,7 +59,7 @@ pub spec fn has_formulas_variance(estimate: Estimate, session: Session) -> Bool 
 
 // One reading's variance is the sum of the squared errors, over the degrees of freedom.
 pub spec fn reports_scatter(calibration: Calibration, best: Account, session: Session) -> Bool {
-  freedom = session.weighings.size - (session.weights.size - calibration.fit.blind_spots.size)
+  freedom = session.weighings.size - (unknowns_in(session) - calibration.fit.blind_spots.size)
   variance = calibration.reading_variance else return freedom == 0
   freedom > 0
     and is_ratio(variance, inner(best.errors, best.errors), best.scale * best.scale * freedom)

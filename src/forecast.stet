@@ -47,7 +47,7 @@ pub fn Outlook.is_better_than(self, other: Outlook) -> Bool {
   @total_variance.compare(other.total_variance) < 0
 }
 
-// The lists of weights leave out the reference.
+// The lists of weights leave out the reference. The drift and the zero aren't weights.
 pub type Forecaster {
   session: read Session,
   fit: read Fit,
@@ -58,7 +58,7 @@ pub type Forecaster {
 
 pub fn Forecaster.new(session: Session, fit: Fit) -> Forecaster {
   var determined = List<Size>(), undetermined = List<Size>(), total = Integer.from_int(0)
-  for weight, formula in fit.formulas {
+  for weight, formula in fit.formulas[..session.weights.size] {
     if weight == session.reference { continue }
     if formula is none {
       undetermined.push(weight)

@@ -13,6 +13,7 @@ import ./report { report }
 //     reference R 100g +0.012    # name, nominal mass, certified correction
 //     weight A 50g
 //     weight B 50g
+//     zero unknown               # if the balance may start off zero
 //     R vs A + B = -0.031        # left minus right, in the order taken
 //     skip                       # a spoiled reading, which still takes a step of drift
 //     skip 5                     # a pause of 5 steps

@@ -220,3 +220,172 @@ test "a wrong skip exits with 1, and names its line" with scenarios {
       == CommandResult { exit_code: 1, stderr }
   })
 }
+
+test "a weight that can't be told from an unknown zero gets no number" with scenarios {
+  input = """
+    reference R 1g 0
+    weight A 1g
+    zero unknown
+    A vs R = 0.010
+    A vs R = 0.010
+    A vs R = 0.010
+    """
+
+  expect_report(input, """
+    Corrections, in mg
+      Weight          Nominal    Correction  Std. error  Exact
+      R                    1g       0.00000   certified  0
+      A                    1g  undetermined
+      balance drift  per step       0.00000     0.00000  0
+      balance zero   at start  undetermined
+
+    Undetermined
+      The comparisons can't separate A and the balance zero.
+
+    Formulas (y1, y2, ... are the readings, and ref is the certified correction)
+      R = ref
+      balance drift = (-y1 + y3) / 2
+
+    Leftover errors (reading minus fit), in mg
+          Comparison  Reading  Leftover  Exact
+      y1  A vs R       +0.010   0.00000  0
+      y2  A vs R       +0.010   0.00000  0
+      y3  A vs R       +0.010   0.00000  0
+      One reading's standard deviation is 0.00000 (1 degree of freedom).
+
+    Next comparison
+      R vs A
+      It would determine A.
+
+    """)
+}
+
+test "an unknown zero is solved for, and a weight may be named zero" with scenarios {
+  input = """
+    reference R 20g +0.012
+    weight A 10g
+    weight zero 10g
+    R vs A + zero = 0.022
+    A vs zero = 0.133
+    zero vs A = -0.027
+    skip 3
+    A + zero vs R = 0.091
+    A vs zero = 0.145
+    R vs A + zero = 0.037
+    zero unknown
+    """
+
+  expect_report(input, """
+    Corrections, in mg
+      Weight          Nominal  Correction  Std. error  Exact
+      R                   20g    +0.01200   certified  3/250
+      A                   10g    +0.06087     0.00018  2021/33200
+      zero                10g    -0.02012     0.00019  -161/8000
+      balance drift  per step    +0.00194     0.00006  161/83000
+      balance zero   at start    +0.05037     0.00030  33443/664000
+
+    Formulas (y1, y2, ... are the readings, and ref is the certified correction)
+      R = ref
+      A = (-21*y1 + 35*y2 - 25*y3 + 25*y4 + 23*y5 - 37*y6 + 83*ref) / 166
+      zero = (-y1 - y2 + 2*y3 + 2*y4 - y5 - y6 + 4*ref) / 8
+      balance drift = (-10*y1 - 11*y2 - 4*y3 + 4*y4 + 7*y5 + 14*y6) / 166
+      balance zero = (243*y1 + 259*y2 + 230*y3 + 102*y4 - 29*y5 - 141*y6) / 664
+
+    Leftover errors (reading minus fit), in mg
+          Comparison     Reading  Leftover  Exact
+      y1  R vs A + zero   +0.022  +0.00038  127/332000
+      y2  A vs zero       +0.133  -0.00030  -101/332000
+      y3  zero vs A       -0.027  -0.00025  -41/166000
+      y4  A + zero vs R   +0.091  +0.00025  41/166000
+      y5  A vs zero       +0.145  +0.00006  19/332000
+      y6  R vs A + zero   +0.037  -0.00014  -9/66400
+      One reading's standard deviation is 0.00044 (2 degrees of freedom).
+
+    Next comparison
+      zero vs A
+      It would cut the corrections' total variance from 0.3622 to 0.3098 times one reading's.
+
+    """)
+}
+
+test "a reason names the drift and then the zero" with scenarios {
+  input = """
+    zero unknown
+    reference R 1g 0
+    weight A 1g
+    skip 1000000
+    A vs R = 1
+    """
+
+  expect_report(input, """
+    Corrections, in mg
+      Weight          Nominal    Correction  Std. error  Exact
+      R                    1g          0.00   certified  0
+      A                    1g  undetermined
+      balance drift  per step  undetermined
+      balance zero   at start  undetermined
+
+    Undetermined
+      The comparisons can't separate A, the balance drift and the balance zero.
+
+    Formulas (y1, y2, ... are the readings, and ref is the certified correction)
+      R = ref
+
+    Leftover errors (reading minus fit), in mg
+          Comparison  Reading  Leftover  Exact
+      y1  A vs R           +1      0.00  0
+      No comparison is to spare, so these are zero however noisy the balance is.
+
+    Next comparison
+      R vs A
+      It would determine no new weight yet, but it measures something that the others don't.
+
+    """)
+}
+
+test "with no comparisons, the zero's reason comes last" with scenarios {
+  input = """
+    reference R 1g 0
+    weight A 1g
+    zero unknown
+    """
+
+  expect_report(input, """
+    Corrections, in mg
+      Weight          Nominal    Correction  Std. error  Exact
+      R                    1g          0.00   certified  0
+      A                    1g  undetermined
+      balance drift  per step  undetermined
+      balance zero   at start  undetermined
+
+    Undetermined
+      The balance drift can't show before the second comparison.
+      A isn't in any comparison.
+      The balance zero can't show before the first comparison.
+
+    Formulas (y1, y2, ... are the readings, and ref is the certified correction)
+      R = ref
+
+    Leftover errors (reading minus fit), in mg
+      There are no comparisons yet.
+
+    Next comparison
+      R vs A
+      It would determine no new weight yet, but it measures something that the others don't.
+
+    """)
+}
+
+test "a second zero unknown exits with 1, and names its line" with scenarios {
+  with_tool(() => {
+    stderr = "calibrate: line 4: the zero was already declared unknown\n"
+    expect run_command("", input: "reference R 1g 0\nweight A 1g\nzero unknown\nzero unknown\n")
+      == CommandResult { exit_code: 1, stderr }
+  })
+}
+
+test "the help shows skip and zero unknown" with scenarios {
+  with_tool(() => {
+    expect run_command("--help").stdout.contains(each("\nskip  ", "\nskip 5 ", "\nzero unknown "))
+  })
+}

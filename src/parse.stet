@@ -11,6 +11,7 @@ pub type Problem =
   | bad_reference_line
   | bad_weight_line
   | bad_skip_line
+  | bad_zero_line
   | bad_comparison
   | bad_name(Text)
   | bad_nominal(Text)
@@ -18,6 +19,7 @@ pub type Problem =
   | bad_number(Text)
   | second_unit
   | second_reference
+  | second_zero
   | no_reference
   | declared_twice(Text)
   | not_declared(Text)
@@ -34,12 +36,13 @@ pub fn Mistake.message(self) -> Text {
 fn Problem.message(self) -> Text {
   match self {
     :unknown_line =>
-      "expected unit, reference, weight, skip, or a comparison such as `A vs B + C = 0.03`"
+      "expected unit, reference, weight, zero, skip, or a comparison such as `A vs B + C = 0.03`"
     :bad_unit_line => "expected `unit` and one of kg, g, mg and ug"
     :bad_reference_line =>
       "expected `reference NAME NOMINAL CORRECTION`, as in `reference R 1kg +0.2`"
     :bad_weight_line => "expected `weight NAME NOMINAL`, as in `weight A 500g`"
     :bad_skip_line => "expected `skip`, or `skip N` with N in digits from 1 to 1000000"
+    :bad_zero_line => "expected `zero unknown`"
     :bad_comparison => "expected a comparison such as `A vs B + C = 0.03`"
     :bad_name(name) => "`{name}` can't be a name, which is any printable word but `vs`, with no +"
     :bad_nominal(text) => "`{text}` isn't a nominal mass, such as 1kg, 0.5g, 20mg or 500ug"
@@ -47,6 +50,7 @@ fn Problem.message(self) -> Text {
     :bad_number(text) => "expected a decimal number with no unit, such as -0.03, and not `{text}`"
     :second_unit => "the unit was already given"
     :second_reference => "there can only be one reference"
+    :second_zero => "the zero was already declared unknown"
     :no_reference => "there's no reference: add a line such as `reference R 1kg +0.2`"
     :declared_twice(name) => "there's already a weight named `{name}`"
     :not_declared(name) => "there's no weight named `{name}`"
@@ -91,6 +95,7 @@ type Declarations {
   unit: Unit? = none,
   reference: (Text, Written)? = none,
   nominals: Map<Text, Micrograms> = Map(),
+  has_unknown_zero: Bool = false,
   // By the position of the line, since it matters which comparisons a skip comes between.
   skips: Map<Int, Pause> = Map(),
 }
@@ -118,10 +123,15 @@ fn Declarations.add_line(edit self, at: Int, line: Str) {
       @reference = (name, parse_number(correction))
     }
     ["weight", name, nominal] => @add_weight(name, nominal)
+    ["zero", "unknown"] => {
+      if @has_unknown_zero { fail Problem.second_zero }
+      @has_unknown_zero = true
+    }
     ["skip", ..] => @skips[at] = parse_pause(words[1..]) else fail Problem.bad_skip_line
     ["unit", ..] => fail Problem.bad_unit_line
     ["reference", ..] => fail Problem.bad_reference_line
     ["weight", ..] => fail Problem.bad_weight_line
+    ["zero", ..] => fail Problem.bad_zero_line
     else => fail Problem.unknown_line
   }
 }
@@ -193,7 +203,8 @@ pub fn parse(text: Str) -> Session {
   reference = weights.find_where(weight => weight.name == reference_name)
     else panic("the reference was added as a weight")
 
-  var session = Session(declarations.unit else :mg, weights, reference, certified)
+  unit = declarations.unit else :mg
+  var session = Session(unit, weights, reference, certified, declarations.has_unknown_zero)
   for at, line in lines {
     if declarations.skips.get(at) is some(steps) { session.skip(steps) }
     (sides, some(reading)) = line.cut('=') else continue

@@ -78,7 +78,9 @@ test "refuses a bad nominal mass" {
 }
 
 test "no text makes it panic" (before: Text, after: Text) {
-  _ = complaint(box + each("", "weight C ", "A vs B = ", "A vs ", "skip ") + before + after)
+  _ = complaint(
+    box + each("", "weight C ", "A vs B = ", "A vs ", "skip ", "zero ") + before + after
+  )
 }
 
 test "a comment doesn't hide the readings after a lone carriage return" {
@@ -117,4 +119,19 @@ test "refuses anything after skip but digits from 1 to 1000000" {
   rest = each("0", "1000001", "18446744073709551617", "+1", "-1", "1.0", "1_0", "1e3", "1 2", "A")
   expect parse(box + "skip {rest}") fails Mistake { line: some(4), problem: :bad_skip_line }
   expect complaint(box + each("skip = 1", "skip A vs B = 1", "skip1")).starts_with("line 4: ")
+}
+
+test "the zero is true unless it's declared unknown, once" {
+  expect not parse(box).has_unknown_zero
+  expect parse(box + "A vs B = 1\n zero\tunknown # not tared\nB vs A = 1").has_unknown_zero
+  expect parse("zero unknown\n" + box + "zero unknown") fails Mistake {
+    line: some(5),
+    problem: :second_zero,
+  }
+}
+
+test "refuses anything after zero but unknown" {
+  rest = each("", "0", "known", "Unknown", "unknown 1")
+  expect parse(box + "zero {rest}") fails Mistake { line: some(4), problem: :bad_zero_line }
+  expect complaint(box + each("zero = 0.01", "zero unknown = 1")).starts_with("line 4: ")
 }

@@ -11,8 +11,9 @@ const extra_places = 2
 
 const fewest_variance_places = 4
 
-// It has a space, so no weight can have this name.
+// They have a space, so no weight can have these names.
 const drift_name = "balance drift"
+const zero_name = "balance zero"
 
 fn section(title: Str, body: Str) -> Text {
   "{title}\n" + body.lines().map(line => "  {line}\n").join("")
@@ -38,6 +39,10 @@ fn corrections_section(session: Session, calibration: Calibration, places: Size)
 
   drift_cells = finding_cells(calibration.drift, calibration.reading_variance, places)
   rows.push([drift_name, "per step"] + drift_cells)
+  if calibration.zero is some(zero) {
+    rows.push([zero_name, "at start"] + finding_cells(zero, calibration.reading_variance, places))
+  }
+
   table = unicode.format_table(rows, [:left, :right, :right, :right])
   section("Corrections, in {session.unit.name}", table)
 }
@@ -50,15 +55,25 @@ fn list_text(names: [Text]) -> Text {
   if last == 0 { names[0] } else { "{names[..last].join(", ")} and {names[last]}" }
 }
 
-// `group` has unknowns of the fit, among which the reference's position stands for the drift.
+// `group` has unknowns of the fit, among which the reference's position stands for the drift, and
+// the one after the weights for the zero.
 fn reason_undetermined(session: Session, group: [Size]) -> Text {
-  var names = group.filter(at => at != session.reference).map(at => session.weights[at].name)
-  if names.is_empty() {
-    return "The {drift_name} can't show before the second comparison."
+  (drift, zero) = (session.reference, session.weights.size)
+  if group is [alone] {
+    if alone == drift {
+      return "The {drift_name} can't show before the second comparison."
+    }
+
+    if alone == zero {
+      return "The {zero_name} can't show before the first comparison."
+    }
+
+    return "{session.weights[alone].name} isn't in any comparison."
   }
 
-  if group.size == 1 { return "{names[0]} isn't in any comparison." }
-  if group.has(session.reference) { names.push("the {drift_name}") }
+  var names = group.filter(at => at != drift and at != zero).map(at => session.weights[at].name)
+  if group.has(drift) { names.push("the {drift_name}") }
+  if group.has(zero) { names.push("the {zero_name}") }
   "The comparisons can't separate {list_text(names)}."
 }
 
@@ -106,6 +121,10 @@ fn formulas_section(session: Session, calibration: Calibration) -> Text {
 
   if calibration.drift is :estimated(drift) {
     body.add("{drift_name} = {formula_text(drift.formula)}\n")
+  }
+
+  if calibration.zero is some(:estimated(zero)) {
+    body.add("{zero_name} = {formula_text(zero.formula)}\n")
   }
 
   section("Formulas (y1, y2, ... are the readings, and ref is the certified correction)", body)

@@ -29,6 +29,8 @@ pub type Session {
   pub readonly reference: Size,
   // The reference's correction, from its certificate.
   pub readonly certified: Written,
+  // Whether every reading also holds an unknown constant: what the empty balance reads at step 0.
+  pub readonly has_unknown_zero: Bool,
   // In the order they were taken.
   pub readonly weighings: List<Weighing>,
   // How many steps all the comparisons and skips take up.
@@ -44,12 +46,13 @@ pub fn Session.new(
   take weights: List<Weight>,
   reference: Size,
   take certified: Written,
+  has_unknown_zero: Bool,
 ) -> Session {
   require reference < weights.size
   proved require is_heaviest_first(weights)
   claim result.weighings.is_empty() and result.next_step == 0
 
-  Session { unit, weights, reference, certified, weighings: [], next_step: 0 }
+  Session { unit, weights, reference, certified, has_unknown_zero, weighings: [], next_step: 0 }
 }
 
 // A comparison carries all the steps before it, and takes up one more.
