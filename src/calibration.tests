@@ -43,11 +43,15 @@ test "the scatter is unknown until a comparison is to spare" {
   expect calibration.reading_variance?.exact_text() == "6"
 }
 
-// Returns the findings in the model's order: the drift, and then W1, W2 and so on.
+// Returns the findings in the model's order: the drift, then W1, W2 and so on, and any zero.
 fn in_model_order(sample: Sample, text: Str) -> List<Finding> {
   session = parse(text)
   calibration = calibrate(session)
-  List.filled_by(sample.weights(), column => {
+  List.filled_by(sample.columns(), column => {
+    if column == sample.weights() {
+      return calibration.zero else panic("it was declared unknown")
+    }
+
     at = session.weights.find_where(weight => weight.name == "W{column}") else panic("declared")
     if column == 0 { calibration.drift } else { calibration.corrections[at] }
   })

@@ -35,9 +35,10 @@ fn orthogonal_basis(columns: [List<Integer>]) -> List<List<Integer>> {
   basis
 }
 
-// Column 0 is the drift's, and the others are the weights'.
+// Column 0 is the drift's, and the weights' follow. An unknown zero is in every reading, and is
+// last.
 fn columns_of(design: Design) -> List<List<Integer>> {
-  List.filled_by(design.weights, column => {
+  columns = List.filled_by(design.weights, column => {
     factors = if column == 0 {
       design.drift_steps
     } else {
@@ -46,6 +47,9 @@ fn columns_of(design: Design) -> List<List<Integer>> {
 
     factors.map(factor => Integer.from_int(factor))
   })
+
+  if not design.has_unknown_zero { return columns }
+  columns + [design.taken.map(_ => Integer.from_int(1))]
 }
 
 pub fn rank(design: Design) -> Int { orthogonal_basis(columns_of(design)).size }

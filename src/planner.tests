@@ -6,11 +6,14 @@ import ./parse { parse }
 fn advice_for(session: Session) -> Advice { advise(session, calibrate(session).fit, usual_reach) }
 
 test "following the advice determines a box in as few comparisons as there are unknowns" {
-  var text = "reference R 100g 0\n"
+  // There are nine corrections and the drift, and perhaps the zero.
+  (zero, unknowns) = each(("", 10), ("zero unknown\n", 11))
+  skip = each("", "skip 2\n")
+  var text = "reference R 100g 0\n" + zero
   for at, grams in [50, 20, 20, 10, 5, 2, 2, 1, 1] { text.add("weight W{at} {grams}g\n") }
 
-  // There are nine corrections and the drift.
-  for _ in 0..10 {
+  for _ in 0..unknowns {
+    text.add(skip)
     session = parse(text)
     best = advice_for(session).best else panic("a comparison is possible")
     text.add("{best.comparison.text(session.weights)} = 0\n")

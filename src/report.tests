@@ -3,10 +3,12 @@ import ./model
 import ./parse { parse }
 import ./planner { advise, usual_reach }
 import ./printed { is_exactly, is_root, is_rounded, whole_number }
-import ./samples { Sample, comparison_text, most_places, ten_to }
+import ./samples { Number, Sample, comparison_text, decimal, most_places, ten_to }
 
-fn report_for(sample: Sample) -> Text {
-  session = parse(sample.text())
+fn report_for(sample: Sample) -> Text { report_on(sample.text()) }
+
+fn report_on(text: Str) -> Text {
+  session = parse(text)
   calibration = calibrate(session)
   report(session, calibration, advise(session, calibration.fit, usual_reach))
 }
@@ -26,8 +28,9 @@ fn places_of(sample: Sample) -> Size {
   max(finest, sample.certified.places) + 2
 }
 
-// In the model, column 0 is the drift's.
-fn name_of(column: Int) -> Text {
+// In the model, column 0 is the drift's, and the zero's follows the weights'.
+fn name_of(column: Int, sample: Sample) -> Text {
+  if column == sample.weights() { return "balance zero" }
   if column == 0 { "balance drift" } else { "W{column}" }
 }
 
@@ -35,7 +38,7 @@ fn name_of(column: Int) -> Text {
 fn cells_for(name: Str, sample: Sample, text: Str) -> List<Text> {
   rows = lines_under("Corrections, in {unit_of(sample)}\n", text)
   [row] = rows.filter_map(line => line.strip_prefix("{name} ")) else panic("it has one row")
-  row.replace("per step", "-").words().map(word => Text(word))[1..]
+  row.replace("per step", "-").replace("at start", "-").words().map(word => Text(word))[1..]
 }
 
 // Works out a formula from its printed text, as a technician would.
@@ -64,8 +67,8 @@ test "each printed formula gives the printed value, which is the model's" (sampl
   text = report_for(sample)
   formulas = lines_under("Formulas", text)
   var expected: List<(Text, Fraction?)> = [("W0", sample.certified.value())]
-  for column in 0..sample.weights() {
-    expected.push((name_of(column), model.estimate(sample, column)))
+  for column in 0..sample.columns() {
+    expected.push((name_of(column, sample), model.estimate(sample, column)))
   }
 
   for (name, estimate) in expected {
@@ -86,9 +89,9 @@ test "each printed standard error is the model's" (sample: Sample) {
   expect cells_for("W0", sample, text)[1] == "certified"
 
   (design, scatter) = (sample.design(), model.reading_variance(sample))
-  for column in 0..sample.weights() {
+  for column in 0..sample.columns() {
     multiple = model.variance(design, column) else continue
-    error = cells_for(name_of(column), sample, text)[1]
+    error = cells_for(name_of(column, sample), sample, text)[1]
     if scatter is some(of_one) {
       variance = Fraction {
         numerator: of_one.numerator.mul(multiple.numerator),
@@ -142,21 +145,25 @@ test "the printed reasons for undetermined are the model's" (sample: Sample) {
   for reason in lines_under("Undetermined\n", report_for(sample)) {
     if reason.strip_prefix("The comparisons can't separate ") is some(list) {
       expect names_in(list).size > 1
+      expect list.ends_with(" and the balance zero.") or not list.contains("zero")
       groups.push(names_in(list))
     } else if reason.strip_suffix(" isn't in any comparison.") is some(name) {
       expect name.trim_prefix("W").to_int() is some(weight)
         and taken.all(signs => signs[weight] == 0)
       groups.push([name])
+    } else if reason == "The balance zero can't show before the first comparison." {
+      expect taken.is_empty()
+      groups.push(["balance zero"])
     } else {
       expect reason == "The balance drift can't show before the second comparison."
       expect taken.size < 2
-      groups.push([name_of(0)])
+      groups.push([name_of(0, sample)])
     }
   }
 
   expected = model.confounded_groups(sample.design())
   expect groups.sorted()
-    == expected.map(group => group.map(column => name_of(column)).sorted()).sorted()
+    == expected.map(group => group.map(column => name_of(column, sample)).sorted()).sorted()
 }
 
 test "weights are listed heaviest first, and equal ones as declared" (sample: Sample) {
@@ -213,7 +220,7 @@ test "the printed suggestion is balanced, and would do what the report says" (sa
   (now, then) = (model.precision(before).1, model.precision(after).1)
   if not gained.is_empty() {
     expect names_in(benefit.trim_prefix("It would determine "))
-      == gained.map(column => name_of(column))
+      == gained.map(column => name_of(column, sample))
   } else if model.rank(after) > model.rank(before) {
     expect benefit.starts_with("It would determine no new weight yet")
   } else if then.compare(now) == 0 {
@@ -224,4 +231,37 @@ test "the printed suggestion is balanced, and would do what the report says" (sa
     expect places >= 4 and words[0] != words[2]
     expect is_rounded(words[0], now, places) and is_rounded(words[2], then, places)
   }
+}
+
+// Returns what's reported about the weights, the leftover errors and the next comparison, when the
+// balance reads too high by `offset`, and by `drift` more at each step.
+fn findings_with(sample: Sample, offset: Number, drift: Number) -> List<Text> {
+  (readings, steps) = (sample.readings(), sample.design().drift_steps)
+  text = report_on(sample.text_with(List.filled_by(readings.size, at => {
+    reading = readings[at].whole().add(offset.whole()).add(drift.whole().mul_int(steps[at]))
+    decimal(reading, most_places)
+  })))
+
+  weights = List.filled_by(sample.weights(), at => cells_for("W{at}", sample, text).join(" "))
+  leftovers = lines_under("Leftover errors", text).map(line => {
+    if line.starts_with("y") {
+      line.words().list().last_items(2).join(" ")
+    } else {
+      line.words().list().join(" ")
+    }
+  })
+
+  weights + leftovers + lines_under("Undetermined", text) + lines_under("Next comparison", text)
+}
+
+test "with an unknown zero, neither an offset nor drift changes a finding" (
+  plain: Sample,
+  offset: Number,
+  drift: Number,
+) {
+  sample = Sample { ..plain, zero: :unknown(0) }
+  nothing = Number { digits: 0, places: 0 }
+  expected = findings_with(sample, nothing, nothing)
+  expect findings_with(sample, offset, nothing) == expected
+  expect findings_with(sample, offset, drift) == expected
 }

@@ -36,6 +36,9 @@ pub type Length = unstated | few(Few) | many(Many)
 pub data Skip { place: Pick, length: Length }
 pub type Pace = even | skipping(List<Skip>)
 
+// Where `zero unknown` stands, if anywhere.
+pub type Zero = unstated | unknown(place: Pick)
+
 // Weight 0 is the reference, and each step picks one of the comparisons that the box allows.
 pub data Sample {
   box: Box,
@@ -44,10 +47,17 @@ pub data Sample {
   certified: Number,
   steps: List<(Pick, Number)>,
   pace: Pace,
+  zero: Zero,
 }
 
 // All that a session says apart from its numbers: what was compared, and when.
-pub data Design { weights: Size, taken: List<List<Int>>, drift_steps: List<Int>, next_step: Int }
+pub data Design {
+  weights: Size,
+  has_unknown_zero: Bool,
+  taken: List<List<Int>>,
+  drift_steps: List<Int>,
+  next_step: Int,
+}
 
 pub fn Design.then(self, signs: [Int]) -> Design {
   var longer = copy self
@@ -86,6 +96,9 @@ pub fn Sample.masses(self) -> List<Int> {
 }
 
 pub fn Sample.weights(self) -> Size { @masses().size }
+
+// The model has a column for the drift, one for each weight after W0, and one for an unknown zero.
+pub fn Sample.columns(self) -> Size { @weights() + Int(@zero is :unknown(_)) }
 
 // Every comparison with equal totals, as a sign for each weight: 1 for left, and -1 for right.
 pub fn balanced(masses: [Int]) -> List<List<Int>> {
@@ -140,6 +153,7 @@ pub fn Sample.design(self) -> Design {
 
   Design {
     weights: @weights(),
+    has_unknown_zero: @zero is :unknown(_),
     drift_steps: above[..taken.size],
     next_step: above[taken.size],
     taken,
@@ -177,7 +191,11 @@ pub fn Sample.text_with(self, readings: [Text]) -> Text {
     text.add(skips_text(gaps[at]) + "{comparison_text(signs)} = {readings[at]}\n")
   }
 
-  text + skips_text(gaps[gaps.size - 1])
+  text.add(skips_text(gaps[gaps.size - 1]))
+  :unknown(place) = @zero else return text
+  var lines = text.lines().map(line => "{line}\n")
+  lines.insert(place % (lines.size + 1), "zero unknown\n")
+  lines.join("")
 }
 
 pub fn Sample.text(self) -> Text { @text_with(@readings().map(reading => reading.text())) }
