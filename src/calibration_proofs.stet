@@ -69,9 +69,9 @@ proof fn row_predicts(row: [Int], session: Session, position: Int, values: Value
       + sign_of(comparison, session.reference) * item(values.corrections, session.reference)
 
   (corrections, unknowns) = (values.corrections, unknowns_of(values, session))
-  all = range_list(0, row.size)
-  total_by_weights(comparison.left, corrections, row.size)
-  total_by_weights(comparison.right, corrections, row.size)
+  all = range_list(0, session.weights.size)
+  total_by_weights(comparison.left, corrections, session.weights.size)
+  total_by_weights(comparison.right, corrections, session.weights.size)
   prove total_on(comparison.left, corrections) - total_on(comparison.right, corrections)
     == all.sum(at => sign_of(comparison, at) * item(corrections, at))
   sum_differs_at(
@@ -80,6 +80,9 @@ proof fn row_predicts(row: [Int], session: Session, position: Int, values: Value
     at => item(row, at) * item(unknowns, at),
     at => sign_of(comparison, at) * item(corrections, at),
   )
+  prove inner(row, unknowns)
+    == all.sum(at => item(row, at) * item(unknowns, at))
+      + if session.has_unknown_zero { values.zero } else { 0 }
 }
 
 // The values that have these unknowns, and this correction for the reference.
