@@ -182,8 +182,9 @@ proof fn target_is_reading(
   spec sign = sign_of(session.weighings[at].comparison, session.reference)
   claim account.scale * equations.targets[at].value() == shift * reading - shift * certified * sign
 
-  // The target is the reading less the reference's part, and each of those keeps its value.
   written = session.weighings[at].reading
+
+  // The target is the reading less the reference's part, and each of those keeps its value.
   prove equations.targets[at].value()
     == in_places(written, places) - sign * in_places(session.certified, places)
   prove in_places(written, places) * account.scale == reading * shift by {
