@@ -42,7 +42,7 @@ at the end counts for the suggestion.
 
 Without it, a balance that reads 0.010 high can put 0.010 into a correction, and the report looks
 fine. With it, the constant is solved for, and shown as `balance zero`. That takes one more
-comparison, and some with the sides swapped: `A vs R` alone, however often, leaves A undetermined.
+comparison, and it helps to swap the sides: `A vs R` alone, however often, leaves A undetermined.
 It doesn't allow for zeroing the balance again partway through.
 
 ## The report
@@ -75,8 +75,8 @@ leave out the uncertainty of the reference. Air buoyancy isn't corrected for.
 
 The next comparison is the one that determines the most weights. After that it prefers one that
 measures something new, then the smallest total variance of the corrections, then the fewest
-weights. Sides matter, because of drift. Take the reading, add the line with `= READING`, and run it
-again. You can start with no comparisons at all.
+weights. Sides matter, because of drift. Take the reading, add the line with `= READING` at the end,
+and run it again. You can start with no comparisons at all.
 
 For a 5-2-2-1 box from 1 mg to 1 kg, of up to 26 weights with the reference, every possible
 comparison is tried, in about 4 seconds. Where there are too many, it stops after some seconds and
@@ -95,7 +95,10 @@ cover the runs that finish, and take the big-number library's arithmetic as righ
 - Every comparison that's accepted has weights on both sides, equal nominal totals, and no weight
   twice. So does every suggestion.
 - The calibration gives the reference exactly its certified correction.
-- The equations that are solved are the session's comparisons, with one more step of drift in each.
+- A comparison that's added to a session carries the steps that were taken up before it, and takes
+  up one more. A skip takes up its steps, and adds no reading.
+- The equations that are solved are the session's comparisons, each with its own steps of drift.
+  With `zero unknown`, they all hold one more unknown, which is the same in each.
 - The search misses no comparison of the sizes that it says it tried, and none of those has a better
   forecast than the suggested one. If there's any of those sizes, there's a suggestion. The
   forecasts themselves are only tested.
@@ -105,12 +108,13 @@ cover the runs that finish, and take the big-number library's arithmetic as righ
 **Checked on every run,** in exact arithmetic. The solver isn't proved, so the program checks its
 answer, and stops with no report if that fails. It's proved that a calibration that passes has these
 properties:
-- A weight is undetermined exactly when it could be changed, along with other weights or the drift,
-  without any reading showing it. The same goes for the drift.
-- The corrections, the drift and the leftover errors are those of a best fit. No other values, with
-  the reference at its certified value, leave a smaller sum of squared errors.
+- A weight is undetermined exactly when it could be changed, along with other weights, the drift or
+  an unknown zero, without any reading showing it. The same goes for the drift and the zero.
+- The corrections, the drift, the zero and the leftover errors are those of a best fit. No other
+  values, with the reference at its certified value, leave a smaller sum of squared errors.
 - Each formula, applied to the readings, gives its value. That value is the true one plus the
-  formula applied to the noise, so neither steady drift nor another weight gets into it.
+  formula applied to the noise, so no other weight gets into a correction. Nor does an unknown zero,
+  or steady drift, wherever readings were skipped.
 - Each variance is that of its formula, for readings whose noise is equal and independent. One
   reading's variance is the sum of the squared leftover errors, over the degrees of freedom.
 - The changes that no reading would show are listed in full, and none is made up of the others. The
@@ -118,10 +122,13 @@ properties:
   the forecasts start from are right too.
 
 **Only tested:**
-- That the text is read as the right weights and numbers, and that valid input is accepted.
+- That the text is read as the right weights, numbers, skips and `zero unknown`, with each skip in
+  its place among the comparisons, and that valid input is accepted.
+- That with `zero unknown`, adding the same amount to every reading changes no weight's correction or
+  standard error, no leftover error and no suggestion.
 - That the solver's answer always passes its check.
-- Each forecast of what a comparison would determine and the variance it would leave, and that a tie
-  goes to the fewest weights.
+- Each forecast of what a comparison would determine and the variance it would leave, at the step
+  after the last comparison or skip, and that a tie goes to the fewest weights.
 - How far past pairs the search gets without `--max-weights`, and that one that stops early still
   suggests something new to measure, if there is anything.
 - Sorting the undetermined weights into the groups that the reasons name.
@@ -130,7 +137,8 @@ properties:
 
 The tests use examples, and compare the printed report with an independent slow model on generated
 sessions. Those have up to five weights of any mix of 1, 2 and 3, or eight across two decades, with
-every unit and a mix of 0 to 20 decimal places. Larger boxes are only run as a few fixed examples.
+every unit and a mix of 0 to 20 decimal places, with and without skips and `zero unknown`. Larger
+boxes are only run as a few fixed examples.
 
 `stet prove --list-claims` prints the claims. src/balance.stet defines the terms that they use for
-readings and drift, so it's the place to check that they mean what you do.
+readings, drift and the zero, so it's the place to check that they mean what you do.
