@@ -22,6 +22,11 @@ None.
     nominal masses, can prevent that, and the report then says that it didn't try everything.
 12. With `zero unknown`, adding the same amount to every reading changes no weight's correction or
     standard error, no leftover error and no suggestion, apart from the decimal places shown.
+13. A weight passes only if its correction, give or take its whole uncertainty, is within tolerance,
+    and no reading that it rests on is suspect or unchecked.
+14. An uncertainty is never printed smaller than it is, or than the weight's share of the
+    reference's.
+15. `uncertainty`, `deviation` and `tolerance` change nothing in the report but its certificate.
 
 ## Other rules
 - There's exactly one reference. Declarations may stand anywhere among the comparisons.
@@ -29,7 +34,8 @@ None.
 - Names are case-sensitive. A weight may appear only once in a comparison.
 - A nominal mass is a whole number of micrograms below 2^63, written with its unit and no space.
   `µg` is read as `ug`. Readings are plain decimals of any length, with no exponent or unit.
-- A line with `=` is a comparison, so a weight may be named `skip` or `zero`.
+- A line with `=` is a comparison, so a weight may be named `skip`, `zero`, `uncertainty`,
+  `deviation` or `tolerance`.
 - The N of `skip N` is in digits alone, and may have leading zeros. Anything else after `skip` is a
   mistake. So is a second `zero unknown`, or anything else after `zero`.
 - A comparison carries as many steps of drift as all the comparisons and skips above it take up. The
@@ -39,13 +45,26 @@ None.
   counts in the degrees of freedom as a weight does.
 - The balance zero's row and formula follow the drift's, and a reason names it last in its group.
   With no comparisons, its own reason comes last.
+- The amounts of `uncertainty`, `deviation` and `tolerance` are written like readings, and are above
+  zero. Any other form is a mistake, and so is a repeat, even with the same amount. A tolerance's
+  nominal mass is written like a weight's, and `1g` repeats `1000mg`.
+- In a file with no `uncertainty`, the first `deviation` or `tolerance` is a mistake. That's found
+  once all the declarations are read, and before a missing reference.
 - The first mistake that's found stops the run. Declarations and skips are checked before
   comparisons.
 - Weights are listed heaviest first, and equal ones in the order they were declared.
 - Results have two more decimal places than the finest reading or certified value. Ties round to
-  even, or up for a square root. Only the printing rounds.
+  even, or up for a square root. An uncertainty has those places too, even the reference's, and
+  always rounds up. A tolerance keeps its written places, and has no sign. Only the printing rounds.
 - A standard error is `unknown` until there are more comparisons than the solution needs.
-- All readings count equally, in the fit and in a suggestion.
+- The certificate comes just before the next comparison. An undetermined weight's row ends at
+  `undetermined`, and the reference's has tolerance `none` and verdict `reference`, whatever else
+  the file says.
+- With `deviation` and no comparison to spare, an uncertainty comes from S alone. Without
+  `deviation`, it's then `unknown`.
+- Suspect readings are named before unchecked ones, each in the order taken. Unchecked ones are
+  named even if no weight's formula uses them. No verdict changes the exit code.
+- All readings count equally, in the fit and in a suggestion, even suspect ones.
 - A suggestion counts neither the drift nor the balance zero among the weights that it determines,
   or in the total variance.
 - Among equally good suggestions of one size, the first that's found wins. The search takes weights
