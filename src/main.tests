@@ -389,3 +389,35 @@ test "the help shows skip and zero unknown" with scenarios {
     expect run_command("--help").stdout.contains(each("\nskip  ", "\nskip 5 ", "\nzero unknown "))
   })
 }
+
+test "a second tolerance for one mass exits with 1, and names its line" with scenarios {
+  input = """
+    reference R 1g 0
+    weight A 1g
+    uncertainty 0.01
+    tolerance 1g 0.1
+    A vs R = 0.02
+    tolerance 1000mg 0.1
+    """
+
+  with_tool(() => {
+    stderr = "calibrate: line 6: the tolerance for 1g was already given\n"
+    expect run_command("", input: input) == CommandResult { exit_code: 1, stderr }
+  })
+}
+
+test "a tolerance with no uncertainty exits with 1, and names its line" with scenarios {
+  input = """
+    reference R 1g 0
+    weight A 1g
+    A vs R = 0.02
+    tolerance 1g 0.1
+    deviation 0.003
+    """
+
+  with_tool(() => {
+    stderr = "calibrate: line 4: this needs the reference's uncertainty: "
+      + "add a line such as `uncertainty 0.030`\n"
+    expect run_command("", input: input) == CommandResult { exit_code: 1, stderr }
+  })
+}

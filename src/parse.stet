@@ -2,7 +2,8 @@
 import unicode
 import ./fraction { Written, power_of_ten }
 import ./session {
-  Comparison, Micrograms, Pause, Session, Unit, Weight, is_fair, is_side, mass_text, nominal_total,
+  Amount, Comparison, Criteria, Micrograms, Pause, Session, Unit, Weight, is_fair, is_side,
+  mass_text, nominal_total,
 }
 
 pub type Problem =
@@ -12,15 +13,23 @@ pub type Problem =
   | bad_weight_line
   | bad_skip_line
   | bad_zero_line
+  | bad_uncertainty_line
+  | bad_deviation_line
+  | bad_tolerance_line
   | bad_comparison
   | bad_name(Text)
   | bad_nominal(Text)
   | nominal_out_of_range(Text)
   | bad_number(Text)
+  | not_above_zero(Text)
   | second_unit
   | second_reference
   | second_zero
+  | second_uncertainty
+  | second_deviation
+  | second_tolerance(Micrograms)
   | no_reference
+  | no_uncertainty
   | declared_twice(Text)
   | not_declared(Text)
   | used_twice(Text)
@@ -36,22 +45,32 @@ pub fn Mistake.message(self) -> Text {
 fn Problem.message(self) -> Text {
   match self {
     :unknown_line =>
-      "expected unit, reference, weight, zero, skip, or a comparison such as `A vs B + C = 0.03`"
+      "expected unit, reference, weight, zero, skip, uncertainty, deviation, tolerance, "
+        + "or a comparison such as `A vs B + C = 0.03`"
     :bad_unit_line => "expected `unit` and one of kg, g, mg and ug"
     :bad_reference_line =>
       "expected `reference NAME NOMINAL CORRECTION`, as in `reference R 1kg +0.2`"
     :bad_weight_line => "expected `weight NAME NOMINAL`, as in `weight A 500g`"
     :bad_skip_line => "expected `skip`, or `skip N` with N in digits from 1 to 1000000"
     :bad_zero_line => "expected `zero unknown`"
+    :bad_uncertainty_line => "expected `uncertainty U`, as in `uncertainty 0.030`"
+    :bad_deviation_line => "expected `deviation S`, as in `deviation 0.003`"
+    :bad_tolerance_line => "expected `tolerance NOMINAL T`, as in `tolerance 50g 0.10`"
     :bad_comparison => "expected a comparison such as `A vs B + C = 0.03`"
     :bad_name(name) => "`{name}` can't be a name, which is any printable word but `vs`, with no +"
     :bad_nominal(text) => "`{text}` isn't a nominal mass, such as 1kg, 0.5g, 20mg or 500ug"
     :nominal_out_of_range(text) => "`{text}` isn't a whole number of micrograms from 1 to 2^63 - 1"
     :bad_number(text) => "expected a decimal number with no unit, such as -0.03, and not `{text}`"
+    :not_above_zero(text) => "expected an amount above zero, and not `{text}`"
     :second_unit => "the unit was already given"
     :second_reference => "there can only be one reference"
     :second_zero => "the zero was already declared unknown"
+    :second_uncertainty => "the reference's uncertainty was already given"
+    :second_deviation => "the deviation was already given"
+    :second_tolerance(nominal) => "the tolerance for {mass_text(nominal)} was already given"
     :no_reference => "there's no reference: add a line such as `reference R 1kg +0.2`"
+    :no_uncertainty =>
+      "this needs the reference's uncertainty: add a line such as `uncertainty 0.030`"
     :declared_twice(name) => "there's already a weight named `{name}`"
     :not_declared(name) => "there's no weight named `{name}`"
     :used_twice(name) => "`{name}` is in this comparison twice"
@@ -66,6 +85,10 @@ fn parse_unit(text: Str) -> Unit? {
 }
 
 fn parse_number(text: Str) -> Written { Written.parse(text) else fail Problem.bad_number(text) }
+
+fn parse_amount(text: Str) -> Amount {
+  Amount.of(parse_number(text)) else fail Problem.not_above_zero(text)
+}
 
 fn parse_nominal(text: Str) -> Micrograms {
   number_size = text.skip(0, ascii_set("0123456789."))
@@ -98,6 +121,11 @@ type Declarations {
   has_unknown_zero: Bool = false,
   // By the position of the line, since it matters which comparisons a skip comes between.
   skips: Map<Int, Pause> = Map(),
+  uncertainty: Amount? = none,
+  deviation: Amount? = none,
+  tolerances: Map<Micrograms, Amount> = Map(),
+  // The position of the first `deviation` or `tolerance`.
+  first_needing_uncertainty: Int? = none,
 }
 
 fn Declarations.add_weight(edit self, name: Str, nominal: Str) {
@@ -127,13 +155,40 @@ fn Declarations.add_line(edit self, at: Int, line: Str) {
       if @has_unknown_zero { fail Problem.second_zero }
       @has_unknown_zero = true
     }
+    ["uncertainty", amount] => {
+      if @uncertainty is not none { fail Problem.second_uncertainty }
+      @uncertainty = parse_amount(amount)
+    }
+    ["deviation", amount] => {
+      if @deviation is not none { fail Problem.second_deviation }
+      @deviation = parse_amount(amount)
+      @first_needing_uncertainty = @first_needing_uncertainty else at
+    }
+    ["tolerance", mass, amount] => {
+      nominal = parse_nominal(mass)
+      if @tolerances.has(nominal) { fail Problem.second_tolerance(nominal) }
+      @tolerances[nominal] = parse_amount(amount)
+      @first_needing_uncertainty = @first_needing_uncertainty else at
+    }
     ["skip", ..] => @skips[at] = parse_pause(words[1..]) else fail Problem.bad_skip_line
     ["unit", ..] => fail Problem.bad_unit_line
     ["reference", ..] => fail Problem.bad_reference_line
     ["weight", ..] => fail Problem.bad_weight_line
     ["zero", ..] => fail Problem.bad_zero_line
+    ["uncertainty", ..] => fail Problem.bad_uncertainty_line
+    ["deviation", ..] => fail Problem.bad_deviation_line
+    ["tolerance", ..] => fail Problem.bad_tolerance_line
     else => fail Problem.unknown_line
   }
+}
+
+fn Declarations.criteria(self) -> Criteria? {
+  if @uncertainty is some(uncertainty) {
+    return Criteria { uncertainty, deviation: @deviation, tolerances: @tolerances }
+  }
+
+  at = try @first_needing_uncertainty
+  fail Mistake { line: at + 1, problem: :no_uncertainty }
 }
 
 // Reads words such as A + B + C. `used` has the weights that this comparison has named already.
@@ -195,6 +250,7 @@ pub fn parse(text: Str) -> Session {
     declarations.add_line(at, line) catch problem { fail Mistake { line: at + 1, problem } }
   }
 
+  criteria = declarations.criteria()
   (reference_name, certified) = declarations.reference
     else fail Mistake { line: none, problem: :no_reference }
 
@@ -204,7 +260,8 @@ pub fn parse(text: Str) -> Session {
     else panic("the reference was added as a weight")
 
   unit = declarations.unit else :mg
-  var session = Session(unit, weights, reference, certified, declarations.has_unknown_zero)
+  var session =
+    Session(unit, weights, reference, certified, declarations.has_unknown_zero, criteria)
   for at, line in lines {
     if declarations.skips.get(at) is some(steps) { session.skip(steps) }
     (sides, some(reading)) = line.cut('=') else continue

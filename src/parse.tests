@@ -83,6 +83,10 @@ test "no text makes it panic" (before: Text, after: Text) {
   )
 }
 
+test "no criterion makes it panic" (rest: Text) {
+  _ = complaint(box + each("uncertainty ", "deviation ", "tolerance ", "tolerance 1g ") + rest)
+}
+
 test "a comment doesn't hide the readings after a lone carriage return" {
   read = parse(box + "A vs B = 1 # first\rB vs A = 2\rA vs B = 3\n")
   expect read.weighings.size == 3
@@ -134,4 +138,67 @@ test "refuses anything after zero but unknown" {
   rest = each("", "0", "known", "Unknown", "unknown 1")
   expect parse(box + "zero {rest}") fails Mistake { line: some(4), problem: :bad_zero_line }
   expect complaint(box + each("zero = 0.01", "zero unknown = 1")).starts_with("line 4: ")
+}
+
+test "reads the criteria wherever they stand, even for a mass that no weight has" {
+  expect parse(box).criteria is none
+
+  text =
+    "tolerance 0.5g +.10\n" + box + "deviation 2\nA vs B = 1\ntolerance 5kg 8\nuncertainty 0.030"
+  criteria = parse(text).criteria else panic("it has an uncertainty")
+  expect criteria.uncertainty == Written.parse("0.030") and criteria.deviation == Written.parse("2")
+  expect criteria.tolerances.keys() == [500_000, 5_000_000_000]
+  expect criteria.tolerances.get(500_000) == Written.parse("0.10")
+}
+
+test "refuses an amount that isn't a plain decimal above zero" {
+  start = box + each("uncertainty", "deviation", "tolerance 1g")
+  for amount in ["0", "+0.00", "-0", "-0.1"] {
+    expect complaint("{start} {amount}")
+      == "line 4: expected an amount above zero, and not `{amount}`"
+  }
+
+  for amount in ["1mg", "1e3", "1,5", "unknown"] {
+    expect parse("{start} {amount}") fails Mistake { line: some(4), problem: :bad_number(_) }
+  }
+}
+
+test "refuses any other form of a criterion" {
+  (line, start) = each(
+    ("uncertainty", "expected `uncertainty U`"),
+    ("uncertainty 1 mg", "expected `uncertainty U`"),
+    ("deviation", "expected `deviation S`"),
+    ("deviation 1 2", "expected `deviation S`"),
+    ("tolerance 1g", "expected `tolerance NOMINAL T`"),
+    ("tolerance 1 g 0.1", "expected `tolerance NOMINAL T`"),
+    ("tolerance A 0.1", "`A` isn't a nominal mass"),
+    ("tolerance 0g 0.1", "`0g` isn't a whole number of micrograms"),
+    ("tolerance 1g = 0.1", "expected a comparison"),
+  )
+
+  expect complaint(box + "{line}\nuncertainty 1").starts_with("line 4: {start}")
+}
+
+test "refuses a repeated criterion, even one that agrees" {
+  full = box + "uncertainty 1\ndeviation 1\ntolerance 2g 1\n"
+  expect complaint(full + "uncertainty 1")
+    == "line 7: the reference's uncertainty was already given"
+  expect complaint(full + "deviation 1") == "line 7: the deviation was already given"
+  expect complaint(full + "tolerance 2000mg 1") == "line 7: the tolerance for 2g was already given"
+}
+
+test "without an uncertainty, the first deviation or tolerance is the mistake" {
+  lines = each(
+    "deviation 1",
+    "deviation 1\ntolerance 1g 1",
+    "tolerance 1g 1\ntolerance 2g 1\ndeviation 1",
+  )
+  expect parse(box + lines) fails Mistake { line: some(4), problem: :no_uncertainty }
+  expect parse(lines) fails Mistake { line: some(1), problem: :no_uncertainty }
+}
+
+test "a weight may be named like a criterion" {
+  name = each("uncertainty", "deviation", "tolerance")
+  read = parse(box + "weight {name} 1g\n{name} vs R = 1")
+  expect read.weighings.size == 1 and read.criteria is none
 }

@@ -21,6 +21,18 @@ pub data Weighing { comparison: Comparison, reading: Written, step: Size }
 // How many steps one skip can take up.
 pub type Pause = Int where 1 <= it <= 1_000_000
 
+pub type Amount = Written where not it.digits.negative and not it.digits.is_zero()
+
+// What a certificate needs besides the readings.
+pub data Criteria {
+  // The reference's expanded uncertainty (k = 2).
+  uncertainty: Amount,
+  // One reading's standard deviation, known from the balance's history.
+  deviation: Amount?,
+  // The largest correction allowed, either way, for each nominal mass.
+  tolerances: Map<Micrograms, Amount>,
+}
+
 pub type Session {
   // Of the readings and all corrections.
   pub readonly unit: Unit,
@@ -31,6 +43,8 @@ pub type Session {
   pub readonly certified: Written,
   // Whether every reading also holds an unknown constant: what the empty balance reads at step 0.
   pub readonly has_unknown_zero: Bool,
+  // Only the certificate may depend on these, and there's no certificate without them.
+  pub readonly criteria: Criteria?,
   // In the order they were taken.
   pub readonly weighings: List<Weighing>,
   // How many steps all the comparisons and skips take up.
@@ -47,12 +61,22 @@ pub fn Session.new(
   reference: Size,
   take certified: Written,
   has_unknown_zero: Bool,
+  take criteria: Criteria?,
 ) -> Session {
   require reference < weights.size
   proved require is_heaviest_first(weights)
   claim result.weighings.is_empty() and result.next_step == 0
 
-  Session { unit, weights, reference, certified, has_unknown_zero, weighings: [], next_step: 0 }
+  Session {
+    unit,
+    weights,
+    reference,
+    certified,
+    has_unknown_zero,
+    criteria,
+    weighings: [],
+    next_step: 0,
+  }
 }
 
 // A comparison carries all the steps before it, and takes up one more.
