@@ -36,6 +36,10 @@ pub fn Written.scaled_to(self, places: Size) -> Integer {
   @digits.mul(power_of_ten(places - @places))
 }
 
+pub fn Written.value(self) -> Fraction {
+  Fraction { numerator: @digits, denominator: power_of_ten(@places) }
+}
+
 // Divides by a number that's known to go in exactly.
 pub fn divide_exactly(dividend: Integer, divisor: Integer) -> Integer {
   division = dividend.div_rem_truncated(divisor) else panic("the divisor isn't zero")
@@ -44,6 +48,12 @@ pub fn divide_exactly(dividend: Integer, divisor: Integer) -> Integer {
 }
 
 pub fn gcd(a: Integer, b: Integer) -> Integer { a.magnitude.gcd(b.magnitude).to_integer() }
+
+pub fn Fraction.of(numerator: Int, denominator: Int) -> Fraction {
+  require denominator > 0
+
+  Fraction { numerator: Integer.from_int(numerator), denominator: Integer.from_int(denominator) }
+}
 
 // Returns -1, 0 or 1, as this is less than, equal to or greater than `other`.
 pub fn Fraction.compare(self, other: Fraction) -> Int {
@@ -63,6 +73,8 @@ pub fn Fraction.times(self, other: Fraction) -> Fraction {
     denominator: @denominator.mul(other.denominator),
   }
 }
+
+pub fn Fraction.squared(self) -> Fraction { @times(self) }
 
 // Returns the exact value in lowest terms, as in -3/4 or 2.
 pub fn Fraction.exact_text(self) -> Text {
@@ -94,6 +106,21 @@ pub fn Fraction.square_root_text(self, places: Size) -> Text {
   square = scaled.div_rounded(@denominator, :floor) else panic("the denominator isn't zero")
   decimal_text(square.magnitude.sqrt().to_integer().add_int(1).shr(1), places)
 }
+
+// Returns the least number with this many places that isn't below the square root.
+pub fn Fraction.root_rounded_up(self, places: Size) -> Written {
+  require not @numerator.negative
+
+  scaled = @numerator.mul(power_of_ten(places)).mul(power_of_ten(places))
+  square = scaled.div_rounded(@denominator, :floor) else panic("the denominator isn't zero")
+
+  // This starts at the root rounded down, so it goes up at most once.
+  var digits = square.magnitude.sqrt().to_integer()
+  while digits.mul(digits).mul(@denominator).compare(scaled) < 0 { digits = digits.add_int(1) }
+  Written { digits, places }
+}
+
+pub fn Written.text(self) -> Text { decimal_text(@digits, @places) }
 
 fn decimal_text(digits: Integer, places: Size) -> Text {
   sign = if digits.negative { "-" } else { "" }

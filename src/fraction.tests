@@ -35,6 +35,14 @@ test "rounds square roots to the nearest" {
   expect ratio(0, 5).square_root_text(2) == "0.00"
 }
 
+test "rounds square roots up, however little is over" {
+  expect ratio(2, 1).root_rounded_up(4).text() == "1.4143"
+  expect ratio(1, 16).root_rounded_up(2).text() == "0.25"
+  expect ratio(4_000_000_000_000_001, 1_000_000_000_000_000).root_rounded_up(1).text() == "2.1"
+  expect ratio(1, 1_000_000_000).root_rounded_up(2).text() == "0.01"
+  expect ratio(0, 5).root_rounded_up(2).text() == "0.00"
+}
+
 test "compares by value" {
   expect ratio(1, 2).compare(ratio(2, 4)) == 0
   expect ratio(-1, 2).compare(ratio(-1, 3)) == -1

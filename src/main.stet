@@ -2,6 +2,7 @@ import cli
 import io
 import system
 import ./calibration { calibrate }
+import ./certificate { certify }
 import ./parse { parse }
 import ./planner { Pieces, Reach, advise, usual_reach }
 import ./report { report }
@@ -38,9 +39,10 @@ fn main() -> u8 {
   }
 
   calibration = calibrate(session)
+  certificate = certify(session, calibration)
   reach: Reach = if options.max_weights is some(most) { :max_pieces(most) } else { usual_reach }
   advice = advise(session, calibration.fit, reach)
-  io.write_stdout(report(session, calibration, advice)) catch e {
+  io.write_stdout(report(session, calibration, certificate, advice)) catch e {
     return io.report(3, "calibrate: the report is incomplete: {e}")
   }
 

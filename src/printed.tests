@@ -41,6 +41,21 @@ pub fn is_root(text: Str, square: Fraction, places: Size) -> Bool {
     and scaled.compare(high) < 0
 }
 
+// Returns the square of a decimal that has just this many places, and no sign.
+pub fn square_of(text: Str, places: Size) -> Fraction? {
+  digits = try digits_of(text, places)
+  if not text[0].is_digit() { return none }
+  Fraction { numerator: digits.pow(2), denominator: ten_to(2 * places) }
+}
+
+// Whether it's at or above the square root, by less than a step.
+pub fn is_root_rounded_up(text: Str, square: Fraction, places: Size) -> Bool {
+  printed = square_of(text, places) else return false
+  below = whole_number(text.replace(".", "")).sub_int(1)
+  lower = Fraction { numerator: below.mul(below.abs()), denominator: printed.denominator }
+  lower.compare(square) < 0 and square.compare(printed) <= 0
+}
+
 test "tells a rightly printed number from its neighbors" {
   eighth = Fraction { numerator: Integer.from_int(2), denominator: Integer.from_int(16) }
   expect ["1/8", "2/16", "-1/8", "8"].filter(text => is_exactly(text, eighth)) == ["1/8"]
@@ -48,4 +63,7 @@ test "tells a rightly printed number from its neighbors" {
     == ["0.12"]
   expect ["0.34", "0.35", "0.36", "-0.35", "0.4"].filter(text => is_root(text, eighth, 2))
     == ["0.35"]
+  expect ["0.35", "0.36", "0.37", "+0.36", "0.4"].filter(
+    text => is_root_rounded_up(text, eighth, 2)
+  ) == ["0.36"]
 }

@@ -2,7 +2,8 @@
 import big { Integer }
 import unicode
 import ./calibration { Calibration, Finding, Formula, finest_places }
-import ./fraction { Fraction, divide_exactly, gcd, power_of_ten }
+import ./certificate { Assessment, Certificate }
+import ./fraction { Fraction, divide_exactly, gcd }
 import ./planner { Advice, Suggestion }
 import ./session { Session, mass_text }
 
@@ -137,11 +138,10 @@ fn residuals_section(session: Session, calibration: Calibration, places: Size) -
   var rows: List<List<Text>> = [["", "Comparison", "Reading", "Leftover", "Exact"]]
   for at, weighing in session.weighings {
     (written, residual) = (weighing.reading, calibration.residuals[at])
-    reading = Fraction { numerator: written.digits, denominator: power_of_ten(written.places) }
     rows.push([
       "y{at + 1}",
       weighing.comparison.text(session.weights),
-      reading.signed_text(written.places),
+      written.value().signed_text(written.places),
       residual.signed_text(places),
       residual.exact_text(),
     ])
@@ -155,6 +155,24 @@ fn residuals_section(session: Session, calibration: Calibration, places: Size) -
   }
 
   section(title, unicode.format_table(rows, [:left, :left, :right, :right]) + scatter)
+}
+
+fn assessment_cells(assessment: Assessment, places: Size) -> List<Text> {
+  [
+    assessment.correction.signed_text(places),
+    assessment.squared_uncertainty?.root_rounded_up(places).text() else "unknown",
+  ]
+}
+
+fn certificate_section(session: Session, certificate: Certificate, places: Size) -> Text {
+  var rows: List<List<Text>> = [["Weight", "Nominal", "Correction", "Uncertainty"]]
+  for at, weight in session.weights {
+    cells = certificate.assessments[at].map(known => assessment_cells(known, places))
+    rows.push([weight.name, mass_text(weight.nominal)] + (cells else ["undetermined"]))
+  }
+
+  table = unicode.format_table(rows, [:left, :right, :right, :right])
+  section("Certificate, in {session.unit.name}", table)
 }
 
 fn benefit_text(session: Session, suggestion: Suggestion, variance_now: Fraction) -> Text {
@@ -200,12 +218,18 @@ fn advice_section(session: Session, advice: Advice) -> Text {
   section("Next comparison", lines.join("\n"))
 }
 
-pub fn report(session: Session, calibration: Calibration, advice: Advice) -> Text {
+pub fn report(
+  session: Session,
+  calibration: Calibration,
+  certificate: Certificate?,
+  advice: Advice,
+) -> Text {
   places = finest_places(session) + extra_places
   var sections: List<Text> = [corrections_section(session, calibration, places)]
   if undetermined_section(session, calibration) is some(text) { sections.push(text) }
   sections.push(formulas_section(session, calibration))
   sections.push(residuals_section(session, calibration, places))
+  if certificate is some(given) { sections.push(certificate_section(session, given, places)) }
   sections.push(advice_section(session, advice))
   sections.join("\n")
 }

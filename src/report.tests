@@ -1,16 +1,20 @@
 import ./calibration { calibrate }
+import ./certificate { certify }
+import ./certificate_model
 import ./model
 import ./parse { parse }
 import ./planner { advise, usual_reach }
-import ./printed { is_exactly, is_root, is_rounded, whole_number }
+import ./printed { is_exactly, is_root, is_root_rounded_up, is_rounded, square_of, whole_number }
 import ./samples { Number, Sample, comparison_text, decimal, most_places, ten_to }
+import ./trials { Trial }
 
 fn report_for(sample: Sample) -> Text { report_on(sample.text()) }
 
 fn report_on(text: Str) -> Text {
   session = parse(text)
   calibration = calibrate(session)
-  report(session, calibration, advise(session, calibration.fit, usual_reach))
+  advice = advise(session, calibration.fit, usual_reach)
+  report(session, calibration, certify(session, calibration), advice)
 }
 
 // Returns the lines under a title, or no lines if there's no such section.
@@ -264,4 +268,35 @@ test "with an unknown zero, neither an offset nor drift changes a finding" (
   expected = findings_with(sample, nothing, nothing)
   expect findings_with(sample, offset, nothing) == expected
   expect findings_with(sample, offset, drift) == expected
+}
+
+// Returns the cells of a weight's row in the certificate, after its name and its nominal mass.
+fn certified_cells(weight: Size, sample: Sample, text: Str) -> List<Text> {
+  rows = lines_under("Certificate, in {unit_of(sample)}\n", text)
+  [row] = rows.filter_map(line => line.strip_prefix("W{weight} ")) else panic("it has one row")
+  row.words().map(word => Text(word))[1..]
+}
+
+test "each printed uncertainty is the model's, rounded up" (trial: Trial) {
+  (sample, text) = (trial.sample(), report_on(trial.text()))
+  places = places_of(sample)
+  for weight in 0..sample.weights() {
+    cells = certified_cells(weight, sample, text)
+    expect cells[0] == cells_for("W{weight}", sample, text)[0]
+    if cells[0] == "undetermined" {
+      expect cells.size == 1
+    } else if certificate_model.squared_uncertainty(trial, weight) is some(square) {
+      expect is_root_rounded_up(cells[1], square, places)
+      expect square_of(cells[1], places) is some(printed)
+        and printed.compare(certificate_model.squared_share(trial, weight)) >= 0
+    } else {
+      expect cells[1] == "unknown"
+    }
+  }
+}
+
+test "criteria add a certificate before the advice, and change nothing else" (trial: Trial) {
+  var sections = report_on(trial.text()).split_text("\n\n").map(part => Text(part))
+  expect sections.remove(sections.size - 2).starts_with("Certificate, in ")
+  expect sections.join("\n\n") == report_for(trial.sample())
 }

@@ -1,0 +1,48 @@
+// A slow model of the certificate, written from its rules and built on the solver's slow model.
+import big { Integer }
+import ./fraction { Fraction }
+import ./model
+import ./trials { Trial }
+
+fn ratio(numerator: Int, denominator: Int) -> Fraction {
+  Fraction { numerator: Integer.from_int(numerator), denominator: Integer.from_int(denominator) }
+}
+
+fn square(number: Fraction) -> Fraction { number.times(number) }
+
+// Each factor in hundredths, after the fewest degrees of freedom that it's for.
+const factors: List<(Int, Int)> = [
+  (20, 213),
+  (10, 228),
+  (5, 265),
+  (4, 287),
+  (3, 331),
+  (2, 453),
+  (1, 1397),
+]
+
+// Returns the square of a weight's share of the reference's uncertainty.
+pub fn squared_share(trial: Trial, weight: Size) -> Fraction {
+  masses = trial.plain.masses()
+  square(trial.uncertainty.value().times(ratio(masses[weight], masses[0])))
+}
+
+// The weight has to be determined. Returns none if its uncertainty is unknown.
+pub fn squared_uncertainty(trial: Trial, weight: Size) -> Fraction? {
+  share = squared_share(trial, weight)
+  if weight == 0 { return share }
+
+  sample = trial.sample()
+  multiple = model.variance(sample.design(), weight) else panic("it's determined")
+  scatter = model.reading_variance(sample) else ratio(0, 1)
+  if trial.deviation is some(deviation) {
+    known = square(deviation.value())
+    larger = if known.compare(scatter) < 0 { scatter } else { known }
+    return share.plus(square(ratio(2, 1)).times(larger).times(multiple))
+  }
+
+  if model.residuals(sample).all(leftover => leftover.numerator.is_zero()) { return none }
+  freedom = model.degrees_of_freedom(sample)
+  (_, factor) = factors.first_where(row => freedom >= row.0) else panic("one is to spare")
+  share.plus(square(ratio(factor, 100)).times(scatter).times(multiple))
+}
