@@ -124,6 +124,22 @@ fn reading_variance(fit: Fit, scale: Integer) -> Fraction? {
   }
 }
 
+// Returns the variance of a reading's leftover, as a multiple of one reading's. That's 1, less the
+// share that the reading has in its own fit.
+pub fn leftover_variance(session: Session, fit: Fit, position: Size) -> Fraction {
+  weighing = session.weighings[position]
+  row = equation_row(session, weighing.comparison, weighing.step)
+  var own_share = Integer.from_int(0)
+  for unknown, factor in row {
+    // Most comparisons use few of the weights, so this saves most of the work.
+    if factor != 0 {
+      own_share = own_share.add(dot(row, fit.covariance[unknown]).mul_int(factor))
+    }
+  }
+
+  Fraction { numerator: fit.denominator.sub(own_share), denominator: fit.denominator }
+}
+
 pub fn calibrate(session: Session) -> Calibration {
   // The reference keeps exactly its certified value.
   claim result.corrections.size == session.weights.size

@@ -1,5 +1,6 @@
-// Says how sure each weight's correction is.
+// Says how sure each weight's correction is, and which readings are in doubt.
 import ./calibration { Calibration }
+import ./doubts { Doubts, find_doubts }
 import ./fraction { Fraction }
 import ./session { Session }
 import ./uncertainty { squared_uncertainty }
@@ -13,11 +14,13 @@ pub data Assessment {
 pub data Certificate {
   // One for each of the session's weights, which is none if it's undetermined.
   assessments: List<Assessment?>,
+  doubts: Doubts,
 }
 
 // Returns none if the session doesn't give the reference's uncertainty.
 pub fn certify(session: Session, calibration: Calibration) -> Certificate? {
   criteria = try session.criteria
+  doubts = find_doubts(session, calibration, criteria.deviation)
   var assessments = List<Assessment?>()
   for at, weight in session.weights {
     assessments.push(match calibration.corrections[at] {
@@ -35,5 +38,5 @@ pub fn certify(session: Session, calibration: Calibration) -> Certificate? {
     })
   }
 
-  Certificate { assessments }
+  Certificate { assessments, doubts }
 }

@@ -46,3 +46,32 @@ pub fn squared_uncertainty(trial: Trial, weight: Size) -> Fraction? {
   (_, factor) = factors.first_where(row => freedom >= row.0) else panic("one is to spare")
   share.plus(square(ratio(factor, 100)).times(scatter).times(multiple))
 }
+
+// A reading is unchecked if the others alone measure less than they do with it.
+pub fn unchecked(trial: Trial) -> List<Int> {
+  design = trial.sample().design()
+  rank = model.rank(design)
+  List.filled_by(design.taken.size, at => at).filter(at => {
+    var others = copy design
+    _ = others.taken.remove(at)
+    _ = others.drift_steps.remove(at)
+    model.rank(others) < rank
+  })
+}
+
+// Returns the suspect readings that no other has a larger ratio than.
+pub fn most_suspect(trial: Trial) -> List<Int> {
+  deviation = trial.deviation else return []
+  sample = trial.sample()
+  squares = model.residuals(sample).map(leftover => square(leftover))
+  variances = model.leftover_variances(sample.design())
+    .map(multiple => multiple.times(square(deviation.value())))
+  suspect = List
+    .filled_by(squares.size, at => at)
+    .filter(at => squares[at].compare(variances[at].times(ratio(16, 1))) > 0)
+  suspect.filter(at => {
+    suspect.all(
+      other => squares[other].times(variances[at]).compare(squares[at].times(variances[other])) <= 0
+    )
+  })
+}

@@ -74,6 +74,12 @@ pub fn Fraction.times(self, other: Fraction) -> Fraction {
   }
 }
 
+pub fn Fraction.over(self, divisor: Fraction) -> Fraction {
+  require not divisor.numerator.negative, not divisor.numerator.is_zero()
+
+  @times(Fraction { numerator: divisor.denominator, denominator: divisor.numerator })
+}
+
 pub fn Fraction.squared(self) -> Fraction { @times(self) }
 
 // Returns the exact value in lowest terms, as in -3/4 or 2.

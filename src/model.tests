@@ -90,6 +90,20 @@ pub fn residuals(sample: Sample) -> List<Fraction> {
   rest.map(entry => Fraction { numerator: entry.mul(overlap), denominator })
 }
 
+// Returns each leftover's variance, as a multiple of one reading's. That's the squared length of
+// the part of a change to that reading alone that's at right angles to every column.
+pub fn leftover_variances(design: Design) -> List<Fraction> {
+  (basis, size) = (orthogonal_basis(columns_of(design)), design.taken.size)
+  List.filled_by(size, at => {
+    rest = project_out(List.filled_by(size, other => Integer.from_int(Int(other == at))), basis)
+    length = inner(rest, rest)
+    Fraction {
+      numerator: rest[at].pow(2),
+      denominator: if length.is_zero() { ten_to(0) } else { length },
+    }
+  })
+}
+
 pub fn degrees_of_freedom(sample: Sample) -> Int { sample.taken().size - rank(sample.design()) }
 
 pub fn reading_variance(sample: Sample) -> Fraction? {

@@ -3,6 +3,7 @@ import big { Integer }
 import unicode
 import ./calibration { Calibration, Finding, Formula, finest_places }
 import ./certificate { Assessment, Certificate }
+import ./doubts { Doubts }
 import ./fraction { Fraction, divide_exactly, gcd }
 import ./planner { Advice, Suggestion }
 import ./session { Session, mass_text }
@@ -164,6 +165,22 @@ fn assessment_cells(assessment: Assessment, places: Size) -> List<Text> {
   ]
 }
 
+fn readings_text(positions: [Size]) -> Text { list_text(positions.map(at => "y{at + 1}")) }
+
+fn doubts_text(doubts: Doubts) -> Text {
+  var text = ""
+  if not doubts.suspect.is_empty() {
+    names = readings_text(doubts.suspect)
+    text.add("The readings disagree more than this balance should. Check {names}.\n")
+  }
+
+  if not doubts.unchecked.is_empty() {
+    text.add("No other reading checks {readings_text(doubts.unchecked)}.\n")
+  }
+
+  text
+}
+
 fn certificate_section(session: Session, certificate: Certificate, places: Size) -> Text {
   var rows: List<List<Text>> = [["Weight", "Nominal", "Correction", "Uncertainty"]]
   for at, weight in session.weights {
@@ -172,7 +189,7 @@ fn certificate_section(session: Session, certificate: Certificate, places: Size)
   }
 
   table = unicode.format_table(rows, [:left, :right, :right, :right])
-  section("Certificate, in {session.unit.name}", table)
+  section("Certificate, in {session.unit.name}", table + doubts_text(certificate.doubts))
 }
 
 fn benefit_text(session: Session, suggestion: Suggestion, variance_now: Fraction) -> Text {

@@ -300,3 +300,25 @@ test "criteria add a certificate before the advice, and change nothing else" (tr
   expect sections.remove(sections.size - 2).starts_with("Certificate, in ")
   expect sections.join("\n\n") == report_for(trial.sample())
 }
+
+fn readings_listed(positions: [Int]) -> Text {
+  (most, last) = positions.map(at => "y{at + 1}").join(" ").cut_last(' ')
+  if last is some(name) { "{most.replace(" ", ", ")} and {name}" } else { most }
+}
+
+test "the printed doubts are the model's" (trial: Trial) {
+  (suspect, unchecked) = (certificate_model.most_suspect(trial), certificate_model.unchecked(trial))
+  var expected = List<Text>()
+  if not suspect.is_empty() {
+    expected.push(
+      "The readings disagree more than this balance should. Check {readings_listed(suspect)}."
+    )
+  }
+
+  if not unchecked.is_empty() {
+    expected.push("No other reading checks {readings_listed(unchecked)}.")
+  }
+
+  lines = lines_under("Certificate", report_on(trial.text()))
+  expect lines[trial.plain.weights() + 1..] == expected
+}
