@@ -75,3 +75,25 @@ pub fn most_suspect(trial: Trial) -> List<Int> {
     )
   })
 }
+
+// Returns -1, 0 or 1, as the square root of `squared` is less than, equal to or more than `number`.
+fn compare_root(squared: Fraction, number: Fraction) -> Int {
+  if number.numerator.negative { 1 } else { squared.compare(square(number)) }
+}
+
+// The weight has to be determined, and not the reference.
+pub fn verdict(trial: Trial, weight: Size) -> Text {
+  sample = trial.sample()
+  (multiples, _) = model.shares(sample.design(), weight) else panic("it's determined")
+  if not most_suspect(trial).is_empty() { return "recheck" }
+  if unchecked(trial).any(at => not multiples[at].is_zero()) { return "unchecked" }
+
+  tolerance = trial.tolerance_for(sample.masses()[weight])?.value() else return "no tolerance"
+  squared = squared_uncertainty(trial, weight) else return "too uncertain"
+  correction = model.estimate(sample, weight) else panic("it's determined")
+  size = correction.times(ratio(correction.numerator.sign(), 1))
+  excess = size.plus(tolerance.times(ratio(-1, 1)))
+  if compare_root(squared, excess) < 0 { return "fail" }
+  if compare_root(squared.times(ratio(9, 1)), tolerance) > 0 { return "too uncertain" }
+  if compare_root(squared, excess.times(ratio(-1, 1))) <= 0 { "pass" } else { "borderline" }
+}

@@ -67,6 +67,14 @@ pub fn Fraction.plus(self, other: Fraction) -> Fraction {
   }
 }
 
+pub fn Fraction.minus(self, other: Fraction) -> Fraction {
+  @plus(Fraction { numerator: other.numerator.neg(), denominator: other.denominator })
+}
+
+pub fn Fraction.abs(self) -> Fraction {
+  Fraction { numerator: @numerator.abs(), denominator: @denominator }
+}
+
 pub fn Fraction.times(self, other: Fraction) -> Fraction {
   Fraction {
     numerator: @numerator.mul(other.numerator),

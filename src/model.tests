@@ -55,7 +55,7 @@ fn columns_of(design: Design) -> List<List<Integer>> {
 pub fn rank(design: Design) -> Int { orthogonal_basis(columns_of(design)).size }
 
 // Returns the multiple of each reading that's in a column's estimate, if there is an estimate.
-fn shares(design: Design, column: Size) -> (List<Integer>, Integer)? {
+pub fn shares(design: Design, column: Size) -> (List<Integer>, Integer)? {
   var others = columns_of(design)
   own = others.remove(column)
   rest = project_out(own, orthogonal_basis(others))

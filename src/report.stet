@@ -162,6 +162,8 @@ fn assessment_cells(assessment: Assessment, places: Size) -> List<Text> {
   [
     assessment.correction.signed_text(places),
     assessment.squared_uncertainty?.root_rounded_up(places).text() else "unknown",
+    assessment.tolerance?.text() else "none",
+    assessment.verdict.words,
   ]
 }
 
@@ -182,13 +184,15 @@ fn doubts_text(doubts: Doubts) -> Text {
 }
 
 fn certificate_section(session: Session, certificate: Certificate, places: Size) -> Text {
-  var rows: List<List<Text>> = [["Weight", "Nominal", "Correction", "Uncertainty"]]
+  var rows: List<List<Text>> = [
+    ["Weight", "Nominal", "Correction", "Uncertainty", "Tolerance", "Verdict"],
+  ]
   for at, weight in session.weights {
     cells = certificate.assessments[at].map(known => assessment_cells(known, places))
     rows.push([weight.name, mass_text(weight.nominal)] + (cells else ["undetermined"]))
   }
 
-  table = unicode.format_table(rows, [:left, :right, :right, :right])
+  table = unicode.format_table(rows, [:left, :right, :right, :right, :right])
   section("Certificate, in {session.unit.name}", table + doubts_text(certificate.doubts))
 }
 

@@ -1,12 +1,12 @@
 import ./calibration { calibrate }
-import ./certificate { certify }
+import ./certificate { Verdict, certify }
 import ./certificate_model
 import ./model
 import ./parse { parse }
 import ./planner { advise, usual_reach }
 import ./printed { is_exactly, is_root, is_root_rounded_up, is_rounded, square_of, whole_number }
 import ./samples { Number, Sample, comparison_text, decimal, most_places, ten_to }
-import ./trials { Trial }
+import ./trials { Trial, realistic }
 
 fn report_for(sample: Sample) -> Text { report_on(sample.text()) }
 
@@ -277,8 +277,8 @@ fn certified_cells(weight: Size, sample: Sample, text: Str) -> List<Text> {
   row.words().map(word => Text(word))[1..]
 }
 
-test "each printed uncertainty is the model's, rounded up" (trial: Trial) {
-  (sample, text) = (trial.sample(), report_on(trial.text()))
+fn expect_uncertainties(trial: Trial, text: Str) {
+  sample = trial.sample()
   places = places_of(sample)
   for weight in 0..sample.weights() {
     cells = certified_cells(weight, sample, text)
@@ -295,6 +295,10 @@ test "each printed uncertainty is the model's, rounded up" (trial: Trial) {
   }
 }
 
+test "each printed uncertainty is the model's, rounded up" (trial: Trial) {
+  expect_uncertainties(trial, report_on(trial.text()))
+}
+
 test "criteria add a certificate before the advice, and change nothing else" (trial: Trial) {
   var sections = report_on(trial.text()).split_text("\n\n").map(part => Text(part))
   expect sections.remove(sections.size - 2).starts_with("Certificate, in ")
@@ -306,7 +310,7 @@ fn readings_listed(positions: [Int]) -> Text {
   if last is some(name) { "{most.replace(" ", ", ")} and {name}" } else { most }
 }
 
-test "the printed doubts are the model's" (trial: Trial) {
+fn expect_doubts(trial: Trial, text: Str) {
   (suspect, unchecked) = (certificate_model.most_suspect(trial), certificate_model.unchecked(trial))
   var expected = List<Text>()
   if not suspect.is_empty() {
@@ -319,6 +323,39 @@ test "the printed doubts are the model's" (trial: Trial) {
     expected.push("No other reading checks {readings_listed(unchecked)}.")
   }
 
-  lines = lines_under("Certificate", report_on(trial.text()))
-  expect lines[trial.plain.weights() + 1..] == expected
+  expect lines_under("Certificate", text)[trial.plain.weights() + 1..] == expected
+}
+
+test "the printed doubts are the model's" (trial: Trial) {
+  expect_doubts(trial, report_on(trial.text()))
+}
+
+fn expect_verdicts(trial: Trial, text: Str) {
+  sample = trial.sample()
+  expect certified_cells(0, sample, text)[2..] == ["none", "reference"]
+  for weight in 1..sample.weights() {
+    if model.estimate(sample, weight) is none { continue }
+    cells = certified_cells(weight, sample, text)
+    expect cells[2] == (trial.tolerance_for(sample.masses()[weight])?.text() else "none")
+    expect cells[3..].join(" ") == certificate_model.verdict(trial, weight)
+  }
+}
+
+test "each printed tolerance and verdict is the model's" (trial: Trial) {
+  expect_verdicts(trial, report_on(trial.text()))
+}
+
+test "realistic sessions get the model's certificate, and between them every verdict" {
+  set_time_limit(120s)
+  var seen = Set<Verdict>()
+  for seed in 0..200 {
+    trial = realistic(u16(seed))
+    text = report_on(trial.text())
+    expect_uncertainties(trial, text)
+    expect_doubts(trial, text)
+    expect_verdicts(trial, text)
+    seen.extend(Verdict.all.filter(verdict => text.contains("  {verdict.words}\n")))
+  }
+
+  expect seen == Set.of(Verdict.all)
 }
