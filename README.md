@@ -3,13 +3,14 @@
 Solves a box of laboratory weights from balance comparisons against one reference. It uses exact
 least squares, with the reference held fixed and a term for steady drift. It prints each weight's
 correction, its formula in the readings, the leftover errors and the best comparison to make next.
+Given the reference's uncertainty, it also says whether each weight is within tolerance.
 
     stet build -o tmp/calibrate
     tmp/calibrate examples/100g-set.txt
     tmp/calibrate --max-weights 3 < examples/100g-set.txt
 
-It exits with 0 after a report, even if some weights are undetermined, with 1 for a mistake in the
-input, 2 for a wrong option or a file it can't read, and 3 if the report couldn't be written.
+It exits with 0 after a report, even if some weights are undetermined or fail, with 1 for a mistake
+in the input, 2 for a wrong option or a file it can't read, and 3 if the report couldn't be written.
 
 ## The input
 
@@ -71,7 +72,8 @@ It doesn't allow for zeroing the balance again partway through.
 
 A weight that can't be separated from others, from drift or from an unknown zero is shown as
 `undetermined`, with the reason. The standard errors come from the scatter of the readings alone, and
-leave out the uncertainty of the reference. Air buoyancy isn't corrected for.
+leave out the uncertainty of the reference, which only the certificate includes. Air buoyancy isn't
+corrected for.
 
 The next comparison is the one that determines the most weights. After that it prefers one that
 measures something new, then the smallest total variance of the corrections, then the fewest
@@ -85,6 +87,59 @@ for a larger one that does, such as the reference against twenty equal weights.
 
 The best comparison may put most of the box on the balance, so `--max-weights N` asks for the best
 with at most N weights, and tries all of those however long it takes.
+
+## The certificate
+
+Add `uncertainty` to get one. These lines may stand anywhere, and change nothing else in the report.
+Their amounts are in the file's unit, and above zero.
+
+    uncertainty 0.1          # once: the reference's expanded uncertainty (k = 2)
+    deviation 0.05           # once, if you know it: one reading's standard deviation
+    tolerance 1g 3.0         # once per nominal mass: the largest correction allowed, either way
+
+Take `deviation` from the balance's history. Without it, no reading is ever found suspect. You can
+paste in the tolerances of a whole class, even for masses that you don't have. With these lines, the
+report above gains this, just before the next comparison:
+
+    Certificate, in mg
+      Weight  Nominal  Correction  Uncertainty  Tolerance  Verdict
+      R            1g      +0.500        0.100       none  reference
+      A            1g      +2.479        0.117        3.0  pass
+
+A weight's uncertainty is the square root of a² + b², rounded up. **It still leaves out air
+buoyancy,** as the corrections do, so allow for that yourself.
+- a is its share of the reference's: `uncertainty` times its nominal mass over the reference's.
+- With `deviation`, b is twice its standard error, worked out from the deviation, or from the
+  leftovers' standard deviation if that's larger.
+- Without, b is its standard error times a factor for the degrees of freedom: 13.97 for 1, 4.53 for
+  2, 3.31 for 3, 2.87 for 4, 2.65 from 5, 2.28 from 10, and 2.13 from 20. If every leftover is zero,
+  the uncertainty is `unknown`.
+
+Doubtful readings are named under the table. They stay in the fit.
+
+    The readings disagree more than this balance should. Check y2 and y3.
+    No other reading checks y5.
+
+A reading is *suspect* if its leftover is more than 4 of that leftover's own standard deviations
+from zero, going by `deviation`. One bad reading spreads into the other leftovers, so only the worst
+is named, with any that tie. A reading is *unchecked* if its leftover would be zero whatever was
+read, so that nothing would show a mistake in it.
+
+The verdict is the first of these that applies. It's judged on exact values, and not the printed
+ones. Size means the correction without its sign.
+
+| Verdict | When | What to do |
+|-|-|-|
+| `recheck` | Any reading is suspect. | Look for a slipped sign or digit in the named readings, and mend it. If there's none, put `skip` in their place and weigh them again. |
+| `unchecked` | The weight's formula uses an unchecked reading. | Repeat the named comparisons, best with the sides swapped. |
+| `no tolerance` | None was given for its mass. | Add a `tolerance` line. |
+| `fail` | Size minus a known uncertainty exceeds the tolerance. | Adjust or replace the weight, or put it in a looser class. |
+| `too uncertain` | The uncertainty is unknown, or exceeds a third of the tolerance. | Give `deviation`, or take more comparisons. If a alone is too large, you need a better reference. |
+| `pass` | Size plus uncertainty is at most the tolerance. | Put it on the certificate. |
+| `borderline` | Otherwise: it could be on either side of the limit. | Don't pass it. More comparisons or a better reference may settle it, or else adjust the weight. |
+
+The reference's verdict is just `reference`. An undetermined weight has none, so take the suggested
+comparisons until it's determined.
 
 ## How far to trust it
 

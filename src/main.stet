@@ -14,6 +14,9 @@ import ./report { report }
 //     reference R 100g +0.012    # name, nominal mass, certified correction
 //     weight A 50g
 //     weight B 50g
+//     uncertainty 0.030          # the reference's (k = 2), which adds a certificate
+//     deviation 0.003            # one reading's standard deviation, if it's known
+//     tolerance 50g 0.10         # the largest correction allowed for that nominal mass
 //     zero unknown               # if the balance may start off zero
 //     R vs A + B = -0.031        # left minus right, in the order taken
 //     skip                       # a spoiled reading, which still takes a step of drift

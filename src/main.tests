@@ -842,3 +842,10 @@ test "suspect readings that tie are named, and then the unchecked ones" with sce
 
     """)
 }
+
+test "the help shows the lines for a certificate" with scenarios {
+  with_tool(() => {
+    line = each("\nuncertainty 0.030 ", "\ndeviation 0.003 ", "\ntolerance 50g 0.10 ")
+    expect run_command("--help").stdout.contains(line)
+  })
+}
