@@ -130,6 +130,24 @@ pub proof fn squares_bound_product(a: [Int], b: [Int], p: Int, q: Int) {
   )
 }
 
+// If one number's square is as large as the sum of all their squares, the others are zero.
+pub proof fn one_square_is_all(numbers: [Int], chosen: Int) {
+  require 0 <= chosen < numbers.size, inner(numbers, numbers) == numbers[chosen] * numbers[chosen]
+  claim every other in 0..numbers.size { other == chosen or numbers[other] == 0 } by {
+    if other != chosen {
+      places = range_list(0, numbers.size)
+      sum_of_one(numbers.size, chosen, square(numbers[chosen]))
+      sum_of_one(numbers.size, other, square(numbers[other]))
+      sum_le(
+        places,
+        at => (if at == chosen { square(numbers[chosen]) } else { 0 })
+          + (if at == other { square(numbers[other]) } else { 0 }),
+        at => item(numbers, at) * item(numbers, at),
+      )
+    }
+  }
+}
+
 spec fn square(n: Int) -> Int { n * n }
 
 proof fn two_squares(x: Int, y: Int) { claim 2 * x * y <= square(x) + square(y) }

@@ -54,6 +54,21 @@ pub spec fn is_inseparable(unknown: Int, session: Session) -> Bool {
   }
 }
 
+// A change to the balance and the other weights, with the reference fixed, that just one reading
+// shows.
+pub spec fn shows_only_in(position: Int, change: Values, session: Session) -> Bool {
+  change.corrections.size == session.weights.size
+    and change.corrections[session.reference] == 0
+    and (every at in 0..session.weighings.size {
+      (predicted(session, at, change) != 0) == (at == position)
+    })
+}
+
+// Any mistake in this reading would be taken for such a change, and so would leave no leftover.
+pub spec fn is_unchecked(position: Int, session: Session) -> Bool {
+  any change: Values { shows_only_in(position, change, session) }
+}
+
 // One way that the readings could have come about: values, and an error in each reading. They're
 // all whole numbers over `scale`, so that this covers all fractions.
 pub spec data Account { scale: Int, values: Values, errors: List<Int> }

@@ -5,13 +5,17 @@
 // Unknown j of the fit is the correction of weight j. The reference's correction is known, so it
 // moves over to the readings' side, and the drift takes its place among the unknowns. The zero is
 // 0, unless the session says that it's unknown. Then it's one more unknown, after the weights.
-part calibration_terms, calibration_proofs
+part calibration_terms, calibration_proofs, leftover_proofs
 
 import big { Integer }
-import ./algebra { inner_commutes, inner_of_multiple, inner_of_one, inner_of_sum, picks_out, times }
+import ./algebra {
+  inner_commutes, inner_of_multiple, inner_of_one, inner_of_sum, one_square_is_all, picks_out,
+  times,
+}
 import ./balance {
-  Account, Values, explains, fits_as_well, is_best_fit, is_inseparable, is_ratio, is_unnoticed,
-  is_written, predicted, readings_of, total_on, unknowns_in, unknowns_of,
+  Account, Values, explains, fits_as_well, is_best_fit, is_inseparable, is_ratio, is_unchecked,
+  is_unnoticed, is_written, predicted, readings_of, shows_only_in, total_on, unknowns_in,
+  unknowns_of,
 }
 import ./fraction { Fraction, Written, in_places, power_of_ten }
 import ./least_squares { Equations, Fit }
@@ -19,7 +23,7 @@ import ./session { Comparison, Session, Weighing, is_fair }
 import ./sums { dot, dot_big, exact, inner, item, predictions }
 import ./verify {
   hides, is_accounted_for, is_solution, nothing_fits_better, only_noise_gets_in,
-  covariance_is_of_formulas,
+  covariance_covers_sums, covariance_is_of_formulas, exact_rows,
 }
 
 // A sum of multiples of each reading and of the certified correction, over a denominator.
@@ -127,17 +131,25 @@ fn reading_variance(fit: Fit, scale: Integer) -> Fraction? {
 // Returns the variance of a reading's leftover, as a multiple of one reading's. That's 1, less the
 // share that the reading has in its own fit.
 pub fn leftover_variance(session: Session, fit: Fit, position: Size) -> Fraction {
+  claim result.numerator.value() == fit.denominator.value() - own_share(position, fit, session)
+  claim result.denominator.value() == fit.denominator.value()
+
   weighing = session.weighings[position]
   row = equation_row(session, weighing.comparison, weighing.step)
-  var own_share = Integer.from_int(0)
+  prove row == row_at(position, session)
+  spec spread = predictions(exact_rows(fit.covariance), row)
+  var share = Integer.from_int(0)
   for unknown, factor in row {
+    invariant share.value() == range_list(0, unknown).sum(at => item(row, at) * item(spread, at))
+
     // Most comparisons use few of the weights, so this saves most of the work.
     if factor != 0 {
-      own_share = own_share.add(dot(row, fit.covariance[unknown]).mul_int(factor))
+      share = share.add(dot(row, fit.covariance[unknown]).mul_int(factor))
+      proof inner_commutes(row, exact(fit.covariance[unknown]))
     }
   }
 
-  Fraction { numerator: fit.denominator.sub(own_share), denominator: fit.denominator }
+  Fraction { numerator: fit.denominator.sub(share), denominator: fit.denominator }
 }
 
 pub fn calibrate(session: Session) -> Calibration {
@@ -169,6 +181,11 @@ pub fn calibrate(session: Session) -> Calibration {
       is_sound(estimate, unknown, session)
     }
   }
+
+  // Each leftover has the variance that `leftover_variance` gives, which is zero exactly when no
+  // other reading checks it.
+  claim result.residuals.size == session.weighings.size
+  claim every position in 0..session.weighings.size { has_true_variance(position, result, session) }
 
   // The blind spots and covariances that the report and the planner use are this session's.
   claim any equations: Equations {
@@ -203,5 +220,6 @@ pub fn calibrate(session: Session) -> Calibration {
   spec best = account_of(calibration.fit, session, places)
   prove reports(calibration, best, session) and reports_scatter(calibration, best, session)
   proof keeps_promises(calibration, equations, session, places)
+  proof leftovers_are_understood(calibration, equations, session, places)
   calibration
 }

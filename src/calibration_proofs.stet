@@ -13,6 +13,19 @@ spec fn is_row_for(row: [Int], session: Session, comparison: Comparison, step: I
     and (if session.has_unknown_zero { row[session.weights.size] == 1 })
 }
 
+spec fn row_at(position: Int, session: Session) -> [Int] {
+  weighing = session.weighings.get(position) else return []
+  range_list(0, unknowns_in(session)).map(at => {
+    if at == session.reference {
+      weighing.step
+    } else if at == session.weights.size {
+      1
+    } else {
+      sign_of(weighing.comparison, at)
+    }
+  })
+}
+
 spec fn is_fine_enough(places: Int, session: Session) -> Bool {
   session.certified.places <= places
     and (every weighing in session.weighings { weighing.reading.places <= places })

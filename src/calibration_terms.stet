@@ -64,3 +64,41 @@ pub spec fn reports_scatter(calibration: Calibration, best: Account, session: Se
   freedom > 0
     and is_ratio(variance, inner(best.errors, best.errors), best.scale * best.scale * freedom)
 }
+
+// The share that a reading has in its own fit, over the fit's denominator.
+pub spec fn own_share(position: Int, fit: Fit, session: Session) -> Int {
+  row = row_at(position, session)
+  inner(row, predictions(exact_rows(fit.covariance), row))
+}
+
+// The leftover's variance is 1 less that share, and is zero exactly when the reading is unchecked.
+pub spec fn has_true_variance(position: Int, calibration: Calibration, session: Session) -> Bool {
+  fit = calibration.fit
+  (own_share(position, fit, session) == fit.denominator.value()) == is_unchecked(position, session)
+    and (any multiples: Multiples {
+      is_leftover_formula(multiples, position, calibration, session)
+    })
+}
+
+// A plain list would only hold numbers of 64 bits.
+pub spec data Multiples { per_reading: List<Int> }
+
+// Whatever the true values are, the leftover is these multiples of the readings' errors, over the
+// fit's denominator. Their squares add up to 1 less the reading's own share.
+pub spec fn is_leftover_formula(
+  formula: Multiples,
+  position: Int,
+  calibration: Calibration,
+  session: Session,
+) -> Bool {
+  (multiples, denominator) = (formula.per_reading, calibration.fit.denominator.value())
+  leftover = calibration.residuals.get(position) else return false
+  multiples.size == session.weighings.size
+    and inner(multiples, multiples)
+      == denominator * (denominator - own_share(position, calibration.fit, session))
+    and (every truth: Account {
+      if explains(truth, session) {
+        is_ratio(leftover, inner(multiples, truth.errors), denominator * truth.scale)
+      }
+    })
+}
