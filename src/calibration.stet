@@ -184,8 +184,7 @@ pub fn calibrate(session: Session) -> Calibration {
 
   // Each leftover has the variance that `leftover_variance` gives, which is zero exactly when no
   // other reading checks it.
-  claim result.residuals.size == session.weighings.size
-  claim every position in 0..session.weighings.size { has_true_variance(position, result, session) }
+  claim has_true_leftovers(result, session)
 
   // The blind spots and covariances that the report and the planner use are this session's.
   claim any equations: Equations {

@@ -71,6 +71,11 @@ pub spec fn own_share(position: Int, fit: Fit, session: Session) -> Int {
   inner(row, predictions(exact_rows(fit.covariance), row))
 }
 
+pub spec fn has_true_leftovers(calibration: Calibration, session: Session) -> Bool {
+  calibration.residuals.size == session.weighings.size
+    and (every at in 0..session.weighings.size { has_true_variance(at, calibration, session) })
+}
+
 // The leftover's variance is 1 less that share, and is zero exactly when the reading is unchecked.
 pub spec fn has_true_variance(position: Int, calibration: Calibration, session: Session) -> Bool {
   fit = calibration.fit

@@ -1,6 +1,6 @@
 // Says whether each weight is within tolerance, and how sure that is.
-import ./calibration { Calibration, Estimate }
-import ./doubts { Doubts, find_doubts }
+import ./calibration { Calibration, Estimate, has_true_leftovers }
+import ./doubts { Doubts, are_true_doubts, find_doubts }
 import ./fraction { Fraction }
 import ./session { Amount, Session }
 import ./uncertainty { squared_uncertainty }
@@ -58,6 +58,12 @@ fn verdict_on(
 
 // Returns none if the session doesn't give the reference's uncertainty.
 pub fn certify(session: Session, calibration: Calibration) -> Certificate? {
+  proved require has_true_leftovers(calibration, session)
+  claim (result is none) == (session.criteria is none)
+  claim if result is some(certificate) and session.criteria is some(criteria) {
+    are_true_doubts(certificate.doubts, session, calibration, criteria.deviation)
+  }
+
   criteria = try session.criteria
   doubts = find_doubts(session, calibration, criteria.deviation)
   var assessments = List<Assessment?>()

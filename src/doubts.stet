@@ -1,6 +1,10 @@
 // Finds the readings that a certificate can't rely on.
-import ./calibration { Calibration, leftover_variance }
+import ./balance { is_unchecked }
+import ./calibration { Calibration, has_true_leftovers, leftover_variance, own_share }
 import ./fraction { Fraction }
+import ./ratios {
+  Ratio, as_written, exactly, is_at_most, order_carries_on, product, quotient, square, whole,
+}
 import ./session { Amount, Session }
 
 // How many of its own standard deviations a leftover may be from zero.
@@ -14,10 +18,68 @@ pub data Doubts {
   unchecked: List<Size>,
 }
 
+// The square of a reading's leftover, over that leftover's variance as a multiple of one reading's.
+spec fn misfit_of(at: Int, session: Session, calibration: Calibration) -> Ratio {
+  leftover = calibration.residuals.get(at) else return whole(0)
+  all = calibration.fit.denominator.value()
+  variance = Ratio { above: all - own_share(at, calibration.fit, session), below: all }
+  quotient(square(exactly(leftover)), variance)
+}
+
+// Its leftover's size is more than 4 times that leftover's own standard deviation.
+pub spec fn is_suspect(
+  at: Int,
+  session: Session,
+  calibration: Calibration,
+  deviation: Amount?,
+) -> Bool {
+  deviation is some(known)
+    and not is_unchecked(at, session)
+    and not is_at_most(
+      misfit_of(at, session, calibration),
+      square(product(as_written(known), whole(4))),
+    )
+}
+
+// Every unchecked reading is named, and no other. Suspect ones are named exactly if there are any.
+pub spec fn are_true_doubts(
+  doubts: Doubts,
+  session: Session,
+  calibration: Calibration,
+  deviation: Amount?,
+) -> Bool {
+  (every at in 0..session.weighings.size { doubts.unchecked.has(at) == is_unchecked(at, session) })
+    and (every at in doubts.unchecked { at < session.weighings.size })
+    and (every at in doubts.suspect {
+      at < session.weighings.size and is_suspect(at, session, calibration, deviation)
+    })
+    and (every at in 0..session.weighings.size {
+      if is_suspect(at, session, calibration, deviation) { not doubts.suspect.is_empty() }
+    })
+}
+
 pub fn find_doubts(session: Session, calibration: Calibration, deviation: Amount?) -> Doubts {
-  // A reading's misfit is the square of its leftover, over that leftover's variance.
+  proved require has_true_leftovers(calibration, session)
+  claim are_true_doubts(result, session, calibration, deviation)
+
   var largest = Fraction.of(0, 1), worst = List<Size>(), unchecked = List<Size>()
   for at, leftover in calibration.residuals {
+    invariant every done in 0..at { unchecked.has(done) == is_unchecked(done, session) }
+    invariant every done in unchecked { done < at }
+    invariant largest.numerator.value() == 0 or not worst.is_empty()
+    invariant every done in 0..at {
+      if not is_unchecked(done, session) {
+        misfit_of(done, session, calibration).below > 0
+          and is_at_most(misfit_of(done, session, calibration), exactly(largest))
+      }
+    }
+
+    invariant every done in worst {
+      done < at
+        and not is_unchecked(done, session)
+        and is_at_most(exactly(largest), misfit_of(done, session, calibration))
+    }
+
     variance = leftover_variance(session, calibration.fit, at)
     if variance.numerator.is_zero() {
       unchecked.push(at)
@@ -25,8 +87,17 @@ pub fn find_doubts(session: Session, calibration: Calibration, deviation: Amount
     }
 
     misfit = leftover.squared().over(variance)
+    prove exactly(misfit) == misfit_of(at, session, calibration)
     order = misfit.compare(largest)
     if order > 0 {
+      prove every done in 0..at {
+        if not is_unchecked(done, session) {
+          is_at_most(misfit_of(done, session, calibration), exactly(misfit))
+        }
+      } by {
+        order_carries_on(misfit_of(done, session, calibration), exactly(largest), exactly(misfit))
+      }
+
       largest = misfit
       worst.clear()
     }
@@ -34,7 +105,24 @@ pub fn find_doubts(session: Session, calibration: Calibration, deviation: Amount
     if order >= 0 { worst.push(at) }
   }
 
-  is_suspect = deviation is some(known)
-    and largest.compare(known.value().times(Fraction.of(most_deviations, 1)).squared()) > 0
-  Doubts { suspect: if is_suspect { worst } else { [] }, unchecked }
+  known = deviation else return Doubts { suspect: [], unchecked }
+  limit = known.value().times(Fraction.of(most_deviations, 1)).squared()
+  prove exactly(limit) == square(product(as_written(known), whole(4)))
+  prove every at in 0..session.weighings.size {
+    if not is_unchecked(at, session) and is_at_most(exactly(largest), exactly(limit)) {
+      is_at_most(misfit_of(at, session, calibration), exactly(limit))
+    }
+  } by {
+    order_carries_on(misfit_of(at, session, calibration), exactly(largest), exactly(limit))
+  }
+
+  prove every at in worst {
+    if is_at_most(misfit_of(at, session, calibration), exactly(limit)) {
+      is_at_most(exactly(largest), exactly(limit))
+    }
+  } by {
+    order_carries_on(exactly(largest), misfit_of(at, session, calibration), exactly(limit))
+  }
+
+  Doubts { suspect: if largest.compare(limit) > 0 { worst } else { [] }, unchecked }
 }
