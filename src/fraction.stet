@@ -1,6 +1,7 @@
 // Exact fractions of any size, and how they're read and printed. The arithmetic elsewhere is done
 // on whole numbers over a common denominator, so there's little of it here.
 import big { Integer }
+import ./ratios
 
 // It isn't kept in lowest terms, so compare values with `compare`, and not with `==`.
 pub data Fraction { numerator: Integer, denominator: Integer }
@@ -124,12 +125,14 @@ pub fn Fraction.square_root_text(self, places: Size) -> Text {
 // Returns the least number with this many places that isn't below the square root.
 pub fn Fraction.root_rounded_up(self, places: Size) -> Written {
   require not @numerator.negative
+  claim result.places == places and result.digits.value() >= 0
+  claim ratios.is_at_most(ratios.exactly(self), ratios.square(ratios.as_written(result)))
 
   scaled = @numerator.mul(power_of_ten(places)).mul(power_of_ten(places))
-  square = scaled.div_rounded(@denominator, :floor) else panic("the denominator isn't zero")
+  floor = scaled.div_rounded(@denominator, :floor) else panic("the denominator isn't zero")
 
   // This starts at the root rounded down, so it goes up at most once.
-  var digits = square.magnitude.sqrt().to_integer()
+  var digits = floor.magnitude.sqrt().to_integer()
   while digits.mul(digits).mul(@denominator).compare(scaled) < 0 { digits = digits.add_int(1) }
   Written { digits, places }
 }

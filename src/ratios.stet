@@ -15,6 +15,10 @@ pub spec fn as_written(number: Written) -> Ratio {
   Ratio { above: number.digits.value(), below: big.power(10, number.places) }
 }
 
+pub spec fn total(a: Ratio, b: Ratio) -> Ratio {
+  Ratio { above: a.above * b.below + b.above * a.below, below: a.below * b.below }
+}
+
 pub spec fn product(a: Ratio, b: Ratio) -> Ratio {
   Ratio { above: a.above * b.above, below: a.below * b.below }
 }
@@ -30,4 +34,9 @@ pub spec fn is_at_most(a: Ratio, b: Ratio) -> Bool { a.above * b.below <= b.abov
 pub proof fn order_carries_on(a: Ratio, b: Ratio, c: Ratio) {
   require a.below > 0, b.below > 0, c.below > 0, is_at_most(a, b), is_at_most(b, c)
   claim is_at_most(a, c)
+}
+
+pub proof fn adding_never_shrinks(a: Ratio, b: Ratio) {
+  require a.below > 0, b.above >= 0
+  claim is_at_most(a, total(a, b))
 }

@@ -2,7 +2,52 @@
 // kept as its square, which is exact.
 import ./calibration { Calibration, Estimate }
 import ./fraction { Fraction }
+import ./ratios {
+  Ratio, adding_never_shrinks, as_written, exactly, is_at_most, product, square, total, whole,
+}
 import ./session { Amount, Criteria, Micrograms, Session }
+
+// The reference's uncertainty, times this nominal mass over the reference's.
+pub spec fn share_of(nominal: Int, session: Session, criteria: Criteria) -> Ratio {
+  ratio = Ratio { above: nominal, below: session.weights[session.reference].nominal }
+  product(as_written(criteria.uncertainty), ratio)
+}
+
+spec fn factor_for(freedom: Int) -> Ratio {
+  few = [1397, 453, 331, 287].get(freedom - 1)
+  hundredths =
+    few else (if 5 <= freedom < 10 { 265 } else if 10 <= freedom < 20 { 228 } else { 213 })
+  Ratio { above: hundredths, below: 100 }
+}
+
+// The square of b, where the uncertainty is the square root of a^2 + b^2.
+spec fn squared_spread(estimate: Estimate, calibration: Calibration, deviation: Amount?) -> Ratio? {
+  multiple = exactly(estimate.variance)
+  seen = if calibration.reading_variance is some(variance) { exactly(variance) } else { whole(0) }
+  if deviation is some(amount) {
+    known = square(as_written(amount))
+    larger = if is_at_most(seen, known) { known } else { seen }
+    return product(product(larger, multiple), square(whole(2)))
+  }
+
+  if seen.above == 0 { return none }
+  product(product(seen, multiple), square(factor_for(calibration.fit.degrees_of_freedom())))
+}
+
+// This is the square of the weight's whole uncertainty, or none if that's unknown. It's never less
+// than the square of its share of the reference's.
+pub spec fn is_whole_uncertainty(
+  squared: Fraction?,
+  estimate: Estimate,
+  share: Ratio,
+  calibration: Calibration,
+  deviation: Amount?,
+) -> Bool {
+  spread = squared_spread(estimate, calibration, deviation) else return squared is none
+  squared is some(known)
+    and exactly(known) == total(square(share), spread)
+    and is_at_most(square(share), exactly(known))
+}
 
 // What a standard error is multiplied by when the leftovers are all that it comes from.
 table factor_in_hundredths(degrees_of_freedom: Int) -> Int {
@@ -17,6 +62,16 @@ table factor_in_hundredths(degrees_of_freedom: Int) -> Int {
 
 // Returns the square of the weighing's part in the uncertainty, if that's known.
 fn weighing_part(estimate: Estimate, calibration: Calibration, deviation: Amount?) -> Fraction? {
+  require not estimate.variance.numerator.negative
+  require not (calibration.reading_variance?.numerator.negative else false)
+
+  spec spread = squared_spread(estimate, calibration, deviation)
+  claim if result is some(part) {
+    spread == exactly(part) and part.numerator.value() >= 0
+  } else {
+    spread is none
+  }
+
   if deviation is some(known) {
     var variance = known.value().squared()
     if calibration.reading_variance is some(seen) and seen.compare(variance) > 0 { variance = seen }
@@ -38,7 +93,17 @@ pub fn squared_uncertainty(
   criteria: Criteria,
   calibration: Calibration,
 ) -> Fraction? {
+  claim is_whole_uncertainty(
+    result,
+    estimate,
+    share_of(nominal, session, criteria),
+    calibration,
+    criteria.deviation,
+  )
+
   ratio = Fraction.of(nominal, session.weights[session.reference].nominal)
   share = criteria.uncertainty.value().times(ratio)
-  share.squared().plus(try weighing_part(estimate, calibration, criteria.deviation))
+  spread = try weighing_part(estimate, calibration, criteria.deviation)
+  proof adding_never_shrinks(square(exactly(share)), exactly(spread))
+  share.squared().plus(spread)
 }
