@@ -1,9 +1,17 @@
 // Says whether each weight is within tolerance, and how sure that is.
+part certificate_terms
+
+import ./balance { is_unchecked }
 import ./calibration { Calibration, Estimate, has_true_leftovers }
-import ./doubts { Doubts, are_true_doubts, find_doubts }
+import ./doubts { Doubts, are_true_doubts, find_doubts, is_suspect }
 import ./fraction { Fraction }
-import ./session { Amount, Session }
-import ./uncertainty { squared_uncertainty }
+import ./ratios {
+  Ratio, as_written, difference, exactly, is_at_most, order_carries_on, quotient, roots_keep_order,
+  size_of, square, whole,
+}
+import ./session { Amount, Criteria, Session }
+import ./sums { exact, item }
+import ./uncertainty { is_whole_uncertainty, share_of, squared_uncertainty }
 
 pub table Verdict | words: Str {
   reference       | "reference"
@@ -32,11 +40,29 @@ pub data Certificate {
 
 // Compares squares, so that no square root has to be rounded.
 fn against_tolerance(correction: Fraction, squared: Fraction, tolerance: Fraction) -> Verdict {
+  require not squared.numerator.negative, not tolerance.numerator.negative
+  claim result == verdict_by_size(exactly(correction), exactly(squared), exactly(tolerance))
+  claim if result is :passed {
+    is_surely_within(exactly(correction), exactly(squared), exactly(tolerance))
+  } by {
+    margin_is_enough(exactly(correction), exactly(squared), exactly(tolerance))
+  }
+
   margin = tolerance.minus(correction.abs())
+  third = tolerance.times(Fraction.of(1, 3))
+  prove exactly(margin) == difference(exactly(tolerance), size_of(exactly(correction)))
+  prove exactly(third) == quotient(exactly(tolerance), whole(3))
+  spec excess = difference(size_of(exactly(correction)), exactly(tolerance))
+  prove excess.above == -exactly(margin).above and excess.below == exactly(margin).below
+  prove square(excess) == square(exactly(margin))
   is_outside = margin.numerator.negative
   against_uncertainty = margin.squared().compare(squared)
+  prove is_outside == (excess.above > 0)
+  prove root_is_below(exactly(squared), excess) == (is_outside and against_uncertainty > 0)
+  prove root_is_at_most(exactly(squared), exactly(margin))
+    == (not is_outside and against_uncertainty >= 0)
   if is_outside and against_uncertainty > 0 { return :failed }
-  if squared.compare(tolerance.times(Fraction.of(1, 3)).squared()) > 0 { return :too_uncertain }
+  if squared.compare(third.squared()) > 0 { return :too_uncertain }
   if not is_outside and against_uncertainty >= 0 { :passed } else { :borderline }
 }
 
@@ -56,34 +82,62 @@ fn verdict_on(
   against_tolerance(estimate.value, known, allowed.value())
 }
 
+fn assess(
+  at: Size,
+  session: Session,
+  calibration: Calibration,
+  criteria: Criteria,
+  doubts: Doubts,
+) -> Assessment? {
+  proved require are_true_doubts(doubts, session, calibration, criteria.deviation)
+  claim is_due(result, at, session, calibration, criteria)
+  claim if result is some(given) and given.verdict is :passed {
+    is_safe_to_pass(given, at, session, calibration, criteria)
+  }
+
+  nominal = session.weights[at].nominal
+  match calibration.corrections[at] {
+    :certified(correction) => Assessment {
+      correction,
+      squared_uncertainty: criteria.uncertainty.value().squared(),
+      tolerance: none,
+      verdict: :reference,
+    }
+    :estimated(estimate) => {
+      squared = squared_uncertainty(estimate, nominal, session, criteria, calibration)
+      tolerance: read Amount? = criteria.tolerances.get(nominal)
+      verdict = verdict_on(estimate, squared, tolerance, doubts)
+      Assessment { correction: estimate.value, squared_uncertainty: squared, tolerance, verdict }
+    }
+    :undetermined => none
+  }
+}
+
 // Returns none if the session doesn't give the reference's uncertainty.
 pub fn certify(session: Session, calibration: Calibration) -> Certificate? {
   proved require has_true_leftovers(calibration, session)
   claim (result is none) == (session.criteria is none)
   claim if result is some(certificate) and session.criteria is some(criteria) {
     are_true_doubts(certificate.doubts, session, calibration, criteria.deviation)
+      and certificate.assessments.size == session.weights.size
+      and (every at, assessment in certificate.assessments {
+        is_due(assessment, at, session, calibration, criteria)
+      })
+  }
+
+  // A weight passes only if its correction, give or take its whole uncertainty, is within
+  // tolerance, and no reading that it rests on is suspect or unchecked.
+  claim if result is some(certificate) and session.criteria is some(criteria) {
+    every at, assessment in certificate.assessments {
+      if assessment is some(given) and given.verdict is :passed {
+        is_safe_to_pass(given, at, session, calibration, criteria)
+      }
+    }
   }
 
   criteria = try session.criteria
   doubts = find_doubts(session, calibration, criteria.deviation)
-  var assessments = List<Assessment?>()
-  for at, weight in session.weights {
-    assessments.push(match calibration.corrections[at] {
-      :certified(correction) => Assessment {
-        correction,
-        squared_uncertainty: criteria.uncertainty.value().squared(),
-        tolerance: none,
-        verdict: :reference,
-      }
-      :estimated(estimate) => {
-        squared = squared_uncertainty(estimate, weight.nominal, session, criteria, calibration)
-        tolerance: read Amount? = criteria.tolerances.get(weight.nominal)
-        verdict = verdict_on(estimate, squared, tolerance, doubts)
-        Assessment { correction: estimate.value, squared_uncertainty: squared, tolerance, verdict }
-      }
-      :undetermined => none
-    })
-  }
-
+  assessments =
+    List.filled_by(session.weights.size, at => assess(at, session, calibration, criteria, doubts))
   Certificate { assessments, doubts }
 }

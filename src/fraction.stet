@@ -89,7 +89,11 @@ pub fn Fraction.over(self, divisor: Fraction) -> Fraction {
   @times(Fraction { numerator: divisor.denominator, denominator: divisor.numerator })
 }
 
-pub fn Fraction.squared(self) -> Fraction { @times(self) }
+pub fn Fraction.squared(self) -> Fraction {
+  claim ratios.exactly(result) == ratios.square(ratios.exactly(self))
+
+  @times(self)
+}
 
 // Returns the exact value in lowest terms, as in -3/4 or 2.
 pub fn Fraction.exact_text(self) -> Text {

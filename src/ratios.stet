@@ -19,6 +19,12 @@ pub spec fn total(a: Ratio, b: Ratio) -> Ratio {
   Ratio { above: a.above * b.below + b.above * a.below, below: a.below * b.below }
 }
 
+pub spec fn difference(a: Ratio, b: Ratio) -> Ratio {
+  total(a, Ratio { above: -b.above, below: b.below })
+}
+
+pub spec fn size_of(a: Ratio) -> Ratio { Ratio { above: max(a.above, -a.above), below: a.below } }
+
 pub spec fn product(a: Ratio, b: Ratio) -> Ratio {
   Ratio { above: a.above * b.above, below: a.below * b.below }
 }
@@ -39,4 +45,9 @@ pub proof fn order_carries_on(a: Ratio, b: Ratio, c: Ratio) {
 pub proof fn adding_never_shrinks(a: Ratio, b: Ratio) {
   require a.below > 0, b.above >= 0
   claim is_at_most(a, total(a, b))
+}
+
+pub proof fn roots_keep_order(a: Ratio, b: Ratio) {
+  require a.below > 0, b.below > 0, b.above >= 0, is_at_most(square(a), square(b))
+  claim is_at_most(size_of(a), b)
 }

@@ -1,0 +1,143 @@
+// The terms in which `certify` claims what it reports. Nothing here runs.
+part of certificate
+
+// The square root of `squared` is at most, or less than, this number.
+spec fn root_is_at_most(squared: Ratio, number: Ratio) -> Bool {
+  number.above >= 0 and is_at_most(squared, square(number))
+}
+
+spec fn root_is_below(squared: Ratio, number: Ratio) -> Bool {
+  number.above >= 0 and not is_at_most(square(number), squared)
+}
+
+// The last four rules for a verdict, for an uncertainty that's known.
+spec fn verdict_by_size(correction: Ratio, squared: Ratio, tolerance: Ratio) -> Verdict {
+  size = size_of(correction)
+  if root_is_below(squared, difference(size, tolerance)) { return :failed }
+  if not root_is_at_most(squared, quotient(tolerance, whole(3))) { return :too_uncertain }
+  if root_is_at_most(squared, difference(tolerance, size)) { :passed } else { :borderline }
+}
+
+spec fn uses_unchecked(estimate: Estimate, session: Session) -> Bool {
+  any at in 0..session.weighings.size {
+    is_unchecked(at, session) and item(exact(estimate.formula.per_reading), at) != 0
+  }
+}
+
+spec fn any_is_suspect(session: Session, calibration: Calibration, criteria: Criteria) -> Bool {
+  any at in 0..session.weighings.size { is_suspect(at, session, calibration, criteria.deviation) }
+}
+
+// The first rule that applies.
+spec fn verdict_due(
+  estimate: Estimate,
+  squared: Fraction?,
+  tolerance: Amount?,
+  session: Session,
+  calibration: Calibration,
+  criteria: Criteria,
+) -> Verdict {
+  if any_is_suspect(session, calibration, criteria) { return :recheck }
+  if uses_unchecked(estimate, session) { return :unchecked }
+  allowed = tolerance else return :no_tolerance
+  known = squared else return :too_uncertain
+  verdict_by_size(exactly(estimate.value), exactly(known), as_written(allowed))
+}
+
+// It has the calibration's correction, and the uncertainty, tolerance and verdict that are due.
+spec fn is_due(
+  assessment: Assessment?,
+  at: Int,
+  session: Session,
+  calibration: Calibration,
+  criteria: Criteria,
+) -> Bool {
+  finding = calibration.corrections.get(at) else return false
+  weight = session.weights.get(at) else return false
+  given = assessment else return finding is :undetermined
+  squared = given.squared_uncertainty
+  match finding {
+    :undetermined => false
+    :certified(correction) => given.correction == correction
+      and squared is some(known)
+      and exactly(known) == square(as_written(criteria.uncertainty))
+      and given.tolerance is none
+      and given.verdict is :reference
+    :estimated(estimate) => given.correction == estimate.value
+      and is_whole_uncertainty(
+        squared,
+        estimate,
+        share_of(weight.nominal, session, criteria),
+        calibration,
+        criteria.deviation,
+      )
+      and given.tolerance == criteria.tolerances.get(weight.nominal)
+      and given.verdict
+        == verdict_due(estimate, squared, given.tolerance, session, calibration, criteria)
+  }
+}
+
+// Every value that's within the uncertainty of the correction is within the tolerance, either way.
+spec fn is_surely_within(correction: Ratio, squared: Ratio, tolerance: Ratio) -> Bool {
+  every possible: Ratio {
+    if possible.below > 0 and is_at_most(square(difference(possible, correction)), squared) {
+      is_at_most(size_of(possible), tolerance)
+    }
+  }
+}
+
+// What has to be true of a weight that passes, whatever the rules for a verdict are.
+spec fn is_safe_to_pass(
+  given: Assessment,
+  at: Int,
+  session: Session,
+  calibration: Calibration,
+  criteria: Criteria,
+) -> Bool {
+  calibration.corrections.get(at) is some(:estimated(estimate))
+    and given.squared_uncertainty is some(squared)
+    and given.tolerance is some(tolerance)
+    and is_surely_within(exactly(estimate.value), exactly(squared), as_written(tolerance))
+    and (every reading, multiple in estimate.formula.per_reading {
+      if multiple.value() != 0 and reading < session.weighings.size {
+        not is_unchecked(reading, session)
+          and not is_suspect(reading, session, calibration, criteria.deviation)
+      }
+    })
+}
+
+proof fn margin_is_enough(correction: Ratio, squared: Ratio, tolerance: Ratio) {
+  require correction.below > 0, squared.below > 0, tolerance.below > 0
+  require root_is_at_most(squared, difference(tolerance, size_of(correction)))
+  claim is_surely_within(correction, squared, tolerance)
+
+  margin = difference(tolerance, size_of(correction))
+  prove every possible: Ratio {
+    if possible.below > 0 and is_at_most(square(difference(possible, correction)), squared) {
+      is_at_most(size_of(possible), tolerance)
+    }
+  } by {
+    error = difference(possible, correction)
+    order_carries_on(square(error), squared, square(margin))
+    roots_keep_order(error, margin)
+    stays_within(possible, correction, tolerance)
+  }
+}
+
+proof fn stays_within(possible: Ratio, correction: Ratio, tolerance: Ratio) {
+  require possible.below > 0, correction.below > 0, tolerance.below > 0
+  require is_at_most(
+    size_of(difference(possible, correction)),
+    difference(tolerance, size_of(correction)),
+  )
+  claim is_at_most(size_of(possible), tolerance)
+
+  // Multiplied through by all three denominators, this is the triangle inequality.
+  (p, c, t) = (possible.below, correction.below, tolerance.below)
+  error = size_of(difference(possible, correction)).above
+  (own, reported) = (size_of(possible).above, size_of(correction).above)
+  prove error * t <= (tolerance.above * c - reported * t) * p
+  prove own * c <= error + reported * p
+  prove own * c * t <= error * t + reported * p * t
+  prove c * (own * t) <= c * (tolerance.above * p)
+}
