@@ -137,7 +137,6 @@ pub proof fn one_square_is_all(numbers: [Int], chosen: Int) {
     if other != chosen {
       places = range_list(0, numbers.size)
       sum_of_one(numbers.size, chosen, square(numbers[chosen]))
-      sum_of_one(numbers.size, other, square(numbers[other]))
       sum_le(
         places,
         at => (if at == chosen { square(numbers[chosen]) } else { 0 })

@@ -53,14 +53,11 @@ fn against_tolerance(correction: Fraction, squared: Fraction, tolerance: Fractio
   prove exactly(margin) == difference(exactly(tolerance), size_of(exactly(correction)))
   prove exactly(third) == quotient(exactly(tolerance), whole(3))
   spec excess = difference(size_of(exactly(correction)), exactly(tolerance))
-  prove excess.above == -exactly(margin).above and excess.below == exactly(margin).below
   prove square(excess) == square(exactly(margin))
   is_outside = margin.numerator.negative
   against_uncertainty = margin.squared().compare(squared)
   prove is_outside == (excess.above > 0)
   prove root_is_below(exactly(squared), excess) == (is_outside and against_uncertainty > 0)
-  prove root_is_at_most(exactly(squared), exactly(margin))
-    == (not is_outside and against_uncertainty >= 0)
   if is_outside and against_uncertainty > 0 { return :failed }
   if squared.compare(third.squared()) > 0 { return :too_uncertain }
   if not is_outside and against_uncertainty >= 0 { :passed } else { :borderline }

@@ -118,6 +118,8 @@ proof fn margin_is_enough(correction: Ratio, squared: Ratio, tolerance: Ratio) {
     }
   } by {
     error = difference(possible, correction)
+
+    // The error is at most the uncertainty, which is at most the margin.
     order_carries_on(square(error), squared, square(margin))
     roots_keep_order(error, margin)
     stays_within(possible, correction, tolerance)
@@ -138,6 +140,4 @@ proof fn stays_within(possible: Ratio, correction: Ratio, tolerance: Ratio) {
   (own, reported) = (size_of(possible).above, size_of(correction).above)
   prove error * t <= (tolerance.above * c - reported * t) * p
   prove own * c <= error + reported * p
-  prove own * c * t <= error * t + reported * p * t
-  prove c * (own * t) <= c * (tolerance.above * p)
 }

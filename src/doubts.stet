@@ -120,8 +120,6 @@ pub fn find_doubts(session: Session, calibration: Calibration, deviation: Amount
     if is_at_most(misfit_of(at, session, calibration), exactly(limit)) {
       is_at_most(exactly(largest), exactly(limit))
     }
-  } by {
-    order_carries_on(exactly(largest), misfit_of(at, session, calibration), exactly(limit))
   }
 
   Doubts { suspect: if largest.compare(limit) > 0 { worst } else { [] }, unchecked }

@@ -29,7 +29,6 @@ proof fn fit_formula_recovers(
   prove row == row_at(position, session)
   prove every at, spot in fit.blind_spots { inner(exact(spot), row) == 0 } by {
     prove hides(spot, fit.anchors[at], equations)
-    inner_commutes(row, exact(spot))
   }
 
   covariance_covers_sums(fit, equations, row, values)
@@ -99,7 +98,6 @@ proof fn applies_leftover_formula(position: Int, fit: Fit, equations: Equations,
   inner_of_sum(numbers, leftover, formula, 1, unit)
   inner_of_one(numbers, unit, position, fit.denominator.value())
   inner_commutes(numbers, leftover)
-  inner_commutes(numbers, formula)
 }
 
 // Whatever the true values are, a leftover is its formula applied to the noise alone.
@@ -181,15 +179,6 @@ proof fn leftovers_are_understood(
       }
     } by {
       leftover_is_noise(position, truth, fit, equations, session, places)
-      cross_multiplies(
-        calibration.residuals[position],
-        inner(leftover, truth.errors),
-        denominator,
-        big.power(10, places),
-        truth.scale,
-      )
     }
-
-    prove is_leftover_formula(Multiples { per_reading: leftover }, position, calibration, session)
   }
 }
