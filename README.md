@@ -159,6 +159,7 @@ cover the runs that finish, and take the big-number library's arithmetic as righ
   forecasts themselves are only tested.
 - Every pair is tried. With `--max-weights N`, so is everything up to N weights, and nothing larger
   is suggested.
+- Rounding an uncertainty to its printed places never makes it smaller.
 
 **Checked on every run,** in exact arithmetic. The solver isn't proved, so the program checks its
 answer, and stops with no report if that fails. It's proved that a calibration that passes has these
@@ -176,9 +177,24 @@ properties:
   degrees of freedom and the reasons for `undetermined` come from that list. The covariances that
   the forecasts start from are right too.
 
+It's also proved that the certificate for such a calibration has these:
+- The readings named as unchecked are exactly those in which any mistake could be taken up by the
+  weights, the drift or an unknown zero, without another reading showing it.
+- Readings are named as suspect exactly when there are any, and each one that's named is suspect.
+  The standard deviation that a leftover is held against is that of its formula in the noise.
+- Each weight has the calibration's correction, the tolerance for its nominal mass, and the
+  uncertainty and verdict that the rules above give. No known uncertainty is less than the weight's
+  share of the reference's.
+- If a weight passes, every value within its uncertainty of its correction is within tolerance, and
+  no reading in its formula is suspect or unchecked.
+
 **Only tested:**
-- That the text is read as the right weights, numbers, skips and `zero unknown`, with each skip in
-  its place among the comparisons, and that valid input is accepted.
+- That the text is read as the right weights, numbers, skips, `zero unknown`, uncertainty, deviation
+  and tolerances, with each skip in its place among the comparisons, and that valid input is
+  accepted.
+- That `uncertainty`, `deviation` and `tolerance` change nothing in the report's other sections.
+- That the suspect readings that are named are the worst and all its ties, and that an uncertainty
+  is rounded up no further than it has to be.
 - That with `zero unknown`, adding the same amount to every reading changes no weight's correction or
   standard error, no leftover error and no suggestion.
 - That the solver's answer always passes its check.
@@ -188,12 +204,14 @@ properties:
   suggests something new to measure, if there is anything.
 - Sorting the undetermined weights into the groups that the reasons name.
 - The command's options and exit codes, and all the printing: rounding, formulas, leftover errors,
-  the suggestion, and the square roots that give the standard errors.
+  the certificate, the suggestion, and the square roots that give the standard errors.
 
 The tests use examples, and compare the printed report with an independent slow model on generated
 sessions. Those have up to five weights of any mix of 1, 2 and 3, or eight across two decades, with
-every unit and a mix of 0 to 20 decimal places, with and without skips and `zero unknown`. Larger
-boxes are only run as a few fixed examples.
+every unit and a mix of 0 to 20 decimal places, with and without skips and `zero unknown`. The
+certificate is also compared on 200 sessions with small readings, which between them get every
+verdict. Larger boxes are only run as a few fixed examples.
 
 `stet prove --list-claims` prints the claims. src/balance.stet defines the terms that they use for
 readings, drift and the zero, so it's the place to check that they mean what you do.
+src/certificate_terms.stet does the same for the verdicts.
