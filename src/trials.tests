@@ -1,5 +1,4 @@
 // Sessions with criteria for a certificate, for the tests to generate, and their text.
-import arrays
 import big { Integer }
 import random
 import ./fraction { Fraction }
@@ -90,6 +89,11 @@ pub fn realistic(seed: u16) -> Trial {
     zero: if rng.below(2) == 0 { :unknown(0) } else { :unstated },
   }
 
+  var tolerances = [Tolerance.unstated; 6]
+  for edit tolerance in tolerances {
+    if rng.below(8) > 0 { tolerance = :stated(1 + rng.below(15), 2) }
+  }
+
   Trial {
     plain,
     balance: :calm(rng.below(10)),
@@ -99,8 +103,6 @@ pub fn realistic(seed: u16) -> Trial {
     } else {
       none
     },
-    tolerances: arrays.map(masses, _ => {
-      if rng.below(8) == 0 { Tolerance.unstated } else { :stated(1 + rng.below(15), 2) }
-    }),
+    tolerances,
   }
 }
