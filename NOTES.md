@@ -1,7 +1,10 @@
 # Notes
 
 ## Open questions about the spec
-None.
+- Should `--round` ever cut digits off the reference's correction? Its ticket rounds every row's, but
+  doesn't name rule 1, so rule 1 is kept: +0.012 beside 0.10 stays +0.012, and isn't shown as +0.01.
+- Should `--round` ever round an uncertainty down? Its ticket gives no direction, and all its examples
+  go up, so rule 14 is kept: 0.0211 becomes 0.022, and not 0.021.
 
 ## Rules that must always hold
 1. The reference keeps exactly its certified value.
@@ -27,6 +30,8 @@ None.
 14. An uncertainty is never printed smaller than it is, or than the weight's share of the
     reference's.
 15. `uncertainty`, `deviation` and `tolerance` change nothing in the report but its certificate.
+16. With `--round`, every known uncertainty on the certificate has exactly two significant digits.
+17. `--round` changes no verdict, and nothing outside the certificate's table.
 
 ## Other rules
 - There's exactly one reference. Declarations may stand anywhere among the comparisons.
@@ -56,6 +61,12 @@ None.
 - Results have two more decimal places than the finest reading or certified value. Ties round to
   even, or up for a square root. An uncertainty has those places too, even the reference's, and
   always rounds up. A tolerance keeps its written places, and has no sign. Only the printing rounds.
+- With `--round`, a known uncertainty on the certificate is instead the least number of two
+  significant digits that isn't below it. The correction beside it is rounded once, from its exact
+  value, to the place of that number's second digit, which for 100 is the tens. Ties round to even,
+  and a zero has no sign. A row whose uncertainty is `unknown` keeps its places.
+- If that would change the reference's correction, it gets just as many more places as it needs to be
+  exact. Its uncertainty still has two digits.
 - A standard error is `unknown` until there are more comparisons than the solution needs.
 - The certificate comes just before the next comparison. An undetermined weight's row ends at
   `undetermined`, and the reference's has tolerance `none` and verdict `reference`, whatever else
