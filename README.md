@@ -8,6 +8,7 @@ Given the reference's uncertainty, it also says whether each weight is within to
     stet build -o tmp/calibrate
     tmp/calibrate examples/100g-set.txt
     tmp/calibrate --max-weights 3 < examples/100g-set.txt
+    tmp/calibrate --round my-set.txt
 
 It exits with 0 after a report, even if some weights are undetermined or fail, with 1 for a mistake
 in the input, 2 for a wrong option or a file it can't read, and 3 if the report couldn't be written.
@@ -140,6 +141,28 @@ ones. Size means the correction without its sign.
 
 The reference's verdict is just `reference`. An undetermined weight has none, so take the suggested
 comparisons until it's determined.
+
+### Rounding it to send out
+
+`--round` shows each uncertainty in the certificate's table with two significant digits, and the
+correction beside it down to the same place. The one above becomes:
+
+    Certificate, in mg
+      Weight  Nominal  Correction  Uncertainty  Tolerance  Verdict
+      R            1g       +0.50         0.10       none  reference
+      A            1g       +2.48         0.12        3.0  pass
+
+- **An uncertainty always rounds up,** so 0.0211 becomes 0.022, 0.0997 becomes 0.10, and 127 becomes
+  130.
+- A correction goes to the nearest, from its exact value, with a tie to the even digit. Beside 130,
+  +1234 becomes +1230, and +1225 becomes +1220.
+- **The reference keeps exactly its certified value,** even if that takes more places. Beside 0.10,
+  its +0.012 stays +0.012.
+- A row that's `unknown` or `undetermined` stays as it is.
+
+Nothing else changes, so with no `uncertainty` line the option does nothing. The verdicts still go by
+exact values, so a weight near a limit may pass though its rounded figures add up to more than its
+tolerance.
 
 ## How far to trust it
 

@@ -24,6 +24,8 @@ import ./report { report }
 data Options {
   file: cli.FileOrDash?,
   max_weights: Pieces?,  // suggest the best comparison of at most N weights, however long it takes
+  // round the certificate's uncertainties up to two digits, and its corrections to match
+  round: Bool,
 }
 
 Options is cli.Cli { file as "FILE" }
@@ -45,7 +47,7 @@ fn main() -> u8 {
   certificate = certify(session, calibration)
   reach: Reach = if options.max_weights is some(most) { :max_pieces(most) } else { usual_reach }
   advice = advise(session, calibration.fit, reach)
-  io.write_stdout(report(session, calibration, certificate, advice)) catch e {
+  io.write_stdout(report(session, calibration, certificate, advice, options.round)) catch e {
     return io.report(3, "calibrate: the report is incomplete: {e}")
   }
 

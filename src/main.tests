@@ -849,3 +849,59 @@ test "the help shows the lines for a certificate" with scenarios {
     expect run_command("--help").stdout.contains(line)
   })
 }
+
+// Returns the rows of the rounded certificate, with one space between their cells.
+fn rounded_rows(input: Str) -> List<Text> {
+  stdout = run_command("--round", input: input).stdout
+  rows = stdout.cut_text("Verdict\n").1?.cut_text("\n\n").0 else panic("there's a certificate")
+  rows.lines().map(row => row.words().list().join(" "))
+}
+
+test "--round never makes an uncertainty smaller" with scenarios {
+  with_tool(() => {
+    expect rounded_rows(pair + "uncertainty 0.0211\ndeviation 0.1")
+      == ["R 1g +0.500 0.022 none reference", "A 1g +2.48 0.13 none no tolerance"]
+  })
+}
+
+// A weighs just what the reference does, and has about the same uncertainty.
+fn twins(certified: Str, uncertainty: Str) -> Text {
+  "reference R 1g {certified}\nweight A 1g\nuncertainty {uncertainty}\ndeviation 0.001\n"
+    + "A vs R = 0\nR vs A = 0\nA vs R = 0\n"
+}
+
+test "--round keeps the reference's certified value, in no more places than it needs"
+    with scenarios {
+  (certified, uncertainty, reference, other) = each(
+    ("+0.012", "0.0997", "+0.012 0.10", "+0.01 0.10"),
+    ("-0.00400", "0.0997", "-0.004 0.10", "0.00 0.10"),
+    ("+0.50000", "0.0997", "+0.50 0.10", "+0.50 0.10"),
+    ("1234", "127", "+1234 130", "+1230 130"),
+    ("1230.0", "1270", "+1230 1300", "+1200 1300"),
+    ("0.000", "127", "0 130", "0 130"),
+  )
+
+  with_tool(() => {
+    expect rounded_rows(twins(certified, uncertainty))
+      == ["R 1g {reference} none reference", "A 1g {other} none no tolerance"]
+  })
+}
+
+test "--round goes from the exact correction, and not the printed one" with scenarios {
+  // A is 9/26, or 0.346..., and the 0.35 that's printed for that would round to 0.4.
+  input = "reference R 1g 0\nweight A 1g\nuncertainty 2\ndeviation 1\n"
+    + "A vs R = 0\nR vs A = 0\nA vs R = 1\nR vs A = 0\n"
+  with_tool(() => {
+    expect rounded_rows(input)[1] == "A 1g +0.3 2.3 none no tolerance"
+  })
+}
+
+test "--round leaves a verdict that the rounded figures wouldn't give" with scenarios {
+  with_tool(() => {
+    expect rounded_rows(twins("0.876", "0.121") + "tolerance 1g 1")[1] == "A 1g +0.88 0.13 1 pass"
+  })
+}
+
+test "the help shows --round" with scenarios {
+  with_tool(() => { expect run_command("--help").stdout.contains("\n  --round ") })
+}

@@ -6,6 +6,7 @@ import ./certificate { Assessment, Certificate }
 import ./doubts { Doubts }
 import ./fraction { Fraction, divide_exactly, gcd }
 import ./planner { Advice, Suggestion }
+import ./rounding { root_up_to_two_digits, round_to_place }
 import ./session { Session, mass_text }
 
 // Averaging gives a result finer steps than any one reading has.
@@ -158,13 +159,34 @@ fn residuals_section(session: Session, calibration: Calibration, places: Size) -
   section(title, unicode.format_table(rows, [:left, :left, :right, :right]) + scatter)
 }
 
-fn assessment_cells(assessment: Assessment, places: Size) -> List<Text> {
+fn rounded_correction_text(assessment: Assessment, exponent: Int, places: Size) -> Text {
+  rounded = round_to_place(assessment.correction, exponent).written()
+
+  // The reference keeps exactly its certified value, which `places` is enough for.
+  if assessment.verdict is :reference and rounded.value().compare(assessment.correction) != 0 {
+    return assessment.correction.signed_text(places).without_trailing_zeros()
+  }
+
+  rounded.value().signed_text(rounded.places)
+}
+
+// Returns the correction and its uncertainty.
+fn figure_cells(assessment: Assessment, places: Size, should_round: Bool) -> List<Text> {
+  if should_round and assessment.squared_uncertainty is some(squared) {
+    uncertainty = root_up_to_two_digits(squared)
+    correction = rounded_correction_text(assessment, uncertainty.exponent, places)
+    return [correction, uncertainty.written().text()]
+  }
+
   [
     assessment.correction.signed_text(places),
     assessment.squared_uncertainty?.root_rounded_up(places).text() else "unknown",
-    assessment.tolerance?.text() else "none",
-    assessment.verdict.words,
   ]
+}
+
+fn assessment_cells(assessment: Assessment, places: Size, should_round: Bool) -> List<Text> {
+  figure_cells(assessment, places, should_round)
+    + [assessment.tolerance?.text() else "none", assessment.verdict.words]
 }
 
 fn readings_text(positions: [Size]) -> Text { list_text(positions.map(at => "y{at + 1}")) }
@@ -183,12 +205,17 @@ fn doubts_text(doubts: Doubts) -> Text {
   text
 }
 
-fn certificate_section(session: Session, certificate: Certificate, places: Size) -> Text {
+fn certificate_section(
+  session: Session,
+  certificate: Certificate,
+  places: Size,
+  should_round: Bool,
+) -> Text {
   var rows: List<List<Text>> = [
     ["Weight", "Nominal", "Correction", "Uncertainty", "Tolerance", "Verdict"],
   ]
   for at, weight in session.weights {
-    cells = certificate.assessments[at].map(known => assessment_cells(known, places))
+    cells = certificate.assessments[at].map(known => assessment_cells(known, places, should_round))
     rows.push([weight.name, mass_text(weight.nominal)] + (cells else ["undetermined"]))
   }
 
@@ -244,13 +271,17 @@ pub fn report(
   calibration: Calibration,
   certificate: Certificate?,
   advice: Advice,
+  should_round: Bool,
 ) -> Text {
   places = finest_places(session) + extra_places
   var sections: List<Text> = [corrections_section(session, calibration, places)]
   if undetermined_section(session, calibration) is some(text) { sections.push(text) }
   sections.push(formulas_section(session, calibration))
   sections.push(residuals_section(session, calibration, places))
-  if certificate is some(given) { sections.push(certificate_section(session, given, places)) }
+  if certificate is some(given) {
+    sections.push(certificate_section(session, given, places, should_round))
+  }
+
   sections.push(advice_section(session, advice))
   sections.join("\n")
 }

@@ -10,11 +10,11 @@ import ./trials { Trial, realistic }
 
 fn report_for(sample: Sample) -> Text { report_on(sample.text()) }
 
-fn report_on(text: Str) -> Text {
+fn report_on(text: Str, should_round: Bool = false) -> Text {
   session = parse(text)
   calibration = calibrate(session)
   advice = advise(session, calibration.fit, usual_reach)
-  report(session, calibration, certify(session, calibration), advice)
+  report(session, calibration, certify(session, calibration), advice, should_round)
 }
 
 // Returns the lines under a title, or no lines if there's no such section.
