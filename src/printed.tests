@@ -67,3 +67,60 @@ test "tells a rightly printed number from its neighbors" {
     text => is_root_rounded_up(text, eighth, 2)
   ) == ["0.36"]
 }
+
+// Returns the power of ten that a number's last significant digit stands for, if it has just two.
+// The zeros that fill out a whole number don't count.
+pub fn place_of_second_digit(text: Str) -> Int? {
+  digits = "{whole_number(text.replace(".", ""))}"
+  if not text[0].is_digit() or digits.size < 2 { return none }
+  if text.cut('.').1 is some(decimals) {
+    return if digits.size == 2 { -decimals.size } else { none }
+  }
+
+  if digits[2..].bytes.all(byte => byte == '0') { digits.size - 2 } else { none }
+}
+
+// Whether it has two significant digits, and is the first such number at or above the square root.
+pub fn is_root_up_to_two_digits(text: Str, square: Fraction) -> Bool {
+  place = place_of_second_digit(text) else return false
+
+  // These count tenths of that place, since the number below 10 is 9.9.
+  digits = "{whole_number(text.replace(".", ""))}"[..2].to_int() else panic("it has two digits")
+  tenths = digits * 10
+  below = if tenths == 100 { 99 } else { tenths - 10 }
+  scaled = square.times(shift(2 * (1 - place)))
+  Fraction.of(below * below, 1).compare(scaled) < 0
+    and scaled.compare(Fraction.of(tenths * tenths, 1)) <= 0
+}
+
+// 10 to this power.
+fn shift(exponent: Int) -> Fraction {
+  Fraction { numerator: ten_to(max(exponent, 0)), denominator: ten_to(max(-exponent, 0)) }
+}
+
+// The same as `is_rounded`, for the place that stands for this power of ten. It has a sign unless
+// it's zero.
+pub fn is_rounded_at(text: Str, value: Fraction, place: Int) -> Bool {
+  if text[0].is_digit() != whole_number(text.replace(".", "")).is_zero() { return false }
+  if place <= 0 { return is_rounded(text, value, -place) }
+  if text[0].is_digit() and text != "0" { return false }
+  count = if text == "0" { text } else { text.strip_suffix("0".repeat(place)) else return false }
+  is_rounded(count, value.times(shift(-place)), 0)
+}
+
+test "tells rightly rounded figures from their neighbors" {
+  expect ["0.099", "0.1", "0.10", "0.100", "0.11", "+0.10"].filter(
+    text => is_root_up_to_two_digits(text, Fraction.of(991, 10_000).squared())
+  ) == ["0.10"]
+  expect ["0.098", "0.099", "0.10"].filter(
+    text => is_root_up_to_two_digits(text, Fraction.of(99, 1000).squared())
+  ) == ["0.099"]
+  expect ["120", "121", "130", "130.0", "140"].filter(
+    text => is_root_up_to_two_digits(text, Fraction.of(121 * 121, 1))
+  ) == ["130"]
+  expect ["+1220", "1220", "+1225", "+1230", "+1220.0", "+122"].filter(
+    text => is_rounded_at(text, Fraction.of(1225, 1), 1)
+  ) == ["+1220"]
+  expect ["0", "00", "-0", "+0", "-10"].filter(text => is_rounded_at(text, Fraction.of(-4, 1), 1))
+    == ["0"]
+}
