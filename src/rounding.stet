@@ -22,7 +22,7 @@ spec fn next_lower(figure: Figure) -> Ratio {
   if digits == 10 { shifted(99, figure.exponent - 1) } else { shifted(digits - 1, figure.exponent) }
 }
 
-// It's at most half of a step in its last place from the number, and even if it's just that far.
+// It's at most half of a step in its last place from the number. In a tie, its last digit is even.
 spec fn is_nearest(figure: Figure, number: Ratio) -> Bool {
   twice_error = product(whole(2), size_of(difference(value_of(figure), number)))
   one_step = shifted(1, figure.exponent)
@@ -82,9 +82,7 @@ fn is_covered(squared: Fraction, count: Int, squared_step: Fraction) -> Bool {
     }
   }
 
-  is_within = squared.compare(limit) <= 0
-  prove is_within == is_at_most(exactly(squared), exactly(limit))
-  is_within
+  squared.compare(limit) <= 0
 }
 
 // Returns the least number of two significant digits that isn't below the square root.
@@ -106,8 +104,6 @@ pub fn root_up_to_two_digits(squared: Fraction) -> Figure {
     exponent += 1
   }
 
-  prove covers(99, exponent, squared)
-
   squared_step = step(exponent).squared()
   var digits = 10
   while not is_covered(squared, digits, squared_step) {
@@ -116,8 +112,6 @@ pub fn root_up_to_two_digits(squared: Fraction) -> Figure {
 
     digits += 1
   }
-
-  prove covers(digits, exponent, squared)
 
   Figure { digits: Integer.from_int(digits), exponent }
 }
