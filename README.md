@@ -183,6 +183,9 @@ cover the runs that finish, and take the big-number library's arithmetic as righ
 - Every pair is tried. With `--max-weights N`, so is everything up to N weights, and nothing larger
   is suggested.
 - Rounding an uncertainty to its printed places never makes it smaller.
+- The rounding that `--round` uses gives an uncertainty two significant digits, never makes it
+  smaller, and goes up no further than it has to. It takes a correction to the nearest in a given
+  place, with a tie to the even digit. Putting those figures in the table is only tested.
 
 **Checked on every run,** in exact arithmetic. The solver isn't proved, so the program checks its
 answer, and stops with no report if that fails. It's proved that a calibration that passes has these
@@ -216,8 +219,10 @@ It's also proved that the certificate for such a calibration has these:
   and tolerances, with each skip in its place among the comparisons, and that valid input is
   accepted.
 - That `uncertainty`, `deviation` and `tolerance` change nothing in the report's other sections.
-- That the suspect readings that are named are the worst and all its ties, and that an uncertainty
-  is rounded up no further than it has to be.
+- That the suspect readings that are named are the worst and all its ties, and that without
+  `--round` an uncertainty is rounded up no further than it has to be.
+- That `--round` shows each row's own figures, with the correction to the uncertainty's place, that it
+  keeps the reference's certified value, and that it changes no verdict and nothing outside the table.
 - That with `zero unknown`, adding the same amount to every reading changes no weight's correction or
   standard error, no leftover error and no suggestion.
 - That the solver's answer always passes its check.
@@ -233,7 +238,7 @@ The tests use examples, and compare the printed report with an independent slow 
 sessions. Those have up to five weights of any mix of 1, 2 and 3, or eight across two decades, with
 every unit and a mix of 0 to 20 decimal places, with and without skips and `zero unknown`. The
 certificate is also compared on 200 sessions with small readings, which between them get every
-verdict. Larger boxes are only run as a few fixed examples.
+verdict, with and without `--round`. Larger boxes are only run as a few fixed examples.
 
 `stet prove --list-claims` prints the claims. src/balance.stet defines the terms that they use for
 readings, drift and the zero, so it's the place to check that they mean what you do.
