@@ -166,53 +166,57 @@ tolerance.
 
 ## How far to trust it
 
-The proofs start from the session once it's been read, and stop before the report is printed. They
-cover the runs that finish, and take the big-number library's arithmetic as right.
+The proofs start once the input has been read, and stop before the report is printed. So they're about
+exact values, and reading and printing are only tested. They cover the runs that finish, and take the
+big-number library's arithmetic as right. They also take the balance to be as described above: it
+drifts steadily, and starts at zero unless you write `zero unknown`.
 
 **Proved, for every session:**
 - Every comparison that's accepted has weights on both sides, equal nominal totals, and no weight
   twice. So does every suggestion.
-- The calibration gives the reference exactly its certified correction.
-- A comparison that's added to a session carries the steps that were taken up before it, and takes
-  up one more. A skip takes up its steps, and adds no reading.
-- The equations that are solved are the session's comparisons, each with its own steps of drift.
-  With `zero unknown`, they all hold one more unknown, which is the same in each.
-- The search misses no comparison of the sizes that it says it tried, and none of those has a better
-  forecast than the suggested one. If there's any of those sizes, there's a suggestion. The
-  forecasts themselves are only tested.
-- Every pair is tried. With `--max-weights N`, so is everything up to N weights, and nothing larger
-  is suggested.
-- Rounding an uncertainty to its printed places never makes it smaller.
-- The rounding that `--round` uses gives an uncertainty two significant digits, never makes it
-  smaller, and goes up no further than it has to. It takes a correction to the nearest in a given
-  place, with a tie to the even digit. Putting those figures in the table is only tested.
+- The reference keeps exactly its certified correction.
+- A comparison takes up one step of drift. A skip takes up its steps, and adds no reading.
+- What's solved is your comparisons, each with the drift of all the steps before it. With
+  `zero unknown`, they all hold the same unknown constant too.
+- Among the sizes that it says it tried, the search misses no comparison, and suggests one if there
+  is any. None of them has a better forecast than the suggested one. A forecast is what a comparison
+  would determine and the variance it would leave, and working that out is only tested.
+- Every pair of equal weights is tried. With `--max-weights N`, so is every comparison of up to N
+  weights, and nothing larger is suggested.
+- Rounding an uncertainty never makes it smaller, with or without `--round`.
+- The rounding for `--round` gives an uncertainty two significant digits, and goes up no further than
+  it has to. It takes a correction to the nearest, with a tie to the even digit. That the correction
+  is rounded to the same place as its uncertainty is only tested.
 
 **Checked on every run,** in exact arithmetic. The solver isn't proved, so the program checks its
-answer, and stops with no report if that fails. It's proved that a calibration that passes has these
-properties:
+answer, and stops with no report if that fails. It's proved that when the check succeeds:
 - A weight is undetermined exactly when it could be changed, along with other weights, the drift or
   an unknown zero, without any reading showing it. The same goes for the drift and the zero.
 - The corrections, the drift, the zero and the leftover errors are those of a best fit. No other
   values, with the reference at its certified value, leave a smaller sum of squared errors.
-- Each formula, applied to the readings, gives its value. That value is the true one plus the
-  formula applied to the noise, so no other weight gets into a correction. Nor does an unknown zero,
-  or steady drift, wherever readings were skipped.
-- Each variance is that of its formula, for readings whose noise is equal and independent. One
-  reading's variance is the sum of the squared leftover errors, over the degrees of freedom.
-- The changes that no reading would show are listed in full, and none is made up of the others. The
-  degrees of freedom and the reasons for `undetermined` come from that list. The covariances that
-  the forecasts start from are right too.
+- Each formula, applied to the readings, gives its value. If the reference's certified value is
+  right, that value is off only by the errors in the readings. No other weight gets into a
+  correction. Nor does an unknown zero, or steady drift, wherever readings were skipped.
+- Each variance is that of its formula, for readings whose noise is equal and independent. So are
+  the covariances that the forecasts start from.
+- The degrees of freedom are counted right, even when some weights are undetermined. One reading's
+  variance is the sum of the squared leftover errors, over the degrees of freedom.
 
-It's also proved that the certificate for such a calibration has these:
-- The readings named as unchecked are exactly those in which any mistake could be taken up by the
-  weights, the drift or an unknown zero, without another reading showing it.
-- Readings are named as suspect exactly when there are any, and each one that's named is suspect.
-  The standard deviation that a leftover is held against is that of its formula in the noise.
-- Each weight has the calibration's correction, the tolerance for its nominal mass, and the
+It's also proved that the certificate then has these properties:
+- A reading is named as unchecked exactly when no mistake in it, however large, would show in the
+  leftovers.
+- If any reading is suspect, at least one is named, and each one that's named is suspect. Each
+  leftover is judged by its own standard deviation.
+- Each determined weight has its correction from the fit, the tolerance for its nominal mass, and the
   uncertainty and verdict that the rules above give. No known uncertainty is less than the weight's
   share of the reference's.
 - If a weight passes, every value within its uncertainty of its correction is within tolerance, and
-  no reading in its formula is suspect or unchecked.
+  no reading in its formula is suspect or unchecked. The rounded figures may still add up to more
+  than the tolerance.
+
+**A pass doesn't prove that the readings are free of mistakes.** A reading counts as checked even if
+the others barely check it. If a weight is read just twice, with a long `skip` between, a slipped
+digit can be taken for drift, and the weight can pass with a wrong correction and no warning.
 
 **Only tested:**
 - That the text is read as the right weights, numbers, skips, `zero unknown`, uncertainty, deviation
