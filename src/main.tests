@@ -1233,3 +1233,177 @@ test "--round may take more places than the rest of the report" with scenarios {
 test "--round changes nothing in a file with no uncertainty" with scenarios {
   expect_report(pair, pair_report, "--round")
 }
+
+test "a weight that leans on one reading is unchecked, and the reading is named" with scenarios {
+  input = """
+    reference R 1g 0
+    weight A 1g
+    weight B 1g
+    uncertainty 0.1
+    deviation 0.05
+    tolerance 1g 3
+    A vs R = 1.0
+    R vs A = -1.0
+    A vs R = 1.0
+    R vs A = -1.0
+    B vs R = 0.5
+    skip 100
+    R vs B = -5.0
+    """
+
+  stdout = """
+    Corrections, in mg
+      Weight          Nominal  Correction  Std. error  Exact
+      R                    1g       0.000   certified  0
+      A                    1g      +0.979       0.043  5183/5292
+      B                    1g      +0.670       0.083  886/1323
+      balance drift  per step      -0.041       0.001  -109/2646
+
+    Formulas (y1, y2, ... are the readings, and ref is the certified correction)
+      R = ref
+      A = (11909*y1 - 11905*y2 + 11917*y3 - 11897*y4 + 218*y5 + 218*y6 + 47628*ref) / 47628
+      B = (101*y1 + 101*y2 + 505*y3 + 505*y4 + 22916*y5 - 898*y6 + 23814*ref) / 23814
+      balance drift = (y1 + y2 + 5*y3 + 5*y4 + 109*y5 + 109*y6) / 11907
+
+    Leftover errors (reading minus fit), in mg
+          Comparison  Reading  Leftover  Exact
+      y1  A vs R         +1.0    +0.021  109/5292
+      y2  R vs A         -1.0    +0.021  109/5292
+      y3  A vs R         +1.0    +0.103  545/5292
+      y4  R vs A         -1.0    +0.103  545/5292
+      y5  B vs R         +0.5    -0.005  -13/2646
+      y6  R vs B         -5.0    -0.005  -13/2646
+      One reading's standard deviation is 0.086 (3 degrees of freedom).
+
+    Certificate, in mg
+      Weight  Nominal  Correction  Uncertainty  Tolerance  Verdict
+      R            1g       0.000        0.100       none  reference
+      A            1g      +0.979        0.132          3  pass
+      B            1g      +0.670        0.194          3  unchecked
+      The other readings barely check y5.
+
+    Next comparison
+      B vs R
+      It would cut the corrections' total variance from 1.1784 to 0.5835 times one reading's.
+
+    """
+
+  expect_report(input, stdout)
+}
+
+test "a variance that would be just ten times as large isn't leaning" with scenarios {
+  input = """
+    reference R 1g 0
+    weight A 1g
+    weight B 1g
+    uncertainty 0.1
+    deviation 0.05
+    tolerance 1g 3
+    B vs R = 0.50
+    skip 2
+    R vs A = -1.02
+    B vs R = 0.51
+    B vs A = -0.49
+    """
+
+  stdout = """
+    Corrections, in mg
+      Weight          Nominal  Correction  Std. error  Exact
+      R                    1g      0.0000   certified  0
+      A                    1g     +1.0175      0.0208  407/400
+      B                    1g     +0.5050      0.0150  101/200
+      balance drift  per step     +0.0025      0.0056  1/400
+
+    Formulas (y1, y2, ... are the readings, and ref is the certified correction)
+      R = ref
+      A = (-11*y1 - 12*y2 + 19*y3 - 8*y4 + 20*ref) / 20
+      B = (9*y1 - 2*y2 - y3 + 2*y4 + 10*ref) / 10
+      balance drift = (-y1 + y3) / 4
+
+    Leftover errors (reading minus fit), in mg
+          Comparison  Reading  Leftover  Exact
+      y1  B vs R        +0.50   -0.0050  -1/200
+      y2  R vs A        -1.02   -0.0100  -1/100
+      y3  B vs R        +0.51   -0.0050  -1/200
+      y4  B vs A        -0.49   +0.0100  1/100
+      One reading's standard deviation is 0.0158 (1 degree of freedom).
+
+    Certificate, in mg
+      Weight  Nominal  Correction  Uncertainty  Tolerance  Verdict
+      R            1g      0.0000       0.1000       none  reference
+      A            1g     +1.0175       0.1651          3  pass
+      B            1g     +0.5050       0.1379          3  pass
+
+    Next comparison
+      A vs B
+      It would cut the corrections' total variance from 2.6250 to 0.8804 times one reading's.
+
+    """
+
+  expect_report(input, stdout)
+}
+
+test "barely checked readings are named last, and may be suspect too" with scenarios {
+  input = """
+    reference R 1g 0
+    weight A 1g
+    weight B 1g
+    uncertainty 0.1
+    deviation 0.05
+    tolerance 1g 3
+    weight C 1g
+    A vs R = 1.0
+    R vs A = -1.0
+    A vs R = 1.0
+    R vs A = -1.0
+    B vs R = 50.0
+    C vs R = 0.2
+    skip 100
+    R vs B = -5.0
+    """
+
+  stdout = """
+    Corrections, in mg
+      Weight          Nominal  Correction  Std. error  Exact
+      R                    1g       0.000   certified  0
+      A                    1g      +1.204       0.425  4867/4042
+      B                    1g     +48.319       0.820  195305/4042
+      C                    1g      -1.841       0.852  -18604/10105
+      balance drift  per step      +0.408       0.011  825/2021
+
+    Formulas (y1, y2, ... are the readings, and ref is the certified correction)
+      R = ref
+      A = (3032*y1 - 3031*y2 + 3034*y3 - 3029*y4 + 55*y5 + 55*y7 + 12126*ref) / 12126
+      B = (17*y1 + 17*y2 + 85*y3 + 85*y4 + 3891*y5 - 151*y7 + 4042*ref) / 4042
+      C = (-5*y1 - 5*y2 - 25*y3 - 25*y4 - 550*y5 + 12126*y6 - 550*y7 + 12126*ref) / 12126
+      balance drift = (y1 + y2 + 5*y3 + 5*y4 + 110*y5 + 110*y7) / 12126
+
+    Leftover errors (reading minus fit), in mg
+          Comparison  Reading  Leftover  Exact
+      y1  A vs R         +1.0    -0.204  -825/4042
+      y2  R vs A         -1.0    -0.204  -825/4042
+      y3  A vs R         +1.0    -1.021  -4125/4042
+      y4  R vs A         -1.0    -1.021  -4125/4042
+      y5  B vs R        +50.0    +0.048  195/4042
+      y6  C vs R         +0.2     0.000  0
+      y7  R vs B         -5.0    +0.048  195/4042
+      One reading's standard deviation is 0.851 (3 degrees of freedom).
+
+    Certificate, in mg
+      Weight  Nominal  Correction  Uncertainty  Tolerance  Verdict
+      R            1g       0.000        0.100       none  reference
+      A            1g      +1.204        0.857          3  recheck
+      B            1g     +48.319        1.643          3  recheck
+      C            1g      -1.841        1.708          3  recheck
+      The readings disagree more than this balance should. Check y5 and y7.
+      No other reading checks y6.
+      The other readings barely check y5.
+
+    Next comparison
+      B vs C
+      It would cut the corrections' total variance from 2.1832 to 1.4874 times one reading's.
+
+    """
+
+  expect_report(input, stdout)
+}
