@@ -3,7 +3,7 @@ part certificate_terms
 
 import ./balance { is_unchecked }
 import ./calibration { Calibration, Estimate, has_true_leftovers }
-import ./doubts { Doubts, are_true_doubts, find_doubts, is_suspect }
+import ./doubts { Doubts, are_true_doubts, find_doubts, is_suspect, leans_on }
 import ./fraction { Fraction }
 import ./ratios {
   Ratio, as_written, difference, exactly, is_at_most, order_carries_on, quotient, roots_keep_order,
@@ -123,7 +123,7 @@ pub fn certify(session: Session, calibration: Calibration) -> Certificate? {
   }
 
   // A weight passes only if its correction, give or take its whole uncertainty, is within
-  // tolerance, and no reading that it rests on is suspect or unchecked.
+  // tolerance, no reading that it rests on is suspect or unchecked, and it leans on no reading.
   claim if result is some(certificate) and session.criteria is some(criteria) {
     every at, assessment in certificate.assessments {
       if assessment is some(given) and given.verdict is :passed {

@@ -2,6 +2,7 @@
 import big { Integer }
 import ./fraction { Fraction }
 import ./model
+import ./samples { Design }
 import ./trials { Trial }
 
 fn ratio(numerator: Int, denominator: Int) -> Fraction {
@@ -47,16 +48,35 @@ pub fn squared_uncertainty(trial: Trial, weight: Size) -> Fraction? {
   share.plus(square(ratio(factor, 100)).times(scatter).times(multiple))
 }
 
+// The session with `skip` in a reading's place, so that the others keep their steps.
+fn skipping(design: Design, reading: Size) -> Design {
+  var others = copy design
+  _ = others.taken.remove(reading)
+  _ = others.drift_steps.remove(reading)
+  others
+}
+
 // A reading is unchecked if the others alone measure less than they do with it.
 pub fn unchecked(trial: Trial) -> List<Int> {
   design = trial.sample().design()
   rank = model.rank(design)
+  List.filled_by(design.taken.size, at => at).filter(at => model.rank(skipping(design, at)) < rank)
+}
+
+// Returns the readings that a weight leans on, by solving again without each of them.
+fn leaned_on(design: Design, weight: Size) -> List<Int> {
+  variance = model.variance(design, weight) else return []
   List.filled_by(design.taken.size, at => at).filter(at => {
-    var others = copy design
-    _ = others.taken.remove(at)
-    _ = others.drift_steps.remove(at)
-    model.rank(others) < rank
+    without = model.variance(skipping(design, at), weight) else return true
+    without.compare(variance.times(ratio(10, 1))) > 0
   })
+}
+
+pub fn barely_checked(trial: Trial) -> List<Int> {
+  design = trial.sample().design()
+  var readings = Set<Int>()
+  for weight in 1..design.weights { readings.extend(leaned_on(design, weight)) }
+  readings.difference(Set.of(unchecked(trial))).keys().sorted()
 }
 
 // Returns the suspect readings that no other has a larger ratio than.
@@ -87,6 +107,7 @@ pub fn verdict(trial: Trial, weight: Size) -> Text {
   (multiples, _) = model.shares(sample.design(), weight) else panic("it's determined")
   if not most_suspect(trial).is_empty() { return "recheck" }
   if unchecked(trial).any(at => not multiples[at].is_zero()) { return "unchecked" }
+  if not leaned_on(sample.design(), weight).is_empty() { return "unchecked" }
 
   tolerance = trial.tolerance_for(sample.masses()[weight])?.value() else return "no tolerance"
   squared = squared_uncertainty(trial, weight) else return "too uncertain"

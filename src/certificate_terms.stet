@@ -104,6 +104,9 @@ spec fn is_safe_to_pass(
           and not is_suspect(reading, session, calibration, criteria.deviation)
       }
     })
+    and (every reading in 0..session.weighings.size {
+      not leans_on(at, reading, session, calibration)
+    })
 }
 
 proof fn margin_is_enough(correction: Ratio, squared: Ratio, tolerance: Ratio) {

@@ -6,6 +6,7 @@ import ./ratios {
   Ratio, as_written, exactly, is_at_most, order_carries_on, product, quotient, square, whole,
 }
 import ./session { Amount, Session }
+import ./sums { exact, item }
 
 // How many of its own standard deviations a leftover may be from zero.
 const most_deviations = 4
@@ -18,12 +19,29 @@ pub data Doubts {
   unchecked: List<Size>,
 }
 
-// The square of a reading's leftover, over that leftover's variance as a multiple of one reading's.
+// The variance of a reading's leftover, as a multiple of one reading's.
+spec fn spread_of(at: Int, session: Session, calibration: Calibration) -> Ratio {
+  all = calibration.fit.denominator.value()
+  Ratio { above: all - own_share(at, calibration.fit, session), below: all }
+}
+
+// The square of a reading's leftover, over that leftover's variance.
 spec fn misfit_of(at: Int, session: Session, calibration: Calibration) -> Ratio {
   leftover = calibration.residuals.get(at) else return whole(0)
-  all = calibration.fit.denominator.value()
-  variance = Ratio { above: all - own_share(at, calibration.fit, session), below: all }
-  quotient(square(exactly(leftover)), variance)
+  quotient(square(exactly(leftover)), spread_of(at, session, calibration))
+}
+
+// With `skip` in the reading's place, this weight's variance would be more than 10 times as large.
+// It would gain the square of the reading's multiple in its formula, over the leftover's variance.
+pub spec fn leans_on(weight: Int, at: Int, session: Session, calibration: Calibration) -> Bool {
+  :estimated(estimate) = (calibration.corrections.get(weight) else :undetermined) else return false
+  multiple = Ratio {
+    above: item(exact(estimate.formula.per_reading), at),
+    below: estimate.formula.denominator.value(),
+  }
+
+  most_gain = product(exactly(estimate.variance), whole(10 - 1))
+  not is_at_most(square(multiple), product(most_gain, spread_of(at, session, calibration)))
 }
 
 // Its leftover's size is more than 4 times that leftover's own standard deviation.

@@ -9,7 +9,7 @@ import ./printed {
   place_of_second_digit, square_of, whole_number,
 }
 import ./samples { Number, Sample, comparison_text, decimal, most_places, ten_to }
-import ./trials { Trial, realistic }
+import ./trials { Trial, realistic, short_with_pauses }
 
 fn report_for(sample: Sample) -> Text { report_on(sample.text()) }
 
@@ -326,6 +326,11 @@ fn expect_doubts(trial: Trial, text: Str) {
     expected.push("No other reading checks {readings_listed(unchecked)}.")
   }
 
+  barely_checked = certificate_model.barely_checked(trial)
+  if not barely_checked.is_empty() {
+    expected.push("The other readings barely check {readings_listed(barely_checked)}.")
+  }
+
   expect lines_under("Certificate", text)[trial.plain.weights() + 1..] == expected
 }
 
@@ -413,4 +418,18 @@ test "realistic sessions get the model's certificate, and between them every ver
   }
 
   expect seen == Set.of(Verdict.all)
+}
+
+test "short sessions with pauses get the model's doubts and verdicts" {
+  set_time_limit(120s)
+  var with_barely_checked = 0
+  for seed in 0..300 {
+    trial = short_with_pauses(u16(seed))
+    text = report_on(trial.text())
+    expect_verdicts(trial, text)
+    expect_doubts(trial, text)
+    with_barely_checked += Int(text.contains("barely check"))
+  }
+
+  expect with_barely_checked >= 50
 }

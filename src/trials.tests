@@ -106,3 +106,16 @@ pub fn realistic(seed: u16) -> Trial {
     tolerances,
   }
 }
+
+// A realistic trial that's cut to a few readings, with pauses of any length among them. That often
+// leaves a reading barely checked.
+pub fn short_with_pauses(seed: u16) -> Trial {
+  var trial = realistic(seed), rng = random.new(seed)
+  trial.plain.steps.truncate(5 + rng.below(8))
+  trial.plain.pace = :skipping(List.filled_by(2, _ => Skip {
+    place: rng.below(1000),
+    length: :many(1 + rng.below(10.pow(1 + rng.below(6)))),
+  }))
+
+  trial
+}
