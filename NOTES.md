@@ -26,7 +26,7 @@
 12. With `zero unknown`, adding the same amount to every reading changes no weight's correction or
     standard error, no leftover error and no suggestion, apart from the decimal places shown.
 13. A weight passes only if its correction, give or take its whole uncertainty, is within tolerance,
-    and no reading that it rests on is suspect or unchecked.
+    no reading that it rests on is suspect or unchecked, and it leans on no one reading.
 14. An uncertainty is never printed smaller than it is, or than the weight's share of the
     reference's.
 15. `uncertainty`, `deviation` and `tolerance` change nothing in the report but its certificate.
@@ -73,8 +73,10 @@
   the file says.
 - With `deviation` and no comparison to spare, an uncertainty comes from S alone. Without
   `deviation`, it's then `unknown`.
-- Suspect readings are named before unchecked ones, each in the order taken. Unchecked ones are
-  named even if no weight's formula uses them. No verdict changes the exit code.
+- Suspect readings are named first, then unchecked ones, then barely checked ones, each in the order
+  taken. Unchecked ones are named even if no weight's formula uses them. Barely checked ones are
+  named whatever the verdicts are, but not if only the drift or the zero leans on them. No verdict
+  changes the exit code.
 - All readings count equally, in the fit and in a suggestion, even suspect ones.
 - A suggestion counts neither the drift nor the balance zero among the weights that it determines,
   or in the total variance.

@@ -120,11 +120,17 @@ Doubtful readings are named under the table. They stay in the fit.
 
     The readings disagree more than this balance should. Check y2 and y3.
     No other reading checks y5.
+    The other readings barely check y7.
 
 A reading is *suspect* if its leftover is more than 4 of that leftover's own standard deviations
 from zero, going by `deviation`. One bad reading spreads into the other leftovers, so only the worst
 is named, with any that tie. A reading is *unchecked* if its leftover would be zero whatever was
 read, so that nothing would show a mistake in it.
+
+A determined weight *leans on* a reading if `skip` in that reading's place would leave its variance,
+as a multiple of one reading's, more than 10 times as large, or would leave it undetermined. Exactly
+10 doesn't count. That can happen when a weight is read just twice, with a long pause between. A
+reading that some weight leans on is *barely checked*, unless it's unchecked. It may be suspect too.
 
 The verdict is the first of these that applies. It's judged on exact values, and not the printed
 ones. Size means the correction without its sign.
@@ -132,7 +138,7 @@ ones. Size means the correction without its sign.
 | Verdict | When | What to do |
 |-|-|-|
 | `recheck` | Any reading is suspect. | Look for a slipped sign or digit in the named readings, and mend it. If there's none, put `skip` in their place and weigh them again. |
-| `unchecked` | The weight's formula uses an unchecked reading. | Repeat the named comparisons, best with the sides swapped. |
+| `unchecked` | The weight leans on a reading, as it does on any unchecked one in its formula. | Repeat the named comparisons, best with the sides swapped. |
 | `no tolerance` | None was given for its mass. | Add a `tolerance` line. |
 | `fail` | Size minus a known uncertainty exceeds the tolerance. | Adjust or replace the weight, or put it in a looser class. |
 | `too uncertain` | The uncertainty is unknown, or exceeds a third of the tolerance. | Give `deviation`, or take more comparisons. If a alone is too large, you need a better reference. |
@@ -205,24 +211,27 @@ answer, and stops with no report if that fails. It's proved that when the check 
 It's also proved that the certificate then has these properties:
 - A reading is named as unchecked exactly when no mistake in it, however large, would show in the
   leftovers.
+- A reading is named as barely checked exactly when a weight leans on it and it isn't unchecked. The
+  proofs take what a skip would do to a variance from a formula, and that formula is only tested.
 - If any reading is suspect, at least one is named, and each one that's named is suspect. Each
   leftover is judged by its own standard deviation.
 - Each determined weight has its correction from the fit, the tolerance for its nominal mass, and the
   uncertainty and verdict that the rules above give. No known uncertainty is less than the weight's
   share of the reference's.
-- If a weight passes, every value within its uncertainty of its correction is within tolerance, and
-  no reading in its formula is suspect or unchecked. The rounded figures may still add up to more
-  than the tolerance.
+- If a weight passes, every value within its uncertainty of its correction is within tolerance, no
+  reading in its formula is suspect or unchecked, and it leans on no reading. The rounded figures may
+  still add up to more than the tolerance.
 
-**A pass doesn't prove that the readings are free of mistakes.** A reading counts as checked even if
-the others barely check it. If a weight is read just twice, with a long `skip` between, a slipped
-digit can be taken for drift, and the weight can pass with a wrong correction and no warning.
+**A pass doesn't prove that the readings are free of mistakes.** Smaller slips can still pass. Even
+where no weight leans on a reading, part of a mistake in it goes into the corrections and the drift,
+and what's left may be too small to be suspect.
 
 **Only tested:**
 - That the text is read as the right weights, numbers, skips, `zero unknown`, uncertainty, deviation
   and tolerances, with each skip in its place among the comparisons, and that valid input is
   accepted.
 - That `uncertainty`, `deviation` and `tolerance` change nothing in the report's other sections.
+- That the formula for leaning agrees with solving again with `skip` in the reading's place.
 - That the suspect readings that are named are the worst and all its ties, and that without
   `--round` an uncertainty is rounded up no further than it has to be.
 - That `--round` shows each row's own figures, with the correction to the uncertainty's place, that it
@@ -242,7 +251,8 @@ The tests use examples, and compare the printed report with an independent slow 
 sessions. Those have up to five weights of any mix of 1, 2 and 3, or eight across two decades, with
 every unit and a mix of 0 to 20 decimal places, with and without skips and `zero unknown`. The
 certificate is also compared on 200 sessions with small readings, which between them get every
-verdict, with and without `--round`. Larger boxes are only run as a few fixed examples.
+verdict, with and without `--round`, and its verdicts and doubts on 400 short ones with pauses.
+Larger boxes are only run as a few fixed examples.
 
 `stet prove --list-claims` prints the claims. src/balance.stet defines the terms that they use for
 readings, drift and the zero, so it's the place to check that they mean what you do.

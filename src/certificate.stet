@@ -64,19 +64,17 @@ fn against_tolerance(correction: Fraction, squared: Fraction, tolerance: Fractio
 }
 
 fn verdict_on(
-  estimate: Estimate,
+  at: Size,
+  correction: Fraction,
   squared: Fraction?,
   tolerance: Amount?,
   doubts: Doubts,
 ) -> Verdict {
   if not doubts.suspect.is_empty() { return :recheck }
-  if doubts.unchecked.any(at => not estimate.formula.per_reading[at].is_zero()) {
-    return :unchecked
-  }
-
+  if doubts.leaning.has(at) { return :unchecked }
   allowed = tolerance else return :no_tolerance
   known = squared else return :too_uncertain
-  against_tolerance(estimate.value, known, allowed.value())
+  against_tolerance(correction, known, allowed.value())
 }
 
 fn assess(
@@ -103,7 +101,7 @@ fn assess(
     :estimated(estimate) => {
       squared = squared_uncertainty(estimate, nominal, session, criteria, calibration)
       tolerance: read Amount? = criteria.tolerances.get(nominal)
-      verdict = verdict_on(estimate, squared, tolerance, doubts)
+      verdict = verdict_on(at, estimate.value, squared, tolerance, doubts)
       Assessment { correction: estimate.value, squared_uncertainty: squared, tolerance, verdict }
     }
     :undetermined => none

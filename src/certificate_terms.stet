@@ -30,6 +30,7 @@ spec fn any_is_suspect(session: Session, calibration: Calibration, criteria: Cri
 
 // The first rule that applies.
 spec fn verdict_due(
+  weight: Int,
   estimate: Estimate,
   squared: Fraction?,
   tolerance: Amount?,
@@ -39,6 +40,10 @@ spec fn verdict_due(
 ) -> Verdict {
   if any_is_suspect(session, calibration, criteria) { return :recheck }
   if uses_unchecked(estimate, session) { return :unchecked }
+  if (any at in 0..session.weighings.size { leans_on(weight, at, session, calibration) }) {
+    return :unchecked
+  }
+
   allowed = tolerance else return :no_tolerance
   known = squared else return :too_uncertain
   verdict_by_size(exactly(estimate.value), exactly(known), as_written(allowed))
@@ -73,7 +78,7 @@ spec fn is_due(
       )
       and given.tolerance == criteria.tolerances.get(weight.nominal)
       and given.verdict
-        == verdict_due(estimate, squared, given.tolerance, session, calibration, criteria)
+        == verdict_due(at, estimate, squared, given.tolerance, session, calibration, criteria)
   }
 }
 

@@ -11,12 +11,19 @@ import ./sums { exact, item }
 // How many of its own standard deviations a leftover may be from zero.
 const most_deviations = 4
 
-// Readings, by their positions in the session, in order.
+// How many times as large a weight's variance may be without any one reading.
+const most_variance_growth = 10
+
+// Readings and weights are given by their positions in the session, and readings are in order.
 pub data Doubts {
-  // The most suspect one, and any that tie with it.
+  // The most suspect reading, and any that tie with it.
   suspect: List<Size>,
   // Those whose leftovers would be zero whatever was read.
   unchecked: List<Size>,
+  // The other readings that some weight leans on.
+  barely_checked: List<Size>,
+  // The weights that lean on a reading, which includes all that use an unchecked one.
+  leaning: Set<Size>,
 }
 
 // The variance of a reading's leftover, as a multiple of one reading's.
@@ -40,6 +47,8 @@ pub spec fn leans_on(weight: Int, at: Int, session: Session, calibration: Calibr
     below: estimate.formula.denominator.value(),
   }
 
+  // Without an unchecked reading, a weight that uses it would be undetermined.
+  if is_unchecked(at, session) { return multiple.above != 0 }
   most_gain = product(exactly(estimate.variance), whole(10 - 1))
   not is_at_most(square(multiple), product(most_gain, spread_of(at, session, calibration)))
 }
@@ -59,7 +68,15 @@ pub spec fn is_suspect(
     )
 }
 
-// Every unchecked reading is named, and no other. Suspect ones are named exactly if there are any.
+spec fn is_barely_checked(at: Int, session: Session, calibration: Calibration) -> Bool {
+  not is_unchecked(at, session)
+    and (any weight in 0..calibration.corrections.size {
+      leans_on(weight, at, session, calibration)
+    })
+}
+
+// Every unchecked or barely checked reading is named as such, and no other. So is every weight that
+// leans on a reading. Suspect readings are named exactly if there are any.
 pub spec fn are_true_doubts(
   doubts: Doubts,
   session: Session,
@@ -68,6 +85,14 @@ pub spec fn are_true_doubts(
 ) -> Bool {
   (every at in 0..session.weighings.size { doubts.unchecked.has(at) == is_unchecked(at, session) })
     and (every at in doubts.unchecked { at < session.weighings.size })
+    and (every at in 0..session.weighings.size {
+      doubts.barely_checked.has(at) == is_barely_checked(at, session, calibration)
+    })
+    and (every at in doubts.barely_checked { at < session.weighings.size })
+    and (every weight in 0..calibration.corrections.size {
+      doubts.leaning.has(weight)
+        == (any at in 0..session.weighings.size { leans_on(weight, at, session, calibration) })
+    })
     and (every at in doubts.suspect {
       at < session.weighings.size and is_suspect(at, session, calibration, deviation)
     })
@@ -76,14 +101,58 @@ pub spec fn are_true_doubts(
     })
 }
 
+// `spread` is the variance of the reading's leftover.
+fn weights_leaning_on(
+  at: Size,
+  spread: Fraction,
+  session: Session,
+  calibration: Calibration,
+) -> Set<Size> {
+  proved require exactly(spread) == spread_of(at, session, calibration)
+  proved require (spread.numerator.value() == 0) == is_unchecked(at, session)
+  claim every weight: Size {
+    result.has(weight) == leans_on(weight, at, session, calibration)
+  }
+
+  limit = spread.times(Fraction.of(most_variance_growth - 1, 1))
+  var weights = Set<Size>()
+  for weight, finding in calibration.corrections {
+    invariant every done: Size {
+      weights.has(done) == (done < weight and leans_on(done, at, session, calibration))
+    }
+
+    :estimated(estimate) = finding else continue
+    formula = estimate.formula
+    multiple = Fraction { numerator: formula.per_reading[at], denominator: formula.denominator }
+    (squared, most) = (multiple.squared(), estimate.variance.times(limit))
+    leans = squared.compare(most) > 0
+    prove (squared.numerator.value() > 0) == (multiple.numerator.value() != 0)
+    prove if is_unchecked(at, session) { leans == (squared.numerator.value() > 0) }
+    prove leans == leans_on(weight, at, session, calibration)
+    if leans { _ = weights.add(weight) }
+  }
+
+  weights
+}
+
 pub fn find_doubts(session: Session, calibration: Calibration, deviation: Amount?) -> Doubts {
   proved require has_true_leftovers(calibration, session)
   claim are_true_doubts(result, session, calibration, deviation)
 
   var largest = Fraction.of(0, 1), worst = List<Size>(), unchecked = List<Size>()
+  var barely_checked = List<Size>(), leaning = Set<Size>()
   for at, leftover in calibration.residuals {
     invariant every done in 0..at { unchecked.has(done) == is_unchecked(done, session) }
     invariant every done in unchecked { done < at }
+    invariant every done in 0..at {
+      barely_checked.has(done) == is_barely_checked(done, session, calibration)
+    }
+
+    invariant every done in barely_checked { done < at }
+    invariant every weight in 0..calibration.corrections.size {
+      leaning.has(weight) == (any done in 0..at { leans_on(weight, done, session, calibration) })
+    }
+
     invariant largest.numerator.value() == 0 or not worst.is_empty()
     invariant every done in 0..at {
       if not is_unchecked(done, session) {
@@ -99,11 +168,14 @@ pub fn find_doubts(session: Session, calibration: Calibration, deviation: Amount
     }
 
     variance = leftover_variance(session, calibration.fit, at)
+    dependents = weights_leaning_on(at, variance, session, calibration)
+    leaning.add_all(dependents)
     if variance.numerator.is_zero() {
       unchecked.push(at)
       continue
     }
 
+    if not dependents.is_empty() { barely_checked.push(at) }
     misfit = leftover.squared().over(variance)
     prove exactly(misfit) == misfit_of(at, session, calibration)
     order = misfit.compare(largest)
@@ -123,7 +195,7 @@ pub fn find_doubts(session: Session, calibration: Calibration, deviation: Amount
     if order >= 0 { worst.push(at) }
   }
 
-  known = deviation else return Doubts { suspect: [], unchecked }
+  known = deviation else return Doubts { suspect: [], unchecked, barely_checked, leaning }
   limit = known.value().times(Fraction.of(most_deviations, 1)).squared()
   prove exactly(limit) == square(product(as_written(known), whole(4)))
   prove every at in 0..session.weighings.size {
@@ -140,5 +212,6 @@ pub fn find_doubts(session: Session, calibration: Calibration, deviation: Amount
     }
   }
 
-  Doubts { suspect: if largest.compare(limit) > 0 { worst } else { [] }, unchecked }
+  if largest.compare(limit) <= 0 { worst.clear() }
+  Doubts { suspect: worst, unchecked, barely_checked, leaning }
 }

@@ -1012,10 +1012,11 @@ test "with --round, each row goes by its own uncertainty" with scenarios {
       Weight  Nominal  Correction  Uncertainty  Tolerance  Verdict
       R          100g      +0.020        0.043       none  reference
       A           50g      +0.057        0.022       0.10  pass
-      B           20g     +0.0652       0.0089       0.08  pass
-      C           20g     -0.0973       0.0089       0.08  fail
+      B           20g     +0.0652       0.0089       0.08  unchecked
+      C           20g     -0.0973       0.0089       0.08  unchecked
       D           10g     -0.0136       0.0048       0.06  pass
       E           10g     +0.0040       0.0048       0.06  pass
+      The other readings barely check y5.
 
     Next comparison
       B + D vs C + E

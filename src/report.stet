@@ -202,6 +202,10 @@ fn doubts_text(doubts: Doubts) -> Text {
     text.add("No other reading checks {readings_text(doubts.unchecked)}.\n")
   }
 
+  if not doubts.barely_checked.is_empty() {
+    text.add("The other readings barely check {readings_text(doubts.barely_checked)}.\n")
+  }
+
   text
 }
 

@@ -423,7 +423,7 @@ test "realistic sessions get the model's certificate, and between them every ver
 test "short sessions with pauses get the model's doubts and verdicts" {
   set_time_limit(120s)
   var with_barely_checked = 0
-  for seed in 0..300 {
+  for seed in 0..400 {
     trial = short_with_pauses(u16(seed))
     text = report_on(trial.text())
     expect_verdicts(trial, text)
