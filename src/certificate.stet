@@ -11,7 +11,7 @@ import ./ratios {
 }
 import ./session { Amount, Criteria, Session }
 import ./sums { exact, item }
-import ./uncertainty { is_whole_uncertainty, share_of, squared_uncertainty }
+import ./uncertainty { covers_last_digit, is_whole_uncertainty, share_of, squared_uncertainty }
 
 pub table Verdict | words: Str {
   reference       | "reference"
@@ -126,6 +126,15 @@ pub fn certify(session: Session, calibration: Calibration) -> Certificate? {
     every at, assessment in certificate.assessments {
       if assessment is some(given) and given.verdict is :passed {
         is_safe_to_pass(given, at, session, calibration, criteria)
+      }
+    }
+  }
+
+  // No solved weight's known uncertainty is below half the readings' last place.
+  claim if result is some(certificate) {
+    every assessment in certificate.assessments {
+      if assessment is some(given) and given.squared_uncertainty is some(squared) {
+        given.verdict is :reference or covers_last_digit(squared, session)
       }
     }
   }

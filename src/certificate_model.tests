@@ -2,7 +2,7 @@
 import big { Integer }
 import ./fraction { Fraction }
 import ./model
-import ./samples { Design }
+import ./samples { Design, ten_to }
 import ./trials { Trial }
 
 fn ratio(numerator: Int, denominator: Int) -> Fraction {
@@ -33,19 +33,27 @@ pub fn squared_uncertainty(trial: Trial, weight: Size) -> Fraction? {
   share = squared_share(trial, weight)
   if weight == 0 { return share }
 
+  part = try squared_weighing_part(trial, weight)
+  places = trial.sample().readings().map(reading => reading.places).max() else panic("it's read")
+  least = square(Fraction { numerator: Integer.from_int(5), denominator: ten_to(places + 1) })
+  share.plus(if part.compare(least) < 0 { least } else { part })
+}
+
+// This leaves out the balance's last digit.
+fn squared_weighing_part(trial: Trial, weight: Size) -> Fraction? {
   sample = trial.sample()
   multiple = model.variance(sample.design(), weight) else panic("it's determined")
   scatter = model.reading_variance(sample) else ratio(0, 1)
   if trial.deviation is some(deviation) {
     known = square(deviation.value())
     larger = if known.compare(scatter) < 0 { scatter } else { known }
-    return share.plus(square(ratio(2, 1)).times(larger).times(multiple))
+    return square(ratio(2, 1)).times(larger).times(multiple)
   }
 
   if model.residuals(sample).all(leftover => leftover.numerator.is_zero()) { return none }
   freedom = model.degrees_of_freedom(sample)
   (_, factor) = factors.first_where(row => freedom >= row.0) else panic("one is to spare")
-  share.plus(square(ratio(factor, 100)).times(scatter).times(multiple))
+  square(ratio(factor, 100)).times(scatter).times(multiple)
 }
 
 // The session with `skip` in a reading's place, so that the others keep their steps.

@@ -1,5 +1,6 @@
 // How far a weight's correction may be from the truth. An uncertainty is a square root, so it's
 // kept as its square, which is exact.
+import big
 import ./calibration { Calibration, Estimate }
 import ./fraction { Fraction }
 import ./ratios {
@@ -11,6 +12,18 @@ import ./session { Amount, Criteria, Micrograms, Session }
 pub spec fn share_of(nominal: Int, session: Session, criteria: Criteria) -> Ratio {
   ratio = Ratio { above: nominal, below: session.weights[session.reference].nominal }
   product(as_written(criteria.uncertainty), ratio)
+}
+
+// Half a unit in this decimal place.
+spec fn half_of_place(places: Int) -> Ratio { Ratio { above: 1, below: 2 * big.power(10, places) } }
+
+// An uncertainty with this square is at least half a unit in the last place of the finest reading.
+pub spec fn covers_last_digit(squared: Fraction, session: Session) -> Bool {
+  every finest in session.weighings {
+    if (every other in session.weighings { other.reading.places <= finest.reading.places }) {
+      is_at_most(square(half_of_place(finest.reading.places)), exactly(squared))
+    }
+  }
 }
 
 spec fn factor_for(freedom: Int) -> Ratio {
