@@ -28,7 +28,7 @@
 13. A weight passes only if its correction, give or take its whole uncertainty, is within tolerance,
     no reading that it rests on is suspect or unchecked, and it leans on no one reading.
 14. An uncertainty is never printed smaller than it is, or than the weight's share of the
-    reference's.
+    reference's. No solved weight's known uncertainty is below half the readings' last place.
 15. `uncertainty`, `deviation` and `tolerance` change nothing in the report but its certificate.
 16. With `--round`, every known uncertainty on the certificate has exactly two significant digits.
 17. `--round` changes no verdict, and nothing outside the certificate's table.
@@ -71,8 +71,8 @@
 - The certificate comes just before the next comparison. An undetermined weight's row ends at
   `undetermined`, and the reference's has tolerance `none` and verdict `reference`, whatever else
   the file says.
-- With `deviation` and no comparison to spare, an uncertainty comes from S alone. Without
-  `deviation`, it's then `unknown`.
+- With `deviation` and no comparison to spare, the readings' scatter is taken from S alone.
+  Without `deviation`, an uncertainty is then `unknown`.
 - Suspect readings are named first, then unchecked ones, then barely checked ones, each in the order
   taken. Unchecked ones are named even if no weight's formula uses them. Barely checked ones are
   named whatever the verdicts are, but not if only the drift or the zero leans on them. No verdict

@@ -115,6 +115,13 @@ buoyancy,** as the corrections do, so allow for that yourself.
 - Without, b is its standard error times a factor for the degrees of freedom: 13.97 for 1, 4.53 for
   2, 3.31 for 3, 2.87 for 4, 2.65 from 5, 2.28 from 10, and 2.13 from 20. If every leftover is zero,
   the uncertainty is `unknown`.
+- Either way, b is never less than half a unit in the last written place of the finest reading,
+  since repeats don't average away the balance's rounding. With whole milligrams, that's 0.5 mg. The
+  certified value's places don't count, and the reference's uncertainty stays as given.
+
+**Write each reading with every digit that the balance shows, and no more.** If it shows 3.00, then
+writing 3 throughout makes the uncertainties too large. One reading padded to 3.0000 can make them
+too small.
 
 Doubtful readings are named under the table. They stay in the fit.
 
@@ -217,7 +224,8 @@ It's also proved that the certificate then has these properties:
   leftover is judged by its own standard deviation.
 - Each determined weight has its correction from the fit, the tolerance for its nominal mass, and the
   uncertainty and verdict that the rules above give. No known uncertainty is less than the weight's
-  share of the reference's.
+  share of the reference's, or, but for the reference's own, than half a unit in the last place of
+  the finest reading.
 - If a weight passes, every value within its uncertainty of its correction is within tolerance, no
   reading in its formula is suspect or unchecked, and it leans on no reading. The rounded figures may
   still add up to more than the tolerance.

@@ -68,9 +68,7 @@ pub fn equation_row(session: Session, comparison: Comparison, step: Int) -> List
 pub fn finest_places(session: Session) -> Size {
   claim is_fine_enough(result, session)
 
-  var places = session.certified.places
-  for weighing in session.weighings { places = max(places, weighing.reading.places) }
-  places
+  max(session.certified.places, session.reading_places())
 }
 
 // The targets are whole numbers of the last of these decimal places.

@@ -90,6 +90,10 @@ fn assess(
     is_safe_to_pass(given, at, session, calibration, criteria)
   }
 
+  claim if result is some(given) and given.squared_uncertainty is some(squared) {
+    given.verdict is :reference or covers_last_digit(squared, session)
+  }
+
   nominal = session.weights[at].nominal
   match calibration.corrections[at] {
     :certified(correction) => Assessment {

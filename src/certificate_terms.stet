@@ -73,6 +73,7 @@ spec fn is_due(
         squared,
         estimate,
         share_of(weight.nominal, session, criteria),
+        session,
         calibration,
         criteria.deviation,
       )

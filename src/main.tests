@@ -867,7 +867,7 @@ test "--round never makes an uncertainty smaller" with scenarios {
 // A weighs just what the reference does, and has about the same uncertainty.
 fn twins(certified: Str, uncertainty: Str) -> Text {
   "reference R 1g {certified}\nweight A 1g\nuncertainty {uncertainty}\ndeviation 0.001\n"
-    + "A vs R = 0\nR vs A = 0\nA vs R = 0\n"
+    + "A vs R = 0.000\nR vs A = 0.000\nA vs R = 0.000\n"
 }
 
 test "--round keeps the reference's certified value, in no more places than it needs"
@@ -1220,7 +1220,7 @@ test "--round may take more places than the rest of the report" with scenarios {
     Certificate, in mg
       Weight  Nominal  Correction  Uncertainty  Tolerance  Verdict
       R            1g      0.0000       0.0040       none  reference
-      A            1g     +1.0000       0.0047       none  no tolerance
+      A            1g       +1.00         0.51       none  no tolerance
 
     Next comparison
       R vs A

@@ -96,6 +96,14 @@ pub fn Session.skip(edit self, steps: Pause) {
   @next_step += steps
 }
 
+// The most decimal places that any reading was written with.
+pub fn Session.reading_places(self) -> Size {
+  claim every weighing in @weighings { weighing.reading.places <= result }
+  claim @weighings.is_empty() or (any weighing in @weighings { weighing.reading.places == result })
+
+  @weighings.max_by(weighing => weighing.reading.places)?.reading.places else 0
+}
+
 pub spec fn is_heaviest_first(weights: [Weight]) -> Bool {
   every later in 0..weights.size {
     every earlier in 0..later { weights[earlier].nominal >= weights[later].nominal }

@@ -1,10 +1,11 @@
 // How far a weight's correction may be from the truth. An uncertainty is a square root, so it's
 // kept as its square, which is exact.
-import big
+import big { Integer }
 import ./calibration { Calibration, Estimate }
-import ./fraction { Fraction }
+import ./fraction { Fraction, power_of_ten }
 import ./ratios {
-  Ratio, adding_never_shrinks, as_written, exactly, is_at_most, product, square, total, whole,
+  Ratio, adding_never_shrinks, as_written, exactly, is_at_most, order_carries_on, product, square,
+  total, whole,
 }
 import ./session { Amount, Criteria, Micrograms, Session }
 
@@ -33,7 +34,7 @@ spec fn factor_for(freedom: Int) -> Ratio {
   Ratio { above: hundredths, below: 100 }
 }
 
-// The square of b, where the uncertainty is the square root of a^2 + b^2.
+// The square of b before its floor, where the uncertainty is the square root of a^2 + b^2.
 spec fn squared_spread(estimate: Estimate, calibration: Calibration, deviation: Amount?) -> Ratio? {
   multiple = exactly(estimate.variance)
   seen = if calibration.reading_variance is some(variance) { exactly(variance) } else { whole(0) }
@@ -53,12 +54,15 @@ pub spec fn is_whole_uncertainty(
   squared: Fraction?,
   estimate: Estimate,
   share: Ratio,
+  session: Session,
   calibration: Calibration,
   deviation: Amount?,
 ) -> Bool {
   spread = squared_spread(estimate, calibration, deviation) else return squared is none
+  floor = square(half_of_place(session.reading_places()))
   squared is some(known)
-    and exactly(known) == total(square(share), spread)
+    and exactly(known)
+      == total(square(share), if is_at_most(floor, spread) { spread } else { floor })
     and is_at_most(square(share), exactly(known))
 }
 
@@ -73,8 +77,8 @@ table factor_in_hundredths(degrees_of_freedom: Int) -> Int {
   else    => 213
 }
 
-// Returns the square of the weighing's part in the uncertainty, if that's known.
-fn weighing_part(estimate: Estimate, calibration: Calibration, deviation: Amount?) -> Fraction? {
+// Returns the square of what the readings' scatter puts in the uncertainty, if that's known.
+fn scatter_part(estimate: Estimate, calibration: Calibration, deviation: Amount?) -> Fraction? {
   require not estimate.variance.numerator.negative
   require not (calibration.reading_variance?.numerator.negative else false)
 
@@ -98,6 +102,15 @@ fn weighing_part(estimate: Estimate, calibration: Calibration, deviation: Amount
   seen.times(estimate.variance).times(factor.squared())
 }
 
+// Returns the square of half the balance's last digit. A steady balance rounds every repeat the
+// same way, so no number of them makes the weighing's part smaller than this.
+fn last_digit_part(session: Session) -> Fraction {
+  claim exactly(result) == square(half_of_place(session.reading_places()))
+
+  halves = power_of_ten(session.reading_places()).mul_int(2)
+  Fraction { numerator: Integer.from_int(1), denominator: halves }.squared()
+}
+
 // Returns the square of the uncertainty of a weight with this estimate, if that's known.
 pub fn squared_uncertainty(
   estimate: Estimate,
@@ -110,13 +123,23 @@ pub fn squared_uncertainty(
     result,
     estimate,
     share_of(nominal, session, criteria),
+    session,
     calibration,
     criteria.deviation,
   )
+  claim if result is some(known) { covers_last_digit(known, session) }
 
   ratio = Fraction.of(nominal, session.weights[session.reference].nominal)
   share = criteria.uncertainty.value().times(ratio)
-  spread = try weighing_part(estimate, calibration, criteria.deviation)
+  scatter = try scatter_part(estimate, calibration, criteria.deviation)
+  floor = last_digit_part(session)
+  spread = if floor.compare(scatter) <= 0 { scatter } else { floor }
   proof adding_never_shrinks(square(exactly(share)), exactly(spread))
-  share.squared().plus(spread)
+  squared = share.squared().plus(spread)
+  prove is_at_most(exactly(floor), exactly(squared)) by {
+    adding_never_shrinks(exactly(spread), square(exactly(share)))
+    order_carries_on(exactly(floor), exactly(spread), exactly(squared))
+  }
+
+  squared
 }

@@ -19,7 +19,7 @@ series() {
 }
 
 series 0 | "$PROGRAM" > report
-grep -q '^  A  *1g  *+5\.00  *1\.01  *7  pass$' report
+grep -q '^  A  *1g  *+5\.00  *1\.12  *7  pass$' report
 grep -q '^  B  *1g  *0\.00  *1\.42  *7  unchecked$' report
 grep -qx '  No other reading checks y100001\.' report
 
@@ -40,4 +40,4 @@ awk 'BEGIN {
      function zeros(count,  text) { while (count--) text = text "0"; return text }' > alike
 "$PROGRAM" --max-weights 2 alike > report
 grep -q '^  W0 .* 1\.01  *none  reference$' report
-[ "$(grep -c ' 1\.01  *4  pass$' report)" = 59 ]
+[ "$(grep -c ' 1\.12  *4  pass$' report)" = 59 ]

@@ -5,9 +5,10 @@ set -e
 zeros=$(awk 'BEGIN { while (n++ < 100000) printf "0" }')
 
 # A is 5 above a reference whose correction is $1. The uncertainty is $2, and the deviation is $3.
+# The first reading has enough places that its last digit sets no uncertainty.
 twins() {
   printf 'reference R 1g %s\nweight A 1g\nuncertainty %s\ndeviation %s\n' "$1" "$2" "$3"
-  printf 'A vs R = 5\nR vs A = -5\nA vs R = 5\n'
+  printf 'A vs R = 5.%s000\nR vs A = -5\nA vs R = 5\n' "$zeros"
 }
 
 # Prints each weight's name, correction and uncertainty.
