@@ -8,7 +8,9 @@ import ./printed {
   is_exactly, is_root, is_root_rounded_up, is_root_up_to_two_digits, is_rounded, is_rounded_at,
   place_of_second_digit, square_of, whole_number,
 }
-import ./samples { Number, Sample, comparison_text, decimal, most_places, ten_to }
+import ./samples {
+  Design, Number, Sample, comparison_text, decimal, most_places, small_boxes, ten_to,
+}
 import ./trials { Trial, realistic, short_with_pauses }
 
 fn report_for(sample: Sample) -> Text { report_on(sample.text()) }
@@ -206,8 +208,25 @@ fn signs_in(comparison: Str, weights: Size) -> List<Int>? {
   signs
 }
 
+// Returns the undetermined weights, as they're listed, if no comparison would measure anything new.
+fn beyond_help(sample: Sample, design: Design) -> List<Int> {
+  (rank, masses) = (model.rank(design), sample.masses())
+  if sample.possible().any(other => model.rank(design.then(other)) > rank) { return [] }
+  List
+    .filled_by(masses.size, weight => weight)
+    .filter(weight => weight > 0 and model.variance(design, weight) is none)
+    .sorted_by(weight => -masses[weight])
+}
+
+fn unsolvable_line(weights: [Int]) -> Text {
+  names = listed(weights.map(weight => "W{weight}"))
+  "No comparison can determine {names}. The set needs another weight."
+}
+
 test "the printed suggestion is balanced, and would do what the report says" (sample: Sample) {
-  lines = lines_under("Next comparison", report_for(sample))
+  var lines = lines_under("Next comparison", report_for(sample))
+  left = beyond_help(sample, sample.design())
+  if not left.is_empty() { expect lines.pop() == unsolvable_line(left) }
   if sample.possible().is_empty() {
     expect lines == ["No comparison with equal nominal totals was found."]
     return
@@ -237,6 +256,41 @@ test "the printed suggestion is balanced, and would do what the report says" (sa
     places = words[0].cut('.').1?.size else 0
     expect places >= 4 and words[0] != words[2]
     expect is_rounded(words[0], now, places) and is_rounded(words[2], then, places)
+  }
+}
+
+// Takes the suggestions until one would measure nothing new, and checks how the report then ends.
+fn expect_advice_to_end(sample: Sample) {
+  var text = sample.text(), design = sample.design(), lines = List<Text>()
+  loop {
+    lines = lines_under("Next comparison", report_on(text))
+    chosen = signs_in(lines[0], sample.weights()) else break
+    if model.rank(design.then(chosen)) == model.rank(design) { break }
+    expect not lines.any(line => line.contains("No comparison can"))
+    text.add("{lines[0]} = 0\n")
+    design = design.then(chosen)
+  }
+
+  left = beyond_help(sample, design)
+  if left.is_empty() {
+    expect model.precision(design).0 == sample.weights() - 1
+    expect not lines.any(line => line.contains("No comparison can"))
+    return
+  }
+
+  expect lines.last() == unsolvable_line(left)
+
+  // Drift makes a later comparison differ from the next one, so take them all, at two more steps.
+  for signs in sample.possible() + sample.possible() { design = design.then(signs) }
+  expect left.all(weight => model.variance(design, weight) is none)
+}
+
+test "the advice leads to every weight, or to those that no comparisons could determine" {
+  set_time_limit(120s)
+  for seed, masses in small_boxes() {
+    start = short_with_pauses(u16(seed)).sample()
+    steps = copy start.steps.first_items(seed % 4)
+    expect_advice_to_end(Sample { ..start, box: :few(masses), steps })
   }
 }
 
@@ -308,10 +362,12 @@ test "criteria add a certificate before the advice, and change nothing else" (tr
   expect sections.join("\n\n") == report_for(trial.sample())
 }
 
-fn readings_listed(positions: [Int]) -> Text {
-  (most, last) = positions.map(at => "y{at + 1}").join(" ").cut_last(' ')
+fn listed(names: [Text]) -> Text {
+  (most, last) = names.join(" ").cut_last(' ')
   if last is some(name) { "{most.replace(" ", ", ")} and {name}" } else { most }
 }
+
+fn readings_listed(positions: [Int]) -> Text { listed(positions.map(at => "y{at + 1}")) }
 
 fn expect_doubts(trial: Trial, text: Str) {
   (suspect, unchecked) = (certificate_model.most_suspect(trial), certificate_model.unchecked(trial))

@@ -5,7 +5,7 @@ import ./fraction { Fraction }
 
 type Pick = Int where 0 <= it < 1000
 type Mass = Int where 1 <= it <= 3
-type Masses = List<Mass> where 1 <= it.size <= 5
+pub type Masses = List<Mass> where 1 <= it.size <= 5
 
 // A few weights of any masses, or a real set that's declared in a shuffled order.
 pub type Box = few(Masses) | two_decades(shuffle: u16)
@@ -93,6 +93,18 @@ pub fn Sample.masses(self) -> List<Int> {
       masses
     }
   }
+}
+
+// Every box that `few` can stand for.
+pub fn small_boxes() -> List<Masses> {
+  var boxes = List<Masses>()
+  for size in 1..=5 {
+    for code in 0..3.pow(size) {
+      boxes.push(List.filled_by(size, at => Mass(1 + code / 3.pow(at) % 3)))
+    }
+  }
+
+  boxes
 }
 
 pub fn Sample.weights(self) -> Size { @masses().size }
