@@ -32,6 +32,7 @@
 15. `uncertainty`, `deviation` and `tolerance` change nothing in the report but its certificate.
 16. With `--round`, every known uncertainty on the certificate has exactly two significant digits.
 17. `--round` changes no verdict, and nothing outside the certificate's table.
+18. The report never says that no comparison can determine a weight when further ones could.
 
 ## Other rules
 - There's exactly one reference. Declarations may stand anywhere among the comparisons.
@@ -80,6 +81,8 @@
 - All readings count equally, in the fit and in a suggestion, even suspect ones.
 - A suggestion counts neither the drift nor the balance zero among the weights that it determines,
   or in the total variance.
+- The line that says a set needs another weight names its weights in their listed order, and never
+  the drift or the zero. A box that allows no comparison at all gets it too.
 - Among equally good suggestions of one size, the first that's found wins. The search takes weights
   in their listed order, and tries the left side first.
 - The search stops by counted work and not by time, so the same input gives the same report. It

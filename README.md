@@ -81,6 +81,15 @@ measures something new, then the smallest total variance of the corrections, the
 weights. Sides matter, because of drift. Take the reading, add the line with `= READING` at the end,
 and run it again. You can start with no comparisons at all.
 
+Some sets can't be solved. With a 100 g reference and 50, 20, 20 and 10 g, nothing separates the last
+three. Once every comparison was tried and none measures anything new, the report ends by naming the
+weights that are still undetermined. The suggestion stays, since it may still help the others.
+
+    No comparison can determine B, C and D. The set needs another weight.
+
+**A search that stops early doesn't say whether a set can be solved.** Nor does the report say so
+while there's still something new to measure.
+
 For a 5-2-2-1 box from 1 mg to 1 kg, of up to 26 weights with the reference, every possible
 comparison is tried, in about 4 seconds. Where there are too many, it stops after some seconds and
 says up to how many weights it tried them all. If none of those measures anything new, it also looks
@@ -153,7 +162,7 @@ ones. Size means the correction without its sign.
 | `borderline` | Otherwise: it could be on either side of the limit. | Don't pass it. More comparisons or a better reference may settle it, or else adjust the weight. |
 
 The reference's verdict is just `reference`. An undetermined weight has none, so take the suggested
-comparisons until it's determined.
+comparisons until it's determined, or the report says that none can determine it.
 
 ### Rounding it to send out
 
@@ -194,6 +203,7 @@ drifts steadily, and starts at zero unless you write `zero unknown`.
 - Among the sizes that it says it tried, the search misses no comparison, and suggests one if there
   is any. None of them has a better forecast than the suggested one. A forecast is what a comparison
   would determine and the variance it would leave, and working that out is only tested.
+- It gives up on a weight only if no comparison of any size is forecast to measure anything new.
 - Every pair of equal weights is tried. With `--max-weights N`, so is every comparison of up to N
   weights, and nothing larger is suggested.
 - Rounding an uncertainty never makes it smaller, with or without `--round`.
@@ -251,6 +261,8 @@ and what's left may be too small to be suspect.
   after the last comparison or skip, and that a tie goes to the fewest weights.
 - How far past pairs the search gets without `--max-weights`, and that one that stops early still
   suggests something new to measure, if there is anything.
+- That it does say when a set can't be solved, that it names the right weights, and that comparisons
+  at later steps couldn't determine them either.
 - Sorting the undetermined weights into the groups that the reasons name.
 - The command's options and exit codes, and all the printing: rounding, formulas, leftover errors,
   the certificate, the suggestion, and the square roots that give the standard errors.

@@ -15,7 +15,7 @@ pub data Outlook {
   is_independent: Bool,
   // Of all the weights that are then determined, as a multiple of one reading's variance.
   total_variance: Fraction,
-}
+} where is_independent or newly_determined.is_empty()
 
 // More weights determined come first, then measuring something new, then a smaller total variance.
 pub spec fn outranks(a: Outlook, b: Outlook) -> Bool {
@@ -52,7 +52,7 @@ pub type Forecaster {
   session: read Session,
   fit: read Fit,
   determined: List<Size>,
-  undetermined: List<Size>,
+  pub readonly undetermined: List<Size>,
   pub readonly total_variance: Fraction,
 }
 

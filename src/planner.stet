@@ -26,6 +26,8 @@ pub data Advice {
   tried_up_to: Size?,
   // Of the weights that are determined now, as a multiple of one reading's variance.
   total_variance: Fraction,
+  // The undetermined weights, if it tried every comparison and none measures anything new.
+  beyond_help: List<Size>,
 }
 
 // Roughly how many steps of the search take as long as one forecast.
@@ -93,6 +95,15 @@ pub fn advise(session: Session, fit: Fit, reach: Reach) -> Advice {
       })
   }
 
+  // It gives up on a weight only if no comparison of any size is forecast to measure anything new.
+  claim if not result.beyond_help.is_empty() {
+    every other: Comparison {
+      if is_candidate(other, session.weights) {
+        if Forecaster(session, fit).outlook(other) returns outlook { not outlook.is_independent }
+      }
+    }
+  }
+
   forecaster = Forecaster(session, fit)
   total_variance = forecaster.total_variance
   var best: Suggestion? = none, work = 0
@@ -120,7 +131,7 @@ pub fn advise(session: Session, fit: Fit, reach: Reach) -> Advice {
           }
         }
 
-        return Advice { best, tried_up_to: pieces - 1, total_variance }
+        return Advice { best, tried_up_to: pieces - 1, total_variance, beyond_help: [] }
       }
 
       match search.step() {
@@ -140,5 +151,8 @@ pub fn advise(session: Session, fit: Fit, reach: Reach) -> Advice {
     fits_in_box(other, session.weights)
   }
 
-  Advice { best, tried_up_to: none, total_variance }
+  // Waiting wouldn't help. If a comparison measures nothing new either way round, then the drift
+  // is known already, so it measures nothing new at any later step.
+  beyond_help: List<Size> = if is_stalled(best, fit) { forecaster.undetermined } else { [] }
+  Advice { best, tried_up_to: none, total_variance, beyond_help }
 }

@@ -227,11 +227,14 @@ fn certificate_section(
   section("Certificate, in {session.unit.name}", table + doubts_text(certificate.doubts))
 }
 
+fn weights_text(session: Session, positions: [Size]) -> Text {
+  list_text(positions.map(at => session.weights[at].name))
+}
+
 fn benefit_text(session: Session, suggestion: Suggestion, variance_now: Fraction) -> Text {
   outlook = suggestion.outlook
   if not outlook.newly_determined.is_empty() {
-    names = outlook.newly_determined.map(at => session.weights[at].name)
-    return "It would determine {list_text(names)}."
+    return "It would determine {weights_text(session, outlook.newly_determined)}."
   }
 
   if outlook.is_independent {
@@ -265,6 +268,11 @@ fn advice_section(session: Session, advice: Advice) -> Text {
   if advice.tried_up_to is some(pieces) {
     lines.push("All comparisons of up to {pieces} weights were tried, but not all larger ones.")
     lines.push("To try more, use --max-weights with a larger number.")
+  }
+
+  if not advice.beyond_help.is_empty() {
+    names = weights_text(session, advice.beyond_help)
+    lines.push("No comparison can determine {names}. The set needs another weight.")
   }
 
   section("Next comparison", lines.join("\n"))
