@@ -11,3 +11,6 @@ awk 'BEGIN {
      }' > tens
 "$PROGRAM" tens > report
 grep -qx '  It would determine H0, H1, H2, H3, H4, H5, H6, H7, H8 and H9\.' report
+
+# --max-weights 8 would suggest a pair that determines nothing, so the report doesn't hint at it.
+[ "$(tail -n 1 report)" = '  All comparisons of up to 7 weights were tried, but not all larger ones.' ]
