@@ -294,6 +294,40 @@ test "the advice leads to every weight, or to those that no comparisons could de
   }
 }
 
+// Returns whether a search with this little work gives the hint, if it stops early.
+fn expect_safe_hint(sample: Sample, work: Size) -> Bool? {
+  session = parse(sample.text())
+  fit = calibrate(session).fit
+  advice = advise(session, fit, :max_work(work))
+  tried = try advice.tried_up_to
+  lines = lines_under("Next comparison", advice_section(session, advice))
+  expect lines.has("All comparisons of up to {tried} weights were tried, but not all larger ones.")
+
+  has_hint = lines.has("To try more, use --max-weights with a larger number.")
+  if has_hint and advice.best is some(best) {
+    for most in tried + 1..=sample.weights() {
+      expect advise(session, fit, :max_pieces(most)).best is some(other)
+        and not best.outlook.is_better_than(other.outlook)
+    }
+  }
+
+  suggested = signs_in(lines[0], sample.weights()) else []
+  expect has_hint == (suggested.count(sign => sign != 0) <= tried)
+  has_hint
+}
+
+test "following the hint to try more never gives worse advice" {
+  var seen = Set<Bool>()
+  for seed, masses in small_boxes() {
+    sample = Sample { ..short_with_pauses(u16(seed)).sample(), box: :few(masses) }
+    for work in [0, 300, 1000] {
+      if expect_safe_hint(sample, work) is some(has_hint) { _ = seen.add(has_hint) }
+    }
+  }
+
+  expect seen.size == 2
+}
+
 // Returns what's reported about the weights, the leftover errors and the next comparison, when the
 // balance reads too high by `offset`, and by `drift` more at each step.
 fn findings_with(sample: Sample, offset: Number, drift: Number) -> List<Text> {
