@@ -96,7 +96,9 @@ says up to how many weights it tried them all. If none of those measures anythin
 for a larger one that does, such as the reference against twenty equal weights.
 
 The best comparison may put most of the box on the balance, so `--max-weights N` asks for the best
-with at most N weights, and tries all of those however long it takes.
+with at most N weights, and tries all of those however long it takes. A report that didn't try
+everything hints at a larger N, unless its suggestion has more weights than the number up to which
+all were tried. Then an N below the suggestion's size could give worse advice.
 
 ## The certificate
 
@@ -261,6 +263,7 @@ and what's left may be too small to be suspect.
   after the last comparison or skip, and that a tie goes to the fewest weights.
 - How far past pairs the search gets without `--max-weights`, and that one that stops early still
   suggests something new to measure, if there is anything.
+- That following the hint to use a larger `--max-weights` never gives a worse suggestion.
 - That it does say when a set can't be solved, that it names the right weights, and that comparisons
   at later steps couldn't determine them either.
 - Sorting the undetermined weights into the groups that the reasons name.

@@ -267,7 +267,12 @@ fn advice_section(session: Session, advice: Advice) -> Text {
 
   if advice.tried_up_to is some(pieces) {
     lines.push("All comparisons of up to {pieces} weights were tried, but not all larger ones.")
-    lines.push("To try more, use --max-weights with a larger number.")
+
+    // A larger limit could still rule out a suggestion that's beyond these, and give a worse one.
+    is_beyond = advice.best is some(best) and best.comparison.pieces() > pieces
+    if not is_beyond {
+      lines.push("To try more, use --max-weights with a larger number.")
+    }
   }
 
   if not advice.beyond_help.is_empty() {

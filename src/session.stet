@@ -147,6 +147,9 @@ pub fn mass_text(micrograms: i128) -> Text {
   panic("the last unit is one microgram")
 }
 
+// How many weights it has, on both sides together.
+pub fn Comparison.pieces(self) -> Int { @left.size + @right.size }
+
 // Returns the comparison as it's typed, without its reading.
 pub fn Comparison.text(self, weights: [Weight]) -> Text {
   left = @left.map(at => weights[at].name).join(" + ")

@@ -26,8 +26,6 @@ spec fn is_draft(draft: Draft, weights: [Weight], end: Int) -> Bool {
     and draft.excess == mass_on(left, weights) - mass_on(right, weights)
 }
 
-fn Draft.pieces(self) -> Int { @comparison.left.size + @comparison.right.size }
-
 fn Draft.adding(self, weights: [Weight], at: Size, is_left: Bool) -> Draft {
   require at < weights.size
   proved require is_draft(self, weights, at) or self == empty_draft
@@ -67,7 +65,7 @@ fn thin_out(drafts: [Draft], effect_of: fn(Comparison) -> List<Integer>) -> List
   claim every draft in result { drafts.has(draft) }
 
   var kept = List<Draft>(), effects = Map<i128, List<List<Integer>>>()
-  for draft in drafts.sorted_by(draft => draft.pieces()) {
+  for draft in drafts.sorted_by(draft => draft.comparison.pieces()) {
     if kept.size == most_drafts { break }
     edit seen = effects.get_or_insert(draft.excess, [])
     if seen.size == most_per_excess { continue }
