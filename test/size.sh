@@ -28,6 +28,17 @@ awk 'function compare(a, b) {
 grep -q 'balance drift .* 3/1000$' report
 tail -n 1 report | grep -q 'It would cut'
 
+# Ten rounds of that make the fit's numbers long, and the box still gets the full search.
+{
+  grep -v ' vs ' box
+  echo 'zero unknown'
+  for round in 1 2 3 4 5 6 7 8 9 10; do
+    grep ' vs ' box
+    echo 'skip 1000'
+  done
+} | "$PROGRAM" > report
+tail -n 1 report | grep -q 'It would cut'
+
 awk 'BEGIN {
        print "reference W0 1g 0"
        for (n = 1; n < 60; n++) print "weight W" n " 1g"
