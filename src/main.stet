@@ -45,7 +45,12 @@ fn main() -> u8 {
 
   calibration = calibrate(session)
   certificate = certify(session, calibration)
-  reach: Reach = if options.max_weights is some(most) { :max_pieces(most) } else { usual_reach }
+  reach: Reach = if options.max_weights is some(most) {
+    :max_pieces(most)
+  } else {
+    usual_reach(session.weights)
+  }
+
   advice = advise(session, calibration.fit, reach)
   io.write_stdout(report(session, calibration, certificate, advice, options.round)) catch e {
     return io.report(3, "calibrate: the report is incomplete: {e}")

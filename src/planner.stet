@@ -5,7 +5,7 @@ import ./forecast { Forecaster, Outlook, outranking_carries_on, outranks }
 import ./fraction { Fraction }
 import ./least_squares { Fit }
 import ./search { Search, fits_in_box, is_candidate, pieces_in }
-import ./session { Comparison, Session, is_fair }
+import ./session { Comparison, Session, Weight, is_fair }
 import ./shortlist { shortlist }
 
 // How many weights are in a comparison, on both sides together.
@@ -15,8 +15,8 @@ pub type Pieces = Int where it >= 2
 // Work is counted and not timed, so that the same input always gets the same suggestion.
 pub type Reach = max_pieces(Pieces) | max_work(Size)
 
-// This covers all of a box from 1 mg to 1 kg, and takes some seconds.
-pub const usual_reach: Reach = :max_work(1_000_000_000)
+// This takes some seconds. It goes by the box alone, and not by how long the session is.
+pub fn usual_reach(_weights: [Weight]) -> Reach { :max_work(1_000_000_000) }
 
 pub data Suggestion { comparison: Comparison, outlook: Outlook }
 
@@ -93,6 +93,11 @@ pub fn advise(session: Session, fit: Fit, reach: Reach) -> Advice {
       } else {
         true
       })
+  }
+
+  // A reach that takes in the whole box gets the full search, however long the session is.
+  claim if reach is :max_pieces(most) and most >= session.weights.size {
+    result.tried_up_to is none
   }
 
   // It gives up on a weight only if no comparison of any size is forecast to measure anything new.

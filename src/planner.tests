@@ -1,9 +1,12 @@
+import random
 import ./calibration { calibrate }
 import ./model
 import ./samples { Sample }
 import ./parse { parse }
 
-fn advice_for(session: Session) -> Advice { advise(session, calibrate(session).fit, usual_reach) }
+fn advice_for(session: Session) -> Advice {
+  advise(session, calibrate(session).fit, usual_reach(session.weights))
+}
 
 test "following the advice determines a box in as few comparisons as there are unknowns" {
   // There are nine corrections and the drift, and perhaps the zero.
@@ -93,4 +96,29 @@ test "the advice never stalls while there's something new to measure" (long: Sam
 
   rank = model.rank(design)
   expect sample.possible().all(other => model.rank(design.then(other)) == rank)
+}
+
+// In micrograms, a 5-2-2-1 box from 1 mg to 1 kg, which has 25 weights.
+fn usual_box() -> List<Int> {
+  decades = List.filled_by(6, decade => [5, 2, 2, 1].map(digit => digit * 10.pow(decade + 3)))
+  decades.join([]) + [1_000_000_000]
+}
+
+fn reach_for(nominals: [Int]) -> Reach {
+  usual_reach(nominals.sorted().reversed().map(nominal => Weight { name: "W", nominal }))
+}
+
+test "a 5-2-2-1 box with a 26th weight of any of its sizes has a reach that takes it all in" {
+  set_time_limit(120s)
+  for extra in Set.of(usual_box()) {
+    expect reach_for(usual_box() + [extra]) is :max_pieces(most) and most >= 26
+  }
+}
+
+test "so has a part of such a box" (seed: u16) {
+  var nominals = usual_box(), rng = random.new(seed)
+  nominals.push(nominals[rng.below(25)])
+  rng.shuffle(edit nominals)
+  nominals.truncate(1 + rng.below(25))
+  expect reach_for(nominals) is :max_pieces(most) and most >= nominals.size
 }

@@ -18,7 +18,7 @@ fn report_for(sample: Sample) -> Text { report_on(sample.text()) }
 fn report_on(text: Str, should_round: Bool = false) -> Text {
   session = parse(text)
   calibration = calibrate(session)
-  advice = advise(session, calibration.fit, usual_reach)
+  advice = advise(session, calibration.fit, usual_reach(session.weights))
   report(session, calibration, certify(session, calibration), advice, should_round)
 }
 
