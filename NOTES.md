@@ -87,3 +87,5 @@
   in their listed order, and tries the left side first.
 - The search stops by counted work and not by time, so the same input gives the same report. It
   always tries every pair.
+- A box of up to 26 weights gets the full search in any session, if it allows at most 500,000
+  comparisons, and finding them takes at most 20 million steps.

@@ -91,8 +91,10 @@ weights that are still undetermined. The suggestion stays, since it may still he
 while there's still something new to measure.
 
 For a 5-2-2-1 box from 1 mg to 1 kg, of up to 26 weights with the reference, every possible
-comparison is tried, in about 4 seconds. Where there are too many, it stops after some seconds and
-says up to how many weights it tried them all. If none of those measures anything new, it also looks
+comparison is tried, however long the session. That takes about 6 seconds, and 15 after 60,000
+readings. The reference may have any of the box's nominal masses. For a box with too many
+comparisons, it stops after some seconds, at a smaller size if the session is long, and says up to
+how many weights it tried them all. If none of those measures anything new, it also looks
 for a larger one that does, such as the reference against twenty equal weights.
 
 The best comparison may put most of the box on the balance, so `--max-weights N` asks for the best
@@ -207,7 +209,7 @@ drifts steadily, and starts at zero unless you write `zero unknown`.
   would determine and the variance it would leave, and working that out is only tested.
 - It gives up on a weight only if no comparison of any size is forecast to measure anything new.
 - Every pair of equal weights is tried. With `--max-weights N`, so is every comparison of up to N
-  weights, and nothing larger is suggested.
+  weights, and nothing larger is suggested. If N takes in the whole box, the search is complete.
 - Rounding an uncertainty never makes it smaller, with or without `--round`.
 - The rounding for `--round` gives an uncertainty two significant digits, and goes up no further than
   it has to. It takes a correction to the nearest, with a tie to the even digit. That the correction
@@ -261,8 +263,8 @@ and what's left may be too small to be suspect.
 - That the solver's answer always passes its check.
 - Each forecast of what a comparison would determine and the variance it would leave, at the step
   after the last comparison or skip, and that a tie goes to the fewest weights.
-- How far past pairs the search gets without `--max-weights`, and that one that stops early still
-  suggests something new to measure, if there is anything.
+- How far past pairs the search gets without `--max-weights`, including that a 5-2-2-1 box gets all of
+  it, and that one that stops early still suggests something new to measure, if there is anything.
 - That following the hint to use a larger `--max-weights` never gives a worse suggestion.
 - That it does say when a set can't be solved, that it names the right weights, and that comparisons
   at later steps couldn't determine them either.

@@ -5,7 +5,7 @@ import ./forecast { Forecaster, Outlook, outranking_carries_on, outranks }
 import ./fraction { Fraction }
 import ./least_squares { Fit }
 import ./search { Search, fits_in_box, is_candidate, pieces_in }
-import ./session { Comparison, Session, Weight, is_fair }
+import ./session { Comparison, Session, Weight, is_fair, is_heaviest_first }
 import ./shortlist { shortlist }
 
 // How many weights are in a comparison, on both sides together.
@@ -15,8 +15,41 @@ pub type Pieces = Int where it >= 2
 // Work is counted and not timed, so that the same input always gets the same suggestion.
 pub type Reach = max_pieces(Pieces) | max_work(Size)
 
-// This takes some seconds. It goes by the box alone, and not by how long the session is.
-pub fn usual_reach(_weights: [Weight]) -> Reach { :max_work(1_000_000_000) }
+// These limits take in a 5-2-2-1 box from 1 mg to 1 kg, with one more weight of any of its sizes.
+// That has up to 416,000 comparisons, and finding them takes up to 13 million steps.
+const small_box_weights = 26
+const small_box_comparisons = 500_000
+const small_box_steps = 20_000_000
+
+// This runs the search without its forecasts, which are what takes the time.
+fn is_small_box(weights: [Weight]) -> Bool {
+  proved require is_heaviest_first(weights)
+
+  if weights.size > small_box_weights { return false }
+  var comparisons = 0, steps = 0
+  for pieces in 2..=weights.size {
+    var search = Search(weights, pieces)
+    loop {
+      match search.step() {
+        :found(_) => comparisons += 1
+        :searching => steps += 1
+        :finished => break
+      }
+
+      if comparisons > small_box_comparisons or steps > small_box_steps { return false }
+    }
+  }
+
+  true
+}
+
+// Either of these takes some seconds. A long session makes each forecast more work, so a limit on
+// work can't promise the full search, even to a small box.
+pub fn usual_reach(weights: [Weight]) -> Reach {
+  proved require is_heaviest_first(weights)
+
+  if is_small_box(weights) { :max_pieces(small_box_weights) } else { :max_work(1_000_000_000) }
+}
 
 pub data Suggestion { comparison: Comparison, outlook: Outlook }
 

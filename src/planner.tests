@@ -122,3 +122,9 @@ test "so has a part of such a box" (seed: u16) {
   nominals.truncate(1 + rng.below(25))
   expect reach_for(nominals) is :max_pieces(most) and most >= nominals.size
 }
+
+test "a box with too many weights, comparisons or steps keeps its limit on work" {
+  unrelated = List.filled_by(26, at => 3.pow(30) + 3.pow(at))
+  nominals = each(usual_box() + [2_000_000_000, 1000], List.filled(26, 1), unrelated)
+  expect reach_for(nominals) == :max_work(1_000_000_000)
+}
