@@ -27,9 +27,6 @@ proof fn fit_formula_recovers(
     == fit.denominator.value() * inner(row, values)
 
   prove row == row_at(position, session)
-  prove every at, spot in fit.blind_spots { inner(exact(spot), row) == 0 } by {
-    prove hides(spot, fit.anchors[at], equations)
-  }
 
   covariance_covers_sums(fit, equations, row, values)
 }
