@@ -1,10 +1,7 @@
 # Notes
 
 ## Open questions about the spec
-- Should `--round` ever cut digits off the reference's correction? Its ticket rounds every row's, but
-  doesn't name rule 1, so rule 1 is kept: +0.012 beside 0.10 stays +0.012, and isn't shown as +0.01.
-- Should `--round` ever round an uncertainty down? Its ticket gives no direction, and all its examples
-  go up, so rule 14 is kept: 0.0211 becomes 0.022, and not 0.021.
+None.
 
 ## Rules that must always hold
 1. The reference keeps exactly its certified value.

@@ -81,9 +81,10 @@ measures something new, then the smallest total variance of the corrections, the
 weights. Sides matter, because of drift. Take the reading, add the line with `= READING` at the end,
 and run it again. You can start with no comparisons at all.
 
-Some sets can't be solved. With a 100 g reference and 50, 20, 20 and 10 g, nothing separates the last
-three. Once every comparison was tried and none measures anything new, the report ends by naming the
-weights that are still undetermined. The suggestion stays, since it may still help the others.
+Some sets can't be solved. With a 100 g reference and 50, 20, 20 and 10 g, nothing separates the
+last three. Once every comparison was tried and none measures anything new, the report ends by
+naming the weights that are still undetermined. The suggestion stays, since it may still help the
+others.
 
     No comparison can determine B, C and D. The set needs another weight.
 
@@ -94,8 +95,8 @@ For a 5-2-2-1 box from 1 mg to 1 kg, of up to 26 weights with the reference, eve
 comparison is tried, however long the session. That takes about 6 seconds, and 15 after 60,000
 readings. The reference may have any of the box's nominal masses. For a box with too many
 comparisons, it stops after some seconds, at a smaller size if the session is long, and says up to
-how many weights it tried them all. If none of those measures anything new, it also looks
-for a larger one that does, such as the reference against twenty equal weights.
+how many weights it tried them all. If none of those measures anything new, it also looks for a
+larger one that does, such as the reference against twenty equal weights.
 
 The best comparison may put most of the box on the balance, so `--max-weights N` asks for the best
 with at most N weights, and tries all of those however long it takes. A report that didn't try
@@ -149,7 +150,7 @@ read, so that nothing would show a mistake in it.
 
 A determined weight *leans on* a reading if `skip` in that reading's place would leave its variance,
 as a multiple of one reading's, more than 10 times as large, or would leave it undetermined. Exactly
-10 doesn't count. That can happen when a weight is read just twice, with a long pause between. A
+10 doesn't count. A weight often leans when it's read just twice, with a long pause between. A
 reading that some weight leans on is *barely checked*, unless it's unchecked. It may be suspect too.
 
 The verdict is the first of these that applies. It's judged on exact values, and not the printed
@@ -207,7 +208,8 @@ drifts steadily, and starts at zero unless you write `zero unknown`.
 - Among the sizes that it says it tried, the search misses no comparison, and suggests one if there
   is any. None of them has a better forecast than the suggested one. A forecast is what a comparison
   would determine and the variance it would leave, and working that out is only tested.
-- It gives up on a weight only if no comparison of any size is forecast to measure anything new.
+- The search gives up on a weight only if no comparison of any size is forecast to measure anything
+  new.
 - Every pair of equal weights is tried. With `--max-weights N`, so is every comparison of up to N
   weights, and nothing larger is suggested. If N takes in the whole box, the search is complete.
 - Rounding an uncertainty never makes it smaller, with or without `--round`.
@@ -238,8 +240,8 @@ It's also proved that the certificate then has these properties:
   leftover is judged by its own standard deviation.
 - Each determined weight has its correction from the fit, the tolerance for its nominal mass, and the
   uncertainty and verdict that the rules above give. No known uncertainty is less than the weight's
-  share of the reference's, or, but for the reference's own, than half a unit in the last place of
-  the finest reading.
+  share of the reference's. No solved weight's is less than half a unit in the last place of the
+  finest reading.
 - If a weight passes, every value within its uncertainty of its correction is within tolerance, no
   reading in its formula is suspect or unchecked, and it leans on no reading. The rounded figures may
   still add up to more than the tolerance.

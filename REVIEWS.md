@@ -141,3 +141,9 @@ and 3 start with these lines:
    says that it tried all of up to 7, and gives that hint. With `--max-weights` 8, 9 or 10, it
    suggests `H0 vs H1`, which "would only check the others", and 10 took 74 seconds. Should the hint
    be left out when the suggestion is already larger than the sizes that were all tried?
+
+## 2027-01-09, since those reviews
+
+The owner's ticket settled the first review's bug and its gap 1, and the second review's gaps 1, 4
+and 6. README.md has the rules. The other gaps are still open. The owner also decided that `--round`
+keeps every digit of the reference's correction, and rounds uncertainties up.
