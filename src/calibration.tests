@@ -1,5 +1,5 @@
-import ./model
-import ./samples { Number, Sample, decimal, most_places, ten_to }
+import ./testing/model
+import ./testing/samples { Number, Sample, decimal, most_places, ten_to }
 import ./parse { parse }
 
 fn Finding.show(self) -> Text {

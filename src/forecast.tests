@@ -1,6 +1,6 @@
 import ./calibration { calibrate }
-import ./model
-import ./samples { Sample, comparison_text }
+import ./testing/model
+import ./testing/samples { Sample, comparison_text }
 import ./parse { parse }
 
 // Returns the outlook for the last line, from the lines before it.

@@ -1,4 +1,4 @@
-import ./samples { Sample }
+import ./testing/samples { Sample }
 
 const box = "reference R 1g +0.010\nweight A 500mg\nweight B 0.5g\n"
 

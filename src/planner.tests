@@ -1,7 +1,7 @@
 import random
 import ./calibration { calibrate }
-import ./model
-import ./samples { Sample }
+import ./testing/model
+import ./testing/samples { Sample }
 import ./parse { parse }
 
 fn advice_for(session: Session) -> Advice {

@@ -1,17 +1,17 @@
 import ./calibration { calibrate }
 import ./certificate { Verdict, certify }
-import ./certificate_model
-import ./model
+import ./testing/certificate_model
+import ./testing/model
 import ./parse { parse }
 import ./planner { advise, usual_reach }
-import ./printed {
+import ./testing/printed {
   is_exactly, is_root, is_root_rounded_up, is_root_up_to_two_digits, is_rounded, is_rounded_at,
   place_of_second_digit, square_of, whole_number,
 }
-import ./samples {
+import ./testing/samples {
   Design, Number, Sample, comparison_text, decimal, most_places, small_boxes, ten_to,
 }
-import ./trials { Trial, realistic, short_with_pauses }
+import ./testing/trials { Trial, realistic, short_with_pauses }
 
 fn report_for(sample: Sample) -> Text { report_on(sample.text()) }
 

@@ -1,4 +1,4 @@
-import ./samples { Sample, balanced }
+import ./testing/samples { Sample, balanced }
 
 fn box_of(nominals: [Int]) -> List<Weight> {
   List.filled_by(nominals.size, at => Weight { name: "W{at}", nominal: nominals[at] })

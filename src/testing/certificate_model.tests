@@ -1,6 +1,6 @@
 // A slow model of the certificate, written from its rules and built on the solver's slow model.
 import big { Integer }
-import ./fraction { Fraction }
+import ../fraction { Fraction }
 import ./model
 import ./samples { Design, ten_to }
 import ./trials { Trial }

@@ -1,6 +1,6 @@
 // Reads numbers back from a report, without the code that printed them.
 import big { Integer }
-import ./fraction { Fraction }
+import ../fraction { Fraction }
 import ./samples { ten_to }
 
 pub fn whole_number(text: Str) -> Integer {

@@ -1,7 +1,7 @@
 // Sessions for the tests to generate, and their text.
 import big { Integer }
 import random
-import ./fraction { Fraction }
+import ../fraction { Fraction }
 
 type Pick = Int where 0 <= it < 1000
 type Mass = Int where 1 <= it <= 3

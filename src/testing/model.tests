@@ -1,7 +1,7 @@
 // A slow model for the tests, which shares no method with the real solver. It projects everything
 // else out of one weight's column. What's left says all that the readings know about that weight.
 import big { Integer }
-import ./fraction { Fraction }
+import ../fraction { Fraction }
 import ./samples { Design, Sample, most_places, ten_to }
 
 fn inner(a: [Integer], b: [Integer]) -> Integer {

@@ -1,7 +1,7 @@
 // Sessions with criteria for a certificate, for the tests to generate, and their text.
 import big { Integer }
 import random
-import ./fraction { Fraction }
+import ../fraction { Fraction }
 import ./samples { Number, Sample, Skip, decimal, ten_to }
 
 type Digits = Int where 1 <= it <= 99
