@@ -1,6 +1,7 @@
 import ./calibration { calibrate }
 import ./testing/model
-import ./testing/samples { Sample, comparison_text }
+import ./testing/samples { Sample }
+import ./testing/signs { comparison_text }
 import ./parse { parse }
 
 // Returns the outlook for the last line, from the lines before it.

@@ -1,8 +1,9 @@
 import random
 import ./calibration { calibrate }
+import ./parse { parse }
 import ./testing/model
 import ./testing/samples { Sample }
-import ./parse { parse }
+import ./testing/signs { signs_of, weights_in }
 
 fn advice_for(session: Session) -> Advice {
   advise(session, calibrate(session).fit, usual_reach(session.weights))
@@ -25,16 +26,6 @@ test "following the advice determines a box in as few comparisons as there are u
   expect calibrate(parse(text)).fit.blind_spots.is_empty()
 }
 
-// Returns a comparison as the model has them, with a sign for each of W0, W1 and so on.
-fn signs_of(comparison: Comparison, session: Session) -> List<Int> {
-  List.filled_by(session.weights.size, number => {
-    is_this = comparison.left.count(at => session.weights[at].name == "W{number}")
-    is_this - comparison.right.count(at => session.weights[at].name == "W{number}")
-  })
-}
-
-fn weights_in(signs: [Int]) -> Int { signs.count(sign => sign != 0) }
-
 test "no possible comparison beats the suggested one" (long: Sample) {
   sample = Sample { ..long, steps: copy long.steps.first_items(8) }
   design = sample.design()
@@ -44,7 +35,7 @@ test "no possible comparison beats the suggested one" (long: Sample) {
     return
   }
 
-  chosen = signs_of(best.comparison, session)
+  chosen = signs_of(best.comparison, session.weights)
   expect sample.possible().has(chosen)
 
   (count, variance) = model.precision(design.then(chosen))
@@ -87,7 +78,7 @@ test "the advice never stalls while there's something new to measure" (long: Sam
   loop {
     session = parse(text)
     best = advise(session, calibrate(session).fit, :max_work(work)).best else break
-    chosen = signs_of(best.comparison, session)
+    chosen = signs_of(best.comparison, session.weights)
     expect sample.possible().has(chosen)
     if model.rank(design.then(chosen)) == model.rank(design) { break }
     text.add("{best.comparison.text(session.weights)} = 0\n")

@@ -8,9 +8,8 @@ import ./testing/printed {
   is_exactly, is_root, is_root_rounded_up, is_root_up_to_two_digits, is_rounded, is_rounded_at,
   place_of_second_digit, square_of, whole_number,
 }
-import ./testing/samples {
-  Design, Number, Sample, comparison_text, decimal, most_places, small_boxes, ten_to,
-}
+import ./testing/samples { Design, Number, Sample, decimal, most_places, small_boxes, ten_to }
+import ./testing/signs { comparison_text, signs_in, weights_in }
 import ./testing/trials { Trial, realistic, short_with_pauses }
 
 fn report_for(sample: Sample) -> Text { report_on(sample.text()) }
@@ -193,21 +192,6 @@ test "weights are listed heaviest first, and equal ones as declared" (sample: Sa
   }
 }
 
-// Returns a printed comparison as the model has them, if it names no weight twice.
-fn signs_in(comparison: Str, weights: Size) -> List<Int>? {
-  (left, right) = comparison.cut_text(" vs ")
-  var signs = List.filled(weights, 0)
-  for (side, sign) in [(left, 1), (try right, -1)] {
-    for name in side.split_text(" + ") {
-      weight = try name.trim_prefix("W").to_int()
-      if signs[weight] != 0 { return none }
-      signs[weight] = sign
-    }
-  }
-
-  signs
-}
-
 // Returns the undetermined weights, as they're listed, if no comparison would measure anything new.
 fn beyond_help(sample: Sample, design: Design) -> List<Int> {
   (rank, masses) = (model.rank(design), sample.masses())
@@ -312,7 +296,7 @@ fn expect_safe_hint(sample: Sample, work: Size) -> Bool? {
   }
 
   suggested = signs_in(lines[0], sample.weights()) else []
-  expect has_hint == (suggested.count(sign => sign != 0) <= tried)
+  expect has_hint == (weights_in(suggested) <= tried)
   has_hint
 }
 

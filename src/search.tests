@@ -1,8 +1,5 @@
 import ./testing/samples { Sample, balanced }
-
-fn box_of(nominals: [Int]) -> List<Weight> {
-  List.filled_by(nominals.size, at => Weight { name: "W{at}", nominal: nominals[at] })
-}
+import ./testing/signs { box_of, signs_of }
 
 fn find_all(weights: [Weight], pieces: Size) -> List<Comparison> {
   var search = Search(weights, pieces), found = List<Comparison>()
@@ -34,9 +31,7 @@ test "finds just what trying every placement does" (sample: Sample) {
   for pieces in 1..=weights.size {
     for comparison in find_all(weights, pieces) {
       expect comparison.left.size + comparison.right.size == pieces
-      found.push(List.filled_by(weights.size, at => {
-        Int(comparison.left.has(at)) - Int(comparison.right.has(at))
-      }))
+      found.push(signs_of(comparison, weights))
     }
   }
 

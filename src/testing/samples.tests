@@ -2,6 +2,7 @@
 import big { Integer }
 import random
 import ../fraction { Fraction }
+import ./signs { comparison_text }
 
 type Pick = Int where 0 <= it < 1000
 type Mass = Int where 1 <= it <= 3
@@ -182,16 +183,6 @@ fn Sample.nominal_text(self, weight: Size) -> Text {
   (unit, places) = [("g", 6), ("mg", 3), ("kg", 9), ("ug", 0)][weight % 4]
   "{decimal(micrograms, places)}{unit}"
 }
-
-fn side_text(signs: [Int], sign: Int) -> Text {
-  List
-    .filled_by(signs.size, at => at)
-    .filter(at => signs[at] == sign)
-    .map(at => "W{at}")
-    .join(" + ")
-}
-
-pub fn comparison_text(signs: [Int]) -> Text { "{side_text(signs, 1)} vs {side_text(signs, -1)}" }
 
 pub fn Sample.text_with(self, readings: [Text]) -> Text {
   var text = if @unit is :unstated { "" } else { "unit {@unit.name}\n" }
