@@ -29,7 +29,8 @@ const pair_report = """
 
   """
 
-fn with_tool(scene: fn()) {
+// Other files' tests run the command in this too, mostly by way of testing/runs.tests.
+pub fn with_tool(scene: fn()) {
   files: [(Str, [u8])] = [("pair", pair), ("binary", [0xff])]
   scenarios.run(main, autostart: false, files: files, scene)
 }
@@ -139,81 +140,6 @@ fn expect_report(input: Str, stdout: Str, options: Str = "") {
   })
 }
 
-test "a skip keeps a spoiled reading's step of drift" with scenarios {
-  input = """
-    reference R 1g 0
-    weight A 1g
-    A vs R = 2.0
-    R vs A = -1.9
-    skip # A vs R = 9.9, door opened
-    A vs R = 2.3
-    A vs R = 2.4
-    """
-
-  expect_report(input, """
-    Corrections, in mg
-      Weight          Nominal  Correction  Std. error  Exact
-      R                    1g       0.000   certified  0
-      A                    1g      +2.000       0.000  2
-      balance drift  per step      +0.100       0.000  1/10
-
-    Formulas (y1, y2, ... are the readings, and ref is the certified correction)
-      R = ref
-      A = (13*y1 - 16*y2 + 4*y3 + y4 + 34*ref) / 34
-      balance drift = (-3*y1 + 5*y2 + 3*y3 + 5*y4) / 34
-
-    Leftover errors (reading minus fit), in mg
-          Comparison  Reading  Leftover  Exact
-      y1  A vs R         +2.0     0.000  0
-      y2  R vs A         -1.9     0.000  0
-      y3  A vs R         +2.3     0.000  0
-      y4  A vs R         +2.4     0.000  0
-      One reading's standard deviation is 0.000 (2 degrees of freedom).
-
-    Next comparison
-      R vs A
-      It would cut the corrections' total variance from 0.3824 to 0.2008 times one reading's.
-
-    """)
-}
-
-test "skips count at the start and at the end, and a weight may be named skip" with scenarios {
-  input = """
-    reference R 1g +0.5
-    weight skip 1g
-    skip
-    skip vs R = 1.6
-    skip 2
-    skip
-    R vs skip = -1.0
-    skip 20
-    """
-
-  expect_report(input, """
-    Corrections, in mg
-      Weight          Nominal  Correction  Std. error  Exact
-      R                    1g      +0.500   certified  1/2
-      skip                 1g      +2.000     unknown  2
-      balance drift  per step      +0.100     unknown  1/10
-
-    Formulas (y1, y2, ... are the readings, and ref is the certified correction)
-      R = ref
-      skip = (5*y1 - y2 + 6*ref) / 6
-      balance drift = (y1 + y2) / 6
-
-    Leftover errors (reading minus fit), in mg
-          Comparison  Reading  Leftover  Exact
-      y1  skip vs R      +1.6     0.000  0
-      y2  R vs skip      -1.0     0.000  0
-      No comparison is to spare, so these are zero however noisy the balance is.
-
-    Next comparison
-      skip vs R
-      It would cut the corrections' total variance from 0.7222 to 0.4328 times one reading's.
-
-    """)
-}
-
 test "a wrong skip exits with 1, and names its line" with scenarios {
   with_tool(() => {
     stderr = "calibrate: line 4: expected `skip`, or `skip N` with N in digits from 1 to 1000000\n"
@@ -257,54 +183,6 @@ test "a weight that can't be told from an unknown zero gets no number" with scen
     Next comparison
       R vs A
       It would determine A.
-
-    """)
-}
-
-test "an unknown zero is solved for, and a weight may be named zero" with scenarios {
-  input = """
-    reference R 20g +0.012
-    weight A 10g
-    weight zero 10g
-    R vs A + zero = 0.022
-    A vs zero = 0.133
-    zero vs A = -0.027
-    skip 3
-    A + zero vs R = 0.091
-    A vs zero = 0.145
-    R vs A + zero = 0.037
-    zero unknown
-    """
-
-  expect_report(input, """
-    Corrections, in mg
-      Weight          Nominal  Correction  Std. error  Exact
-      R                   20g    +0.01200   certified  3/250
-      A                   10g    +0.06087     0.00018  2021/33200
-      zero                10g    -0.02012     0.00019  -161/8000
-      balance drift  per step    +0.00194     0.00006  161/83000
-      balance zero   at start    +0.05037     0.00030  33443/664000
-
-    Formulas (y1, y2, ... are the readings, and ref is the certified correction)
-      R = ref
-      A = (-21*y1 + 35*y2 - 25*y3 + 25*y4 + 23*y5 - 37*y6 + 83*ref) / 166
-      zero = (-y1 - y2 + 2*y3 + 2*y4 - y5 - y6 + 4*ref) / 8
-      balance drift = (-10*y1 - 11*y2 - 4*y3 + 4*y4 + 7*y5 + 14*y6) / 166
-      balance zero = (243*y1 + 259*y2 + 230*y3 + 102*y4 - 29*y5 - 141*y6) / 664
-
-    Leftover errors (reading minus fit), in mg
-          Comparison     Reading  Leftover  Exact
-      y1  R vs A + zero   +0.022  +0.00038  127/332000
-      y2  A vs zero       +0.133  -0.00030  -101/332000
-      y3  zero vs A       -0.027  -0.00025  -41/166000
-      y4  A + zero vs R   +0.091  +0.00025  41/166000
-      y5  A vs zero       +0.145  +0.00006  19/332000
-      y6  R vs A + zero   +0.037  -0.00014  -9/66400
-      One reading's standard deviation is 0.00044 (2 degrees of freedom).
-
-    Next comparison
-      zero vs A
-      It would cut the corrections' total variance from 0.3622 to 0.3098 times one reading's.
 
     """)
 }

@@ -8,46 +8,13 @@ import ./testing/printed {
   is_exactly, is_root, is_root_rounded_up, is_root_up_to_two_digits, is_rounded, is_rounded_at,
   place_of_second_digit, square_of, whole_number,
 }
+import ./testing/reports {
+  cells_for, certified_cells, lines_under, listed, name_of, names_in, places_of, report_for,
+  report_on, unit_of,
+}
 import ./testing/samples { Design, Number, Sample, decimal, most_places, small_boxes, ten_to }
 import ./testing/signs { comparison_text, signs_in, weights_in }
 import ./testing/trials { Trial, realistic, short_with_pauses }
-
-fn report_for(sample: Sample) -> Text { report_on(sample.text()) }
-
-fn report_on(text: Str, should_round: Bool = false) -> Text {
-  session = parse(text)
-  calibration = calibrate(session)
-  advice = advise(session, calibration.fit, usual_reach(session.weights))
-  report(session, calibration, certify(session, calibration), advice, should_round)
-}
-
-// Returns the lines under a title, or no lines if there's no such section.
-fn lines_under(title: Str, text: Str) -> List<Text> {
-  found = text.split_text("\n\n").first_where(part => part.starts_with(title)) else return []
-  found.lines()[1..].map(line => Text(line.trim()))
-}
-
-fn unit_of(sample: Sample) -> Text {
-  if sample.unit is :unstated { "mg" } else { sample.unit.name }
-}
-
-fn places_of(sample: Sample) -> Size {
-  finest = sample.readings().map(reading => reading.places).max() else 0
-  max(finest, sample.certified.places) + 2
-}
-
-// In the model, column 0 is the drift's, and the zero's follows the weights'.
-fn name_of(column: Int, sample: Sample) -> Text {
-  if column == sample.weights() { return "balance zero" }
-  if column == 0 { "balance drift" } else { "W{column}" }
-}
-
-// Returns the cells of a row of the corrections, after its name and its nominal mass.
-fn cells_for(name: Str, sample: Sample, text: Str) -> List<Text> {
-  rows = lines_under("Corrections, in {unit_of(sample)}\n", text)
-  [row] = rows.filter_map(line => line.strip_prefix("{name} ")) else panic("it has one row")
-  row.replace("per step", "-").replace("at start", "-").words().map(word => Text(word))[1..]
-}
 
 // Works out a formula from its printed text, as a technician would.
 fn evaluate(formula: Str, sample: Sample) -> Fraction {
@@ -139,12 +106,6 @@ test "the printed leftover errors and their scatter are the model's" (sample: Sa
   } else {
     expect summary.starts_with("No comparison is to spare")
   }
-}
-
-// Returns the names in a list such as "A, B and the balance drift.", in a fixed order.
-fn names_in(list: Str) -> List<Text> {
-  plain = list.trim_suffix(".").replace(" and ", ", ").replace("the ", "")
-  plain.split_text(", ").map(name => Text(name)).sorted()
 }
 
 test "the printed reasons for undetermined are the model's" (sample: Sample) {
@@ -312,46 +273,6 @@ test "following the hint to try more never gives worse advice" {
   expect seen.size == 2
 }
 
-// Returns what's reported about the weights, the leftover errors and the next comparison, when the
-// balance reads too high by `offset`, and by `drift` more at each step.
-fn findings_with(sample: Sample, offset: Number, drift: Number) -> List<Text> {
-  (readings, steps) = (sample.readings(), sample.design().drift_steps)
-  text = report_on(sample.text_with(List.filled_by(readings.size, at => {
-    reading = readings[at].whole().add(offset.whole()).add(drift.whole().mul_int(steps[at]))
-    decimal(reading, most_places)
-  })))
-
-  weights = List.filled_by(sample.weights(), at => cells_for("W{at}", sample, text).join(" "))
-  leftovers = lines_under("Leftover errors", text).map(line => {
-    if line.starts_with("y") {
-      line.words().list().last_items(2).join(" ")
-    } else {
-      line.words().list().join(" ")
-    }
-  })
-
-  weights + leftovers + lines_under("Undetermined", text) + lines_under("Next comparison", text)
-}
-
-test "with an unknown zero, neither an offset nor drift changes a finding" (
-  plain: Sample,
-  offset: Number,
-  drift: Number,
-) {
-  sample = Sample { ..plain, zero: :unknown(0) }
-  nothing = Number { digits: 0, places: 0 }
-  expected = findings_with(sample, nothing, nothing)
-  expect findings_with(sample, offset, nothing) == expected
-  expect findings_with(sample, offset, drift) == expected
-}
-
-// Returns the cells of a weight's row in the certificate, after its name and its nominal mass.
-fn certified_cells(weight: Size, sample: Sample, text: Str) -> List<Text> {
-  rows = lines_under("Certificate, in {unit_of(sample)}\n", text)
-  [row] = rows.filter_map(line => line.strip_prefix("W{weight} ")) else panic("it has one row")
-  row.words().map(word => Text(word))[1..]
-}
-
 fn expect_uncertainties(trial: Trial, text: Str) {
   sample = trial.sample()
   places = places_of(sample)
@@ -378,11 +299,6 @@ test "criteria add a certificate before the advice, and change nothing else" (tr
   var sections = report_on(trial.text()).split_text("\n\n").map(part => Text(part))
   expect sections.remove(sections.size - 2).starts_with("Certificate, in ")
   expect sections.join("\n\n") == report_for(trial.sample())
-}
-
-fn listed(names: [Text]) -> Text {
-  (most, last) = names.join(" ").cut_last(' ')
-  if last is some(name) { "{most.replace(" ", ", ")} and {name}" } else { most }
 }
 
 fn readings_listed(positions: [Int]) -> Text { listed(positions.map(at => "y{at + 1}")) }
