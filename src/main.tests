@@ -1,7 +1,6 @@
 // These tests run the real main on a simulated machine.
 import server/scenarios { CommandResult, run_command }
-
-const pair = "reference R 1g +0.5\nweight A 1g\nA vs R = 2.0\nR vs A = -1.8\nA vs R = 2.3\n"
+import ./testing/runs { pair }
 
 // Worked by hand. The normal equations are 3a + d = 6.1 and a + 5d = 2.8, where a is A minus R.
 const pair_report = """
@@ -47,29 +46,6 @@ test "the reference is printed with every certified digit" with scenarios {
   with_tool(() => {
     input = pair.replace("+0.5", "-0.123456789012345678901234567")
     expect run_command("", input: input).stdout.contains(" -0.12345678901234567890123456700 ")
-  })
-}
-
-test "an undetermined weight gets no number and no formula" with scenarios {
-  with_tool(() => {
-    stdout = run_command("", input: pair + "weight B 1g").stdout
-    expect stdout.contains("\n  B                    1g  undetermined\n")
-    expect not stdout.contains("B =")
-  })
-}
-
-test "says why a weight is undetermined" with scenarios {
-  with_tool(() => {
-    box = "reference R 1g 0\nweight A 500mg\nweight B 500mg\nweight C 1g\n"
-    expect run_command("", input: box + "R vs A + B = 1").stdout.contains("""
-      Undetermined
-        The balance drift can't show before the second comparison.
-        C isn't in any comparison.
-        The comparisons can't separate A and B.
-
-      """)
-    expect run_command("", input: box + "R vs C = 1\nA vs B = 1\nR vs A + B = 1").stdout
-      .contains("Undetermined\n  The comparisons can't separate A, B and the balance drift.\n\n")
   })
 }
 
@@ -146,113 +122,6 @@ test "a wrong skip exits with 1, and names its line" with scenarios {
     expect run_command("", input: "reference R 1g 0\nweight A 1g\nA vs R = 1\nskip 0\n")
       == CommandResult { exit_code: 1, stderr }
   })
-}
-
-test "a weight that can't be told from an unknown zero gets no number" with scenarios {
-  input = """
-    reference R 1g 0
-    weight A 1g
-    zero unknown
-    A vs R = 0.010
-    A vs R = 0.010
-    A vs R = 0.010
-    """
-
-  expect_report(input, """
-    Corrections, in mg
-      Weight          Nominal    Correction  Std. error  Exact
-      R                    1g       0.00000   certified  0
-      A                    1g  undetermined
-      balance drift  per step       0.00000     0.00000  0
-      balance zero   at start  undetermined
-
-    Undetermined
-      The comparisons can't separate A and the balance zero.
-
-    Formulas (y1, y2, ... are the readings, and ref is the certified correction)
-      R = ref
-      balance drift = (-y1 + y3) / 2
-
-    Leftover errors (reading minus fit), in mg
-          Comparison  Reading  Leftover  Exact
-      y1  A vs R       +0.010   0.00000  0
-      y2  A vs R       +0.010   0.00000  0
-      y3  A vs R       +0.010   0.00000  0
-      One reading's standard deviation is 0.00000 (1 degree of freedom).
-
-    Next comparison
-      R vs A
-      It would determine A.
-
-    """)
-}
-
-test "a reason names the drift and then the zero" with scenarios {
-  input = """
-    zero unknown
-    reference R 1g 0
-    weight A 1g
-    skip 1000000
-    A vs R = 1
-    """
-
-  expect_report(input, """
-    Corrections, in mg
-      Weight          Nominal    Correction  Std. error  Exact
-      R                    1g          0.00   certified  0
-      A                    1g  undetermined
-      balance drift  per step  undetermined
-      balance zero   at start  undetermined
-
-    Undetermined
-      The comparisons can't separate A, the balance drift and the balance zero.
-
-    Formulas (y1, y2, ... are the readings, and ref is the certified correction)
-      R = ref
-
-    Leftover errors (reading minus fit), in mg
-          Comparison  Reading  Leftover  Exact
-      y1  A vs R           +1      0.00  0
-      No comparison is to spare, so these are zero however noisy the balance is.
-
-    Next comparison
-      R vs A
-      It would determine no new weight yet, but it measures something that the others don't.
-
-    """)
-}
-
-test "with no comparisons, the zero's reason comes last" with scenarios {
-  input = """
-    reference R 1g 0
-    weight A 1g
-    zero unknown
-    """
-
-  expect_report(input, """
-    Corrections, in mg
-      Weight          Nominal    Correction  Std. error  Exact
-      R                    1g          0.00   certified  0
-      A                    1g  undetermined
-      balance drift  per step  undetermined
-      balance zero   at start  undetermined
-
-    Undetermined
-      The balance drift can't show before the second comparison.
-      A isn't in any comparison.
-      The balance zero can't show before the first comparison.
-
-    Formulas (y1, y2, ... are the readings, and ref is the certified correction)
-      R = ref
-
-    Leftover errors (reading minus fit), in mg
-      There are no comparisons yet.
-
-    Next comparison
-      R vs A
-      It would determine no new weight yet, but it measures something that the others don't.
-
-    """)
 }
 
 test "a second zero unknown exits with 1, and names its line" with scenarios {

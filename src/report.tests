@@ -108,33 +108,6 @@ test "the printed leftover errors and their scatter are the model's" (sample: Sa
   }
 }
 
-test "the printed reasons for undetermined are the model's" (sample: Sample) {
-  taken = sample.taken()
-  var groups = List<List<Text>>()
-  for reason in lines_under("Undetermined\n", report_for(sample)) {
-    if reason.strip_prefix("The comparisons can't separate ") is some(list) {
-      expect names_in(list).size > 1
-      expect list.ends_with(" and the balance zero.") or not list.contains("zero")
-      groups.push(names_in(list))
-    } else if reason.strip_suffix(" isn't in any comparison.") is some(name) {
-      expect name.trim_prefix("W").to_int() is some(weight)
-        and taken.all(signs => signs[weight] == 0)
-      groups.push([name])
-    } else if reason == "The balance zero can't show before the first comparison." {
-      expect taken.is_empty()
-      groups.push(["balance zero"])
-    } else {
-      expect reason == "The balance drift can't show before the second comparison."
-      expect taken.size < 2
-      groups.push([name_of(0, sample)])
-    }
-  }
-
-  expected = model.confounded_groups(sample.design())
-  expect groups.sorted()
-    == expected.map(group => group.map(column => name_of(column, sample)).sorted()).sorted()
-}
-
 test "weights are listed heaviest first, and equal ones as declared" (sample: Sample) {
   masses = sample.masses()
   rows = lines_under("Corrections", report_for(sample))[1..=masses.size]

@@ -2,6 +2,9 @@
 import server/scenarios { CommandResult, run_command }
 import ../main { with_tool }
 
+// The smallest session that has a comparison to spare.
+pub const pair = "reference R 1g +0.5\nweight A 1g\nA vs R = 2.0\nR vs A = -1.8\nA vs R = 2.3\n"
+
 const saved_reports = embed "whole_reports/"
 
 pub fn result_of(input: Str, options: Str = "") -> CommandResult {
