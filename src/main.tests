@@ -49,49 +49,6 @@ test "the reference is printed with every certified digit" with scenarios {
   })
 }
 
-fn advice_for(input: Str) -> Text {
-  stdout = run_command("", input: input).stdout
-  stdout.cut_text("Next comparison\n").1 else panic("there's always advice")
-}
-
-test "says what the next comparison is for" with scenarios {
-  with_tool(() => {
-    expect advice_for(pair + "weight B 1g").ends_with("  It would determine B.\n")
-    expect advice_for("reference R 2g 0\nweight A 1g\nweight B 1g")
-      .starts_with("  A vs B\n  It would determine no new weight yet,")
-
-    apart = "reference R 5g 0\nweight A 1g\nweight B 1g\nA vs B = 0\nA vs B = 0"
-    expect advice_for(apart).starts_with("  A vs B\n  It would only check the others,")
-    expect advice_for("reference R 2g 0\nweight A 1g")
-      == "  No comparison with equal nominal totals was found.\n"
-        + "  No comparison can determine A. The set needs another weight.\n"
-  })
-}
-
-test "a small gain is shown with enough places to see it" with scenarios {
-  with_tool(() => {
-    input = "reference R 1g 0\nweight A 1g\n" + "A vs R = 0\nR vs A = 0\n".repeat(250)
-    expect advice_for(input).contains(" from 0.002000 to 0.001996 times ")
-  })
-}
-
-test "--max-weights limits the suggestion, and the report says so" with scenarios {
-  with_tool(() => {
-    box = "reference R 2g 0\nweight A 1g\nweight B 1g\nA vs B = 0\nA vs B = 0\n"
-    expect advice_for(box) == "  R vs A + B\n  It would determine A and B.\n"
-    expect run_command("--max-weights 3", input: box) == run_command("", input: box)
-    expect run_command("--max-weights 2", input: box).stdout.ends_with("""
-      Next comparison
-        A vs B
-        It would only check the others, as it makes no correction more precise.
-        All comparisons of up to 2 weights were tried, but not all larger ones.
-        To try more, use --max-weights with a larger number.
-
-      """)
-    expect run_command("--max-weights 1", input: box).exit_code == 2
-  })
-}
-
 test "a mistake in the input exits with 1, and prints no report" with scenarios {
   with_tool(() => {
     expect run_command("", input: pair + "A vs Q = 1")
@@ -1278,136 +1235,6 @@ test "the finest reading sets the least uncertainty, and the certified value doe
     Next comparison
       A vs R
       It would cut the corrections' total variance from 0.2600 to 0.2073 times one reading's.
-
-    """
-
-  expect_report(input, stdout)
-}
-
-const set_without_a_spare = """
-  reference R 100g 0
-  weight A 50g
-  weight B 20g
-  weight C 20g
-  weight D 10g
-  B vs C = 0.02
-  B vs C = 0.03
-  A vs B + C + D = 0.01
-  R vs A + B + C + D = -0.04
-  """
-
-test "says when no comparison can determine some weights" with scenarios {
-  input = set_without_a_spare
-
-  stdout = """
-    Corrections, in mg
-      Weight          Nominal    Correction  Std. error  Exact
-      R                  100g        0.0000   certified  0
-      A                   50g       +0.0300     unknown  3/100
-      B                   20g  undetermined
-      C                   20g  undetermined
-      D                   10g  undetermined
-      balance drift  per step       +0.0100     unknown  1/100
-
-    Undetermined
-      The comparisons can't separate B, C and D.
-
-    Formulas (y1, y2, ... are the readings, and ref is the certified correction)
-      R = ref
-      A = (-y1 + y2 + y3 - y4 + ref) / 2
-      balance drift = -y1 + y2
-
-    Leftover errors (reading minus fit), in mg
-          Comparison          Reading  Leftover  Exact
-      y1  B vs C                +0.02    0.0000  0
-      y2  B vs C                +0.03    0.0000  0
-      y3  A vs B + C + D        +0.01    0.0000  0
-      y4  R vs A + B + C + D    -0.04    0.0000  0
-      No comparison is to spare, so these are zero however noisy the balance is.
-
-    Next comparison
-      A vs B + C + D
-      It would cut the corrections' total variance from 1.0000 to 0.3750 times one reading's.
-      No comparison can determine B, C and D. The set needs another weight.
-
-    """
-
-  expect_report(input, stdout)
-}
-
-test "a search that stops early doesn't say whether a set can be solved" with scenarios {
-  input = set_without_a_spare
-
-  stdout = """
-    Corrections, in mg
-      Weight          Nominal    Correction  Std. error  Exact
-      R                  100g        0.0000   certified  0
-      A                   50g       +0.0300     unknown  3/100
-      B                   20g  undetermined
-      C                   20g  undetermined
-      D                   10g  undetermined
-      balance drift  per step       +0.0100     unknown  1/100
-
-    Undetermined
-      The comparisons can't separate B, C and D.
-
-    Formulas (y1, y2, ... are the readings, and ref is the certified correction)
-      R = ref
-      A = (-y1 + y2 + y3 - y4 + ref) / 2
-      balance drift = -y1 + y2
-
-    Leftover errors (reading minus fit), in mg
-          Comparison          Reading  Leftover  Exact
-      y1  B vs C                +0.02    0.0000  0
-      y2  B vs C                +0.03    0.0000  0
-      y3  A vs B + C + D        +0.01    0.0000  0
-      y4  R vs A + B + C + D    -0.04    0.0000  0
-      No comparison is to spare, so these are zero however noisy the balance is.
-
-    Next comparison
-      A vs B + C + D
-      It would cut the corrections' total variance from 1.0000 to 0.3750 times one reading's.
-      All comparisons of up to 4 weights were tried, but not all larger ones.
-      To try more, use --max-weights with a larger number.
-
-    """
-
-  expect_report(input, stdout, "--max-weights 4")
-}
-
-test "the weights that can't be determined are named, and not the drift or the zero"
-    with scenarios {
-  input = """
-    reference R 5g 0
-    weight A 1g
-    weight B 3g
-    zero unknown
-    """
-
-  stdout = """
-    Corrections, in mg
-      Weight          Nominal    Correction  Std. error  Exact
-      R                    5g          0.00   certified  0
-      B                    3g  undetermined
-      A                    1g  undetermined
-      balance drift  per step  undetermined
-      balance zero   at start  undetermined
-
-    Undetermined
-      The balance drift can't show before the second comparison.
-      B isn't in any comparison.
-      A isn't in any comparison.
-      The balance zero can't show before the first comparison.
-
-    Formulas (y1, y2, ... are the readings, and ref is the certified correction)
-      R = ref
-
-    Leftover errors (reading minus fit), in mg
-      There are no comparisons yet.
-
-    Next comparison
-      No comparison with equal nominal totals was found.
-      No comparison can determine B and A. The set needs another weight.
 
     """
 

@@ -72,23 +72,6 @@ test "with no work to spare, it still tries every pair" {
   expect advice.tried_up_to == 2
 }
 
-test "the advice never stalls while there's something new to measure" (long: Sample, work: Work) {
-  sample = Sample { ..long, steps: copy long.steps.first_items(8) }
-  var text = sample.text(), design = sample.design()
-  loop {
-    session = parse(text)
-    best = advise(session, calibrate(session).fit, :max_work(work)).best else break
-    chosen = signs_of(best.comparison, session.weights)
-    expect sample.possible().has(chosen)
-    if model.rank(design.then(chosen)) == model.rank(design) { break }
-    text.add("{best.comparison.text(session.weights)} = 0\n")
-    design = design.then(chosen)
-  }
-
-  rank = model.rank(design)
-  expect sample.possible().all(other => model.rank(design.then(other)) == rank)
-}
-
 // In micrograms, a 5-2-2-1 box from 1 mg to 1 kg, which has 25 weights.
 fn usual_box() -> List<Int> {
   decades = List.filled_by(6, decade => [5, 2, 2, 1].map(digit => digit * 10.pow(decade + 3)))

@@ -1,9 +1,6 @@
-import ./calibration { calibrate }
 import ./certificate { Verdict, certify }
 import ./testing/certificate_model
 import ./testing/model
-import ./parse { parse }
-import ./planner { advise, usual_reach }
 import ./testing/printed {
   is_exactly, is_root, is_root_rounded_up, is_root_up_to_two_digits, is_rounded, is_rounded_at,
   place_of_second_digit, square_of, whole_number,
@@ -124,126 +121,6 @@ test "weights are listed heaviest first, and equal ones as declared" (sample: Sa
     expect cells[0] == "W{weight}"
     expect amount.to_int().map(count => count * size) == masses[weight] * sample.smallest.micrograms
   }
-}
-
-// Returns the undetermined weights, as they're listed, if no comparison would measure anything new.
-fn beyond_help(sample: Sample, design: Design) -> List<Int> {
-  (rank, masses) = (model.rank(design), sample.masses())
-  if sample.possible().any(other => model.rank(design.then(other)) > rank) { return [] }
-  List
-    .filled_by(masses.size, weight => weight)
-    .filter(weight => weight > 0 and model.variance(design, weight) is none)
-    .sorted_by(weight => -masses[weight])
-}
-
-fn unsolvable_line(weights: [Int]) -> Text {
-  names = listed(weights.map(weight => "W{weight}"))
-  "No comparison can determine {names}. The set needs another weight."
-}
-
-test "the printed suggestion is balanced, and would do what the report says" (sample: Sample) {
-  var lines = lines_under("Next comparison", report_for(sample))
-  left = beyond_help(sample, sample.design())
-  if not left.is_empty() { expect lines.pop() == unsolvable_line(left) }
-  if sample.possible().is_empty() {
-    expect lines == ["No comparison with equal nominal totals was found."]
-    return
-  }
-
-  (before, weights, benefit) = (sample.design(), sample.weights(), lines[1])
-  chosen = signs_in(lines[0], weights) else panic("it names no weight twice")
-  expect sample.possible().has(chosen) and lines.size == 2
-
-  after = before.then(chosen)
-  gained = List.filled_by(weights, column => column).filter(column => {
-    column > 0
-      and model.variance(before, column) is none
-      and model.variance(after, column) is not none
-  })
-
-  (now, then) = (model.precision(before).1, model.precision(after).1)
-  if not gained.is_empty() {
-    expect names_in(benefit.trim_prefix("It would determine "))
-      == gained.map(column => name_of(column, sample))
-  } else if model.rank(after) > model.rank(before) {
-    expect benefit.starts_with("It would determine no new weight yet")
-  } else if then.compare(now) == 0 {
-    expect benefit.starts_with("It would only check the others")
-  } else {
-    words = benefit.trim_prefix("It would cut the corrections' total variance from ").words().list()
-    places = words[0].cut('.').1?.size else 0
-    expect places >= 4 and words[0] != words[2]
-    expect is_rounded(words[0], now, places) and is_rounded(words[2], then, places)
-  }
-}
-
-// Takes the suggestions until one would measure nothing new, and checks how the report then ends.
-fn expect_advice_to_end(sample: Sample) {
-  var text = sample.text(), design = sample.design(), lines = List<Text>()
-  loop {
-    lines = lines_under("Next comparison", report_on(text))
-    chosen = signs_in(lines[0], sample.weights()) else break
-    if model.rank(design.then(chosen)) == model.rank(design) { break }
-    expect not lines.any(line => line.contains("No comparison can"))
-    text.add("{lines[0]} = 0\n")
-    design = design.then(chosen)
-  }
-
-  left = beyond_help(sample, design)
-  if left.is_empty() {
-    expect model.precision(design).0 == sample.weights() - 1
-    expect not lines.any(line => line.contains("No comparison can"))
-    return
-  }
-
-  expect lines.last() == unsolvable_line(left)
-
-  // Drift makes a later comparison differ from the next one, so take them all, at two more steps.
-  for signs in sample.possible() + sample.possible() { design = design.then(signs) }
-  expect left.all(weight => model.variance(design, weight) is none)
-}
-
-test "the advice leads to every weight, or to those that no comparisons could determine" {
-  set_time_limit(120s)
-  for seed, masses in small_boxes() {
-    start = short_with_pauses(u16(seed)).sample()
-    steps = copy start.steps.first_items(seed % 4)
-    expect_advice_to_end(Sample { ..start, box: :few(masses), steps })
-  }
-}
-
-// Returns whether a search with this little work gives the hint, if it stops early.
-fn expect_safe_hint(sample: Sample, work: Size) -> Bool? {
-  session = parse(sample.text())
-  fit = calibrate(session).fit
-  advice = advise(session, fit, :max_work(work))
-  tried = try advice.tried_up_to
-  lines = lines_under("Next comparison", advice_section(session, advice))
-  expect lines.has("All comparisons of up to {tried} weights were tried, but not all larger ones.")
-
-  has_hint = lines.has("To try more, use --max-weights with a larger number.")
-  if has_hint and advice.best is some(best) {
-    for most in tried + 1..=sample.weights() {
-      expect advise(session, fit, :max_pieces(most)).best is some(other)
-        and not best.outlook.is_better_than(other.outlook)
-    }
-  }
-
-  suggested = signs_in(lines[0], sample.weights()) else []
-  expect has_hint == (weights_in(suggested) <= tried)
-  has_hint
-}
-
-test "following the hint to try more never gives worse advice" {
-  var seen = Set<Bool>()
-  for seed, masses in small_boxes() {
-    sample = Sample { ..short_with_pauses(u16(seed)).sample(), box: :few(masses) }
-    for work in [0, 300, 1000] {
-      if expect_safe_hint(sample, work) is some(has_hint) { _ = seen.add(has_hint) }
-    }
-  }
-
-  expect seen.size == 2
 }
 
 fn expect_uncertainties(trial: Trial, text: Str) {

@@ -2,14 +2,15 @@
 import ../calibration { calibrate }
 import ../certificate { certify }
 import ../parse { parse }
-import ../planner { advise, usual_reach }
+import ../planner { Reach, advise, usual_reach }
 import ../report { report }
 import ./samples { Sample }
 
-pub fn report_on(text: Str, should_round: Bool = false) -> Text {
+// This skips `main`, so it's quick enough for generated sessions, and can cut the search short.
+pub fn report_on(text: Str, should_round: Bool = false, reach: Reach? = none) -> Text {
   session = parse(text)
   calibration = calibrate(session)
-  advice = advise(session, calibration.fit, usual_reach(session.weights))
+  advice = advise(session, calibration.fit, reach else usual_reach(session.weights))
   report(session, calibration, certify(session, calibration), advice, should_round)
 }
 
@@ -29,6 +30,8 @@ fn rows_under(title: Str, text: Str) -> List<Text> {
 pub fn corrections_in(text: Str) -> List<Text> { rows_under("Corrections, in ", text) }
 
 pub fn reasons_in(text: Str) -> List<Text> { lines_under("Undetermined\n", text) }
+
+pub fn advice_in(text: Str) -> List<Text> { lines_under("Next comparison\n", text) }
 
 pub fn unit_of(sample: Sample) -> Text {
   if sample.unit is :unstated { "mg" } else { sample.unit.name }
