@@ -1,6 +1,6 @@
 // These tests run the real main on a simulated machine.
 import server/scenarios { CommandResult, run_command }
-import ./testing/runs { pair }
+import ./testing/runs { hundred_gram_set, pair }
 
 // Worked by hand. The normal equations are 3a + d = 6.1 and a + 5d = 2.8, where a is A minus R.
 const pair_report = """
@@ -126,33 +126,6 @@ test "a tolerance with no uncertainty exits with 1, and names its line" with sce
     expect run_command("", input: input) == CommandResult { exit_code: 1, stderr }
   })
 }
-
-const hundred_gram_set = """
-  unit mg
-  reference R 100g +0.012
-  uncertainty 0.030
-  deviation 0.003
-  tolerance 100g 0.16
-  tolerance 50g 0.10
-  tolerance 20g 0.08
-  tolerance 10000mg 0.06
-  tolerance 5g 0.05
-  weight 50 50g
-  weight 20 20g
-  weight 20* 20g
-  weight 10 10g
-  weight 10* 10g
-  R vs 50 + 20 + 20* + 10 = 0.012
-  50 + 20 + 20* + 10* vs R = 0.091
-  50 vs 20 + 20* + 10 = 0.067
-  20 vs 20* = 0.108
-  10 + 10* vs 20 = -0.138
-  10 vs 10* = -0.089
-  20* vs 10 + 10* = 0.056
-  20 + 20* + 10* vs 50 = 0.051
-  20* + 10 vs 20 + 10* = -0.185
-  20 + 10 vs 20* + 10* = 0.018
-  """
 
 test "a certificate says which weights pass" with scenarios {
   input = hundred_gram_set
@@ -411,63 +384,6 @@ test "a certificate allows for skips and an unknown zero, and a weight may be na
     Next comparison
       F vs E + R + A
       It would determine F.
-
-    """)
-}
-
-test "with no deviation, leftovers of zero leave the uncertainty unknown" with scenarios {
-  input = """
-    reference R 1g +0.01
-    weight A 1g
-    weight B 1g
-    weight C 1g
-    uncertainty 0.01
-    tolerance 1g 0.1
-    A vs R = 0.02
-    R vs A = -0.02
-    A vs R = 0.02
-    B vs A = 0.50
-    C vs B = 0.01
-    B vs C = -0.01
-    """
-
-  expect_report(input, """
-    Corrections, in mg
-      Weight          Nominal  Correction  Std. error  Exact
-      R                    1g     +0.0100   certified  1/100
-      A                    1g     +0.0300      0.0000  3/100
-      B                    1g     +0.5300      0.0000  53/100
-      C                    1g     +0.5400      0.0000  27/50
-      balance drift  per step      0.0000      0.0000  0
-
-    Formulas (y1, y2, ... are the readings, and ref is the certified correction)
-      R = ref
-      A = (91*y1 - 93*y2 + 87*y3 - 9*y5 - 9*y6 + 271*ref) / 271
-      B = (97*y1 - 117*y2 + 57*y3 + 271*y4 - 90*y5 - 90*y6 + 271*ref) / 271
-      C = (96*y1 - 113*y2 + 62*y3 + 271*y4 + 59*y5 - 212*y6 + 271*ref) / 271
-      balance drift = (-2*y1 + 8*y2 + 10*y3 + 27*y5 + 27*y6) / 271
-
-    Leftover errors (reading minus fit), in mg
-          Comparison  Reading  Leftover  Exact
-      y1  A vs R        +0.02    0.0000  0
-      y2  R vs A        -0.02    0.0000  0
-      y3  A vs R        +0.02    0.0000  0
-      y4  B vs A        +0.50    0.0000  0
-      y5  C vs B        +0.01    0.0000  0
-      y6  B vs C        -0.01    0.0000  0
-      One reading's standard deviation is 0.0000 (2 degrees of freedom).
-
-    Certificate, in mg
-      Weight  Nominal  Correction  Uncertainty  Tolerance  Verdict
-      R            1g     +0.0100       0.0100       none  reference
-      A            1g     +0.0300      unknown        0.1  too uncertain
-      B            1g     +0.5300      unknown        0.1  unchecked
-      C            1g     +0.5400      unknown        0.1  unchecked
-      No other reading checks y4.
-
-    Next comparison
-      R + A vs B + C
-      It would cut the corrections' total variance from 3.9262 to 1.3242 times one reading's.
 
     """)
 }
@@ -1108,133 +1024,6 @@ test "barely checked readings are named last, and may be suspect too" with scena
     Next comparison
       B vs C
       It would cut the corrections' total variance from 2.1832 to 1.4874 times one reading's.
-
-    """
-
-  expect_report(input, stdout)
-}
-
-test "repeats don't take an uncertainty below half of the balance's last digit" with scenarios {
-  input = """
-    reference R 1g 0
-    weight A 1g
-    uncertainty 0.1
-    tolerance 1g 3.3
-    A vs R = 3
-    R vs A = -3
-    A vs R = 3
-    R vs A = -3
-    A vs R = 3
-    R vs A = -3
-    A vs R = 3
-    R vs A = -3
-    A vs R = 3
-    R vs A = -3
-    A vs R = 3
-    R vs A = -3
-    A vs R = 3
-    R vs A = -3
-    A vs R = 3
-    R vs A = -3
-    A vs R = 3
-    R vs A = -3
-    A vs R = 4
-    R vs A = -3
-    """
-
-  stdout = """
-    Corrections, in mg
-      Weight          Nominal  Correction  Std. error  Exact
-      R                    1g        0.00   certified  0
-      A                    1g       +3.05        0.05  3011/986
-      balance drift  per step       +0.01        0.00  37/4930
-
-    Formulas (y1, y2, ... are the readings, and ref is the certified correction)
-      R = ref
-      A = (247*y1 - 246*y2 + 249*y3 - 244*y4 + 251*y5 - 242*y6 + 253*y7 - 240*y8 + 255*y9 - 238*y10 + 257*y11 - 236*y12 + 259*y13 - 234*y14 + 261*y15 - 232*y16 + 263*y17 - 230*y18 + 265*y19 - 228*y20 + 4930*ref) / 4930
-      balance drift = (y1 + y2 + 5*y3 + 5*y4 + 9*y5 + 9*y6 + 13*y7 + 13*y8 + 17*y9 + 17*y10 + 21*y11 + 21*y12 + 25*y13 + 25*y14 + 29*y15 + 29*y16 + 33*y17 + 33*y18 + 37*y19 + 37*y20) / 4930
-
-    Leftover errors (reading minus fit), in mg
-           Comparison  Reading  Leftover  Exact
-      y1   A vs R           +3     -0.05  -53/986
-      y2   R vs A           -3     +0.05  114/2465
-      y3   A vs R           +3     -0.07  -339/4930
-      y4   R vs A           -3     +0.03  77/2465
-      y5   A vs R           +3     -0.08  -413/4930
-      y6   R vs A           -3     +0.02  8/493
-      y7   A vs R           +3     -0.10  -487/4930
-      y8   R vs A           -3      0.00  3/2465
-      y9   A vs R           +3     -0.11  -33/290
-      y10  R vs A           -3     -0.01  -2/145
-      y11  A vs R           +3     -0.13  -127/986
-      y12  R vs A           -3     -0.03  -71/2465
-      y13  A vs R           +3     -0.14  -709/4930
-      y14  R vs A           -3     -0.04  -108/2465
-      y15  A vs R           +3     -0.16  -27/170
-      y16  R vs A           -3     -0.06  -1/17
-      y17  A vs R           +3     -0.17  -857/4930
-      y18  R vs A           -3     -0.07  -182/2465
-      y19  A vs R           +4     +0.81  3999/4930
-      y20  R vs A           -3     -0.09  -219/2465
-      One reading's standard deviation is 0.21 (18 degrees of freedom).
-
-    Certificate, in mg
-      Weight  Nominal  Correction  Uncertainty  Tolerance  Verdict
-      R            1g        0.00         0.10       none  reference
-      A            1g       +3.05         0.51        3.3  borderline
-
-    Next comparison
-      A vs R
-      It would cut the corrections' total variance from 0.0501 to 0.0477 times one reading's.
-
-    """
-
-  expect_report(input, stdout)
-}
-
-test "the finest reading sets the least uncertainty, and the certified value doesn't"
-    with scenarios {
-  input = """
-    reference R 1g +0.0120
-    weight A 1g
-    uncertainty 0.012
-    deviation 0.002
-    tolerance 1g 0.125
-    A vs R = 0.1
-    R vs A = -0.10
-    skip
-    A vs R = 0.10
-    R vs A = -0.1
-    """
-
-  stdout = """
-    Corrections, in mg
-      Weight          Nominal  Correction  Std. error  Exact
-      R                    1g   +0.012000   certified  3/250
-      A                    1g   +0.112000    0.000000  14/125
-      balance drift  per step    0.000000    0.000000  0
-
-    Formulas (y1, y2, ... are the readings, and ref is the certified correction)
-      R = ref
-      A = (13*y1 - 12*y2 + 16*y3 - 9*y4 + 50*ref) / 50
-      balance drift = (y1 + y2 + 7*y3 + 7*y4) / 50
-
-    Leftover errors (reading minus fit), in mg
-          Comparison  Reading  Leftover  Exact
-      y1  A vs R         +0.1  0.000000  0
-      y2  R vs A        -0.10  0.000000  0
-      y3  A vs R        +0.10  0.000000  0
-      y4  R vs A         -0.1  0.000000  0
-      One reading's standard deviation is 0.000000 (2 degrees of freedom).
-
-    Certificate, in mg
-      Weight  Nominal  Correction  Uncertainty  Tolerance  Verdict
-      R            1g   +0.012000     0.012000       none  reference
-      A            1g   +0.112000     0.013000      0.125  pass
-
-    Next comparison
-      A vs R
-      It would cut the corrections' total variance from 0.2600 to 0.2073 times one reading's.
 
     """
 

@@ -1,4 +1,5 @@
 import ./certificate { Verdict, certify }
+import ./uncertainty { expect_uncertainties }
 import ./testing/certificate_model
 import ./testing/model
 import ./testing/printed {
@@ -121,28 +122,6 @@ test "weights are listed heaviest first, and equal ones as declared" (sample: Sa
     expect cells[0] == "W{weight}"
     expect amount.to_int().map(count => count * size) == masses[weight] * sample.smallest.micrograms
   }
-}
-
-fn expect_uncertainties(trial: Trial, text: Str) {
-  sample = trial.sample()
-  places = places_of(sample)
-  for weight in 0..sample.weights() {
-    cells = certified_cells(weight, sample, text)
-    expect cells[0] == cells_for("W{weight}", sample, text)[0]
-    if cells[0] == "undetermined" {
-      expect cells.size == 1
-    } else if certificate_model.squared_uncertainty(trial, weight) is some(square) {
-      expect is_root_rounded_up(cells[1], square, places)
-      expect square_of(cells[1], places) is some(printed)
-        and printed.compare(certificate_model.squared_share(trial, weight)) >= 0
-    } else {
-      expect cells[1] == "unknown"
-    }
-  }
-}
-
-test "each printed uncertainty is the model's, rounded up" (trial: Trial) {
-  expect_uncertainties(trial, report_on(trial.text()))
 }
 
 test "criteria add a certificate before the advice, and change nothing else" (trial: Trial) {

@@ -31,6 +31,9 @@ pub fn corrections_in(text: Str) -> List<Text> { rows_under("Corrections, in ", 
 
 pub fn reasons_in(text: Str) -> List<Text> { lines_under("Undetermined\n", text) }
 
+// Returns a row for each weight, and then any lines that name doubtful readings.
+pub fn certificate_in(text: Str) -> List<Text> { rows_under("Certificate, in ", text) }
+
 pub fn advice_in(text: Str) -> List<Text> { lines_under("Next comparison\n", text) }
 
 pub fn unit_of(sample: Sample) -> Text {
