@@ -180,60 +180,6 @@ test "a certificate says which weights pass" with scenarios {
     """)
 }
 
-test "a slipped sign is named, and every weight has to be rechecked" with scenarios {
-  input = hundred_gram_set.replace("= 0.108", "= -0.108")
-
-  expect_report(input, """
-    Corrections, in mg
-      Weight          Nominal  Correction  Std. error  Exact
-      R                  100g    +0.01200   certified  3/250
-      50                  50g    +0.02814     0.04402  622333/22116000
-      20                  20g    +0.04859     0.03186  268637/5529000
-      20*                 20g    +0.01019     0.03213  939/92150
-      10                  10g    -0.07700     0.03628  -567653/7372000
-      10*                 10g    +0.00778     0.03673  172043/22116000
-      balance drift  per step    -0.00161     0.00620  -17809/11058000
-
-    Formulas (y1, y2, ... are the readings, and ref is the certified correction)
-      R = ref
-      50 = (-5235*y1 + 5823*y2 + 6271*y3 + 368*y4 + 544*y5 + 84*y6 + 544*y7 - 4787*y8 + 388*y9 + 564*y10 + 11058*ref) / 22116
-      20 = (-3006*y1 + 2523*y2 - 3374*y3 + 3647*y4 - 5186*y5 - 69*y6 + 343*y7 + 2155*y8 - 4268*y9 + 3486*y10 + 5529*ref) / 27645
-      20* = (-1037*y1 + 806*y2 - 1213*y3 - 1461*y4 - 477*y5 - 33*y6 + 1366*y7 + 630*y8 + 1164*y9 - 1538*y10 + 1843*ref) / 9215
-      10 = (-5139*y1 - 1453*y2 - 6651*y3 - 1242*y4 + 5536*y5 + 4324*y6 - 9208*y7 - 2965*y8 + 3298*y9 + 2704*y10 + 3686*ref) / 36860
-      10* = (4653*y1 + 15711*y2 + 9637*y3 + 4094*y4 + 28168*y5 - 12888*y6 - 16064*y7 + 20695*y8 - 9506*y9 - 7548*y10 + 11058*ref) / 110580
-      balance drift = (147*y1 + 147*y2 + 371*y3 + 184*y4 + 272*y5 + 42*y6 + 272*y7 + 371*y8 + 194*y9 + 282*y10) / 11058
-
-    Leftover errors (reading minus fit), in mg
-           Comparison                Reading  Leftover  Exact
-      y1   R vs 50 + 20 + 20* + 10    +0.012  +0.00992  36547/3686000
-      y2   50 + 20 + 20* + 10* vs R   +0.091  +0.00992  36547/3686000
-      y3   50 vs 20 + 20* + 10        +0.067  +0.02386  65953/2764500
-      y4   20 vs 20*                  -0.108  -0.14157  -1565431/11058000
-      y5   10 + 10* vs 20             -0.138  -0.01375  -38009/2764500
-      y6   10 vs 10*                  -0.089  +0.00383  883/230375
-      y7   20* vs 10 + 10*            +0.056  -0.01375  -38009/2764500
-      y8   20 + 20* + 10* vs 50       +0.051  +0.02386  65953/2764500
-      y9   20* + 10 vs 20 + 10*       -0.185  -0.04894  -5579/114000
-      y10  20 + 10 vs 20* + 10*       +0.018  +0.07888  36343/460750
-      One reading's standard deviation is 0.08716 (4 degrees of freedom).
-
-    Certificate, in mg
-      Weight  Nominal  Correction  Uncertainty  Tolerance  Verdict
-      R          100g    +0.01200      0.03000       none  reference
-      50          50g    +0.02814      0.08931       0.10  recheck
-      20          20g    +0.04859      0.06400       0.08  recheck
-      20*         20g    +0.01019      0.06455       0.08  recheck
-      10          10g    -0.07700      0.07263       0.06  recheck
-      10*         10g    +0.00778      0.07352       0.06  recheck
-      The readings disagree more than this balance should. Check y4.
-
-    Next comparison
-      50 vs 20 + 20* + 10
-      It would cut the corrections' total variance from 0.8754 to 0.7786 times one reading's.
-
-    """)
-}
-
 test "a weight may be just on either limit of borderline" with scenarios {
   input = """
     reference R 1g 0
@@ -384,82 +330,6 @@ test "a certificate allows for skips and an unknown zero, and a weight may be na
     Next comparison
       F vs E + R + A
       It would determine F.
-
-    """)
-}
-
-test "suspect readings that tie are named, and then the unchecked ones" with scenarios {
-  input = """
-    reference R 1g 0
-    weight A 1g
-    weight B 1g
-    weight C 1g
-    weight D 2g
-    uncertainty 0.01
-    deviation 0.002
-    tolerance 1g 0.1
-    A vs R = 0.020
-    R vs A = -0.020
-    R vs A = -0.020
-    A vs R = 0.020
-    B vs R = 0.030
-    C vs R = 0.010
-    skip
-    B vs R = -0.030
-    A vs R = 0.020
-    R vs A = -0.020
-    R vs A = -0.020
-    A vs R = 0.020
-    """
-
-  expect_report(input, """
-    Corrections, in mg
-      Weight          Nominal    Correction  Std. error  Exact
-      D                    2g  undetermined
-      R                    1g       0.00000   certified  0
-      A                    1g      +0.02000     0.00564  1/50
-      B                    1g      +0.00129     0.01213  99/76900
-      C                    1g      +0.01117     0.01645  859/76900
-      balance drift  per step      -0.00023     0.00081  -9/38450
-
-    Undetermined
-      D isn't in any comparison.
-
-    Formulas (y1, y2, ... are the readings, and ref is the certified correction)
-      R = ref
-      A = (y1 - y2 - y3 + y4 + y8 - y9 - y10 + y11 + 8*ref) / 8
-      B = (-11*y2 - 22*y3 - 33*y4 + 401*y5 + 368*y7 - 88*y8 - 99*y9 - 110*y10 - 121*y11 + 769*ref) / 769
-      C = (-10*y2 - 20*y3 - 30*y4 + 15*y5 + 769*y6 - 15*y7 - 80*y8 - 90*y9 - 100*y10 - 110*y11 + 769*ref) / 769
-      balance drift = (2*y2 + 4*y3 + 6*y4 - 3*y5 + 3*y7 + 16*y8 + 18*y9 + 20*y10 + 22*y11) / 769
-
-    Leftover errors (reading minus fit), in mg
-           Comparison  Reading  Leftover  Exact
-      y1   A vs R       +0.020   0.00000  0
-      y2   R vs A       -0.020  +0.00023  9/38450
-      y3   R vs A       -0.020  +0.00047  9/19225
-      y4   A vs R       +0.020  +0.00070  27/38450
-      y5   B vs R       +0.030  +0.02965  114/3845
-      y6   C vs R       +0.010   0.00000  0
-      y7   B vs R       -0.030  -0.02965  -114/3845
-      y8   A vs R       +0.020  +0.00187  36/19225
-      y9   R vs A       -0.020  +0.00211  81/38450
-      y10  R vs A       -0.020  +0.00234  9/3845
-      y11  A vs R       +0.020  +0.00257  99/38450
-      One reading's standard deviation is 0.01594 (7 degrees of freedom).
-
-    Certificate, in mg
-      Weight  Nominal    Correction  Uncertainty  Tolerance  Verdict
-      D            2g  undetermined
-      R            1g       0.00000      0.01000       none  reference
-      A            1g      +0.02000      0.01507        0.1  recheck
-      B            1g      +0.00129      0.02624        0.1  recheck
-      C            1g      +0.01117      0.03439        0.1  recheck
-      The readings disagree more than this balance should. Check y5 and y7.
-      No other reading checks y6.
-
-    Next comparison
-      D vs R + A
-      It would determine D.
 
     """)
 }
@@ -854,178 +724,4 @@ test "--round may take more places than the rest of the report" with scenarios {
 
 test "--round changes nothing in a file with no uncertainty" with scenarios {
   expect_report(pair, pair_report, "--round")
-}
-
-test "a weight that leans on one reading is unchecked, and the reading is named" with scenarios {
-  input = """
-    reference R 1g 0
-    weight A 1g
-    weight B 1g
-    uncertainty 0.1
-    deviation 0.05
-    tolerance 1g 3
-    A vs R = 1.0
-    R vs A = -1.0
-    A vs R = 1.0
-    R vs A = -1.0
-    B vs R = 0.5
-    skip 100
-    R vs B = -5.0
-    """
-
-  stdout = """
-    Corrections, in mg
-      Weight          Nominal  Correction  Std. error  Exact
-      R                    1g       0.000   certified  0
-      A                    1g      +0.979       0.043  5183/5292
-      B                    1g      +0.670       0.083  886/1323
-      balance drift  per step      -0.041       0.001  -109/2646
-
-    Formulas (y1, y2, ... are the readings, and ref is the certified correction)
-      R = ref
-      A = (11909*y1 - 11905*y2 + 11917*y3 - 11897*y4 + 218*y5 + 218*y6 + 47628*ref) / 47628
-      B = (101*y1 + 101*y2 + 505*y3 + 505*y4 + 22916*y5 - 898*y6 + 23814*ref) / 23814
-      balance drift = (y1 + y2 + 5*y3 + 5*y4 + 109*y5 + 109*y6) / 11907
-
-    Leftover errors (reading minus fit), in mg
-          Comparison  Reading  Leftover  Exact
-      y1  A vs R         +1.0    +0.021  109/5292
-      y2  R vs A         -1.0    +0.021  109/5292
-      y3  A vs R         +1.0    +0.103  545/5292
-      y4  R vs A         -1.0    +0.103  545/5292
-      y5  B vs R         +0.5    -0.005  -13/2646
-      y6  R vs B         -5.0    -0.005  -13/2646
-      One reading's standard deviation is 0.086 (3 degrees of freedom).
-
-    Certificate, in mg
-      Weight  Nominal  Correction  Uncertainty  Tolerance  Verdict
-      R            1g       0.000        0.100       none  reference
-      A            1g      +0.979        0.132          3  pass
-      B            1g      +0.670        0.194          3  unchecked
-      The other readings barely check y5.
-
-    Next comparison
-      B vs R
-      It would cut the corrections' total variance from 1.1784 to 0.5835 times one reading's.
-
-    """
-
-  expect_report(input, stdout)
-}
-
-test "a variance that would be just ten times as large isn't leaning" with scenarios {
-  input = """
-    reference R 1g 0
-    weight A 1g
-    weight B 1g
-    uncertainty 0.1
-    deviation 0.05
-    tolerance 1g 3
-    B vs R = 0.50
-    skip 2
-    R vs A = -1.02
-    B vs R = 0.51
-    B vs A = -0.49
-    """
-
-  stdout = """
-    Corrections, in mg
-      Weight          Nominal  Correction  Std. error  Exact
-      R                    1g      0.0000   certified  0
-      A                    1g     +1.0175      0.0208  407/400
-      B                    1g     +0.5050      0.0150  101/200
-      balance drift  per step     +0.0025      0.0056  1/400
-
-    Formulas (y1, y2, ... are the readings, and ref is the certified correction)
-      R = ref
-      A = (-11*y1 - 12*y2 + 19*y3 - 8*y4 + 20*ref) / 20
-      B = (9*y1 - 2*y2 - y3 + 2*y4 + 10*ref) / 10
-      balance drift = (-y1 + y3) / 4
-
-    Leftover errors (reading minus fit), in mg
-          Comparison  Reading  Leftover  Exact
-      y1  B vs R        +0.50   -0.0050  -1/200
-      y2  R vs A        -1.02   -0.0100  -1/100
-      y3  B vs R        +0.51   -0.0050  -1/200
-      y4  B vs A        -0.49   +0.0100  1/100
-      One reading's standard deviation is 0.0158 (1 degree of freedom).
-
-    Certificate, in mg
-      Weight  Nominal  Correction  Uncertainty  Tolerance  Verdict
-      R            1g      0.0000       0.1000       none  reference
-      A            1g     +1.0175       0.1651          3  pass
-      B            1g     +0.5050       0.1379          3  pass
-
-    Next comparison
-      A vs B
-      It would cut the corrections' total variance from 2.6250 to 0.8804 times one reading's.
-
-    """
-
-  expect_report(input, stdout)
-}
-
-test "barely checked readings are named last, and may be suspect too" with scenarios {
-  input = """
-    reference R 1g 0
-    weight A 1g
-    weight B 1g
-    uncertainty 0.1
-    deviation 0.05
-    tolerance 1g 3
-    weight C 1g
-    A vs R = 1.0
-    R vs A = -1.0
-    A vs R = 1.0
-    R vs A = -1.0
-    B vs R = 50.0
-    C vs R = 0.2
-    skip 100
-    R vs B = -5.0
-    """
-
-  stdout = """
-    Corrections, in mg
-      Weight          Nominal  Correction  Std. error  Exact
-      R                    1g       0.000   certified  0
-      A                    1g      +1.204       0.425  4867/4042
-      B                    1g     +48.319       0.820  195305/4042
-      C                    1g      -1.841       0.852  -18604/10105
-      balance drift  per step      +0.408       0.011  825/2021
-
-    Formulas (y1, y2, ... are the readings, and ref is the certified correction)
-      R = ref
-      A = (3032*y1 - 3031*y2 + 3034*y3 - 3029*y4 + 55*y5 + 55*y7 + 12126*ref) / 12126
-      B = (17*y1 + 17*y2 + 85*y3 + 85*y4 + 3891*y5 - 151*y7 + 4042*ref) / 4042
-      C = (-5*y1 - 5*y2 - 25*y3 - 25*y4 - 550*y5 + 12126*y6 - 550*y7 + 12126*ref) / 12126
-      balance drift = (y1 + y2 + 5*y3 + 5*y4 + 110*y5 + 110*y7) / 12126
-
-    Leftover errors (reading minus fit), in mg
-          Comparison  Reading  Leftover  Exact
-      y1  A vs R         +1.0    -0.204  -825/4042
-      y2  R vs A         -1.0    -0.204  -825/4042
-      y3  A vs R         +1.0    -1.021  -4125/4042
-      y4  R vs A         -1.0    -1.021  -4125/4042
-      y5  B vs R        +50.0    +0.048  195/4042
-      y6  C vs R         +0.2     0.000  0
-      y7  R vs B         -5.0    +0.048  195/4042
-      One reading's standard deviation is 0.851 (3 degrees of freedom).
-
-    Certificate, in mg
-      Weight  Nominal  Correction  Uncertainty  Tolerance  Verdict
-      R            1g       0.000        0.100       none  reference
-      A            1g      +1.204        0.857          3  recheck
-      B            1g     +48.319        1.643          3  recheck
-      C            1g      -1.841        1.708          3  recheck
-      The readings disagree more than this balance should. Check y5 and y7.
-      No other reading checks y6.
-      The other readings barely check y5.
-
-    Next comparison
-      B vs C
-      It would cut the corrections' total variance from 2.1832 to 1.4874 times one reading's.
-
-    """
-
-  expect_report(input, stdout)
 }

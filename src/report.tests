@@ -1,4 +1,5 @@
 import ./certificate { Verdict, certify }
+import ./doubts { expect_doubts }
 import ./uncertainty { expect_uncertainties }
 import ./testing/certificate_model
 import ./testing/model
@@ -128,33 +129,6 @@ test "criteria add a certificate before the advice, and change nothing else" (tr
   var sections = report_on(trial.text()).split_text("\n\n").map(part => Text(part))
   expect sections.remove(sections.size - 2).starts_with("Certificate, in ")
   expect sections.join("\n\n") == report_for(trial.sample())
-}
-
-fn readings_listed(positions: [Int]) -> Text { listed(positions.map(at => "y{at + 1}")) }
-
-fn expect_doubts(trial: Trial, text: Str) {
-  (suspect, unchecked) = (certificate_model.most_suspect(trial), certificate_model.unchecked(trial))
-  var expected = List<Text>()
-  if not suspect.is_empty() {
-    expected.push(
-      "The readings disagree more than this balance should. Check {readings_listed(suspect)}."
-    )
-  }
-
-  if not unchecked.is_empty() {
-    expected.push("No other reading checks {readings_listed(unchecked)}.")
-  }
-
-  barely_checked = certificate_model.barely_checked(trial)
-  if not barely_checked.is_empty() {
-    expected.push("The other readings barely check {readings_listed(barely_checked)}.")
-  }
-
-  expect lines_under("Certificate", text)[trial.plain.weights() + 1..] == expected
-}
-
-test "the printed doubts are the model's" (trial: Trial) {
-  expect_doubts(trial, report_on(trial.text()))
 }
 
 fn expect_verdicts(trial: Trial, text: Str) {
