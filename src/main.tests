@@ -1,32 +1,7 @@
 // These tests run the real main on a simulated machine.
 import server/scenarios { CommandResult, run_command }
-import ./testing/runs { hundred_gram_set, pair }
-
-// Worked by hand. The normal equations are 3a + d = 6.1 and a + 5d = 2.8, where a is A minus R.
-const pair_report = """
-  Corrections, in mg
-    Weight          Nominal  Correction  Std. error  Exact
-    R                    1g      +0.500   certified  1/2
-    A                    1g      +2.479       0.016  347/140
-    balance drift  per step      +0.164       0.012  23/140
-
-  Formulas (y1, y2, ... are the readings, and ref is the certified correction)
-    R = ref
-    A = (5*y1 - 6*y2 + 3*y3 + 14*ref) / 14
-    balance drift = (-y1 + 4*y2 + 5*y3) / 14
-
-  Leftover errors (reading minus fit), in mg
-        Comparison  Reading  Leftover  Exact
-    y1  A vs R         +2.0    +0.021  3/140
-    y2  R vs A         -1.8    +0.014  1/70
-    y3  A vs R         +2.3    -0.007  -1/140
-    One reading's standard deviation is 0.027 (1 degree of freedom).
-
-  Next comparison
-    R vs A
-    It would cut the corrections' total variance from 0.3571 to 0.2692 times one reading's.
-
-  """
+import ./testing/reports { corrections_in }
+import ./testing/runs { checked_report, hundred_gram_set, pair, result_of }
 
 // Other files' tests run the command in this too, mostly by way of testing/runs.tests.
 pub fn with_tool(scene: fn()) {
@@ -35,11 +10,11 @@ pub fn with_tool(scene: fn()) {
 }
 
 test "reports on a file, or on standard input" with scenarios {
-  with_tool(() => {
-    expect run_command("pair") == CommandResult { stdout: pair_report }
-    expect run_command("", input: pair) == CommandResult { stdout: pair_report }
-    expect run_command("-", input: pair) == CommandResult { stdout: pair_report }
-  })
+  // Worked by hand. The normal equations are 3a + d = 6.1 and a + 5d = 2.8, where a is A minus R.
+  stdout = checked_report(pair, "pair")
+  expect corrections_in(stdout)[1] == "A 1g +2.479 0.016 347/140"
+  expect result_of("", "pair") == CommandResult { stdout }
+  expect result_of(pair, "-") == CommandResult { stdout }
 }
 
 test "the reference is printed with every certified digit" with scenarios {
@@ -341,387 +316,6 @@ test "the help shows the lines for a certificate" with scenarios {
   })
 }
 
-// Returns the rows of the rounded certificate, with one space between their cells.
-fn rounded_rows(input: Str) -> List<Text> {
-  stdout = run_command("--round", input: input).stdout
-  rows = stdout.cut_text("Verdict\n").1?.cut_text("\n\n").0 else panic("there's a certificate")
-  rows.lines().map(row => row.words().list().join(" "))
-}
-
-test "--round never makes an uncertainty smaller" with scenarios {
-  with_tool(() => {
-    expect rounded_rows(pair + "uncertainty 0.0211\ndeviation 0.1")
-      == ["R 1g +0.500 0.022 none reference", "A 1g +2.48 0.13 none no tolerance"]
-  })
-}
-
-// A weighs just what the reference does, and has about the same uncertainty.
-fn twins(certified: Str, uncertainty: Str) -> Text {
-  "reference R 1g {certified}\nweight A 1g\nuncertainty {uncertainty}\ndeviation 0.001\n"
-    + "A vs R = 0.000\nR vs A = 0.000\nA vs R = 0.000\n"
-}
-
-test "--round keeps the reference's certified value, in no more places than it needs"
-    with scenarios {
-  (certified, uncertainty, reference, other) = each(
-    ("+0.012", "0.0997", "+0.012 0.10", "+0.01 0.10"),
-    ("-0.00400", "0.0997", "-0.004 0.10", "0.00 0.10"),
-    ("+0.50000", "0.0997", "+0.50 0.10", "+0.50 0.10"),
-    ("1234", "127", "+1234 130", "+1230 130"),
-    ("1230.0", "1270", "+1230 1300", "+1200 1300"),
-    ("0.000", "127", "0 130", "0 130"),
-  )
-
-  with_tool(() => {
-    expect rounded_rows(twins(certified, uncertainty))
-      == ["R 1g {reference} none reference", "A 1g {other} none no tolerance"]
-  })
-}
-
-test "--round goes from the exact correction, and not the printed one" with scenarios {
-  // A is 9/26, or 0.346..., and the 0.35 that's printed for that would round to 0.4.
-  input = "reference R 1g 0\nweight A 1g\nuncertainty 2\ndeviation 1\n"
-    + "A vs R = 0\nR vs A = 0\nA vs R = 1\nR vs A = 0\n"
-  with_tool(() => {
-    expect rounded_rows(input)[1] == "A 1g +0.3 2.3 none no tolerance"
-  })
-}
-
-test "--round leaves a verdict that the rounded figures wouldn't give" with scenarios {
-  with_tool(() => {
-    expect rounded_rows(twins("0.876", "0.121") + "tolerance 1g 1")[1] == "A 1g +0.88 0.13 1 pass"
-  })
-}
-
 test "the help shows --round" with scenarios {
   with_tool(() => { expect run_command("--help").stdout.contains("\n  --round ") })
-}
-
-test "--round gives an uncertainty two digits, and the correction the same place" with scenarios {
-  input = """
-    reference R 1g +0.5
-    weight A 1g
-    uncertainty 0.1
-    deviation 0.05
-    tolerance 1g 3.0
-    A vs R = 2.0
-    R vs A = -1.8
-    A vs R = 2.3
-    """
-
-  stdout = """
-    Corrections, in mg
-      Weight          Nominal  Correction  Std. error  Exact
-      R                    1g      +0.500   certified  1/2
-      A                    1g      +2.479       0.016  347/140
-      balance drift  per step      +0.164       0.012  23/140
-
-    Formulas (y1, y2, ... are the readings, and ref is the certified correction)
-      R = ref
-      A = (5*y1 - 6*y2 + 3*y3 + 14*ref) / 14
-      balance drift = (-y1 + 4*y2 + 5*y3) / 14
-
-    Leftover errors (reading minus fit), in mg
-          Comparison  Reading  Leftover  Exact
-      y1  A vs R         +2.0    +0.021  3/140
-      y2  R vs A         -1.8    +0.014  1/70
-      y3  A vs R         +2.3    -0.007  -1/140
-      One reading's standard deviation is 0.027 (1 degree of freedom).
-
-    Certificate, in mg
-      Weight  Nominal  Correction  Uncertainty  Tolerance  Verdict
-      R            1g       +0.50         0.10       none  reference
-      A            1g       +2.48         0.12        3.0  pass
-
-    Next comparison
-      R vs A
-      It would cut the corrections' total variance from 0.3571 to 0.2692 times one reading's.
-
-    """
-
-  expect_report(input, stdout, "--round")
-}
-
-test "with --round, each row goes by its own uncertainty" with scenarios {
-  input = """
-    reference R 100g +0.020
-    weight A 50g
-    weight B 20g
-    weight C 20g
-    weight D 10g
-    weight E 10g
-    uncertainty 0.043
-    deviation 0.002
-    tolerance 50g 0.10
-    tolerance 20g 0.08
-    tolerance 10g 0.06
-    R vs A + B + C + D = 0.007
-    A + B + C + E vs R = 0.008
-    A vs B + C + D = 0.104
-    B + C + E vs A = -0.083
-    B vs C = 0.165
-    D + E vs B = -0.072
-    C vs D + E = -0.084
-    E vs D = 0.026
-    C + D vs B + E = -0.173
-    """
-
-  stdout = """
-    Corrections, in mg
-      Weight          Nominal  Correction  Std. error  Exact
-      R                  100g    +0.02000   certified  1/50
-      A                   50g    +0.05700     0.00120  57/1000
-      B                   20g    +0.06521     0.00108  4891/75000
-      C                   20g    -0.09731     0.00113  -485351/4987500
-      D                   10g    -0.01362     0.00106  -33959/2493750
-      E                   10g    +0.00398     0.00105  1656/415625
-      balance drift  per step    +0.00083     0.00019  1663/1995000
-
-    Formulas (y1, y2, ... are the readings, and ref is the certified correction)
-      R = ref
-      A = (-y1 + y2 + y3 - y4 + 2*ref) / 4
-      B = (-11*y1 + 4*y2 - 9*y3 + 6*y4 + 26*y5 - 13*y6 + 2*y7 - y8 - 6*y9 + 15*ref) / 75
-      C = (-508*y1 + 1487*y2 - 852*y3 + 1143*y4 - 3797*y5 - 389*y6 + 1606*y7 - 53*y8 + 582*y9 + 1995*ref) / 9975
-      D = (-3013*y1 - 1018*y2 - 2697*y3 - 702*y4 + 2908*y5 + 3721*y6 - 4259*y7 - 3083*y8 + 3177*y9 + 1995*ref) / 19950
-      E = (334*y1 + 999*y2 + 246*y3 + 911*y4 - 894*y5 + 1447*y6 - 1213*y7 + 1069*y8 - 1011*y9 + 665*ref) / 6650
-      balance drift = (-8*y1 - 8*y2 + 18*y3 + 18*y4 + 113*y5 + 41*y6 + 41*y7 + 62*y8 + 72*y9) / 1995
-
-    Leftover errors (reading minus fit), in mg
-          Comparison          Reading  Leftover  Exact
-      y1  R vs A + B + C + D   +0.007  -0.00172  -3427/1995000
-      y2  A + B + C + E vs R   +0.008  -0.00172  -3427/1995000
-      y3  A vs B + C + D       +0.104  -0.00038  -32/83125
-      y4  B + C + E vs A       -0.083  -0.00038  -32/83125
-      y5  B vs C               +0.165  -0.00086  -859/997500
-      y6  D + E vs B           -0.072  -0.00132  -659/498750
-      y7  C vs D + E           -0.084  -0.00132  -659/498750
-      y8  E vs D               +0.026  +0.00256  5113/1995000
-      y9  C + D vs B + E       -0.173  +0.00046  153/332500
-      One reading's standard deviation is 0.00240 (3 degrees of freedom).
-
-    Certificate, in mg
-      Weight  Nominal  Correction  Uncertainty  Tolerance  Verdict
-      R          100g      +0.020        0.043       none  reference
-      A           50g      +0.057        0.022       0.10  pass
-      B           20g     +0.0652       0.0089       0.08  unchecked
-      C           20g     -0.0973       0.0089       0.08  unchecked
-      D           10g     -0.0136       0.0048       0.06  pass
-      E           10g     +0.0040       0.0048       0.06  pass
-      The other readings barely check y5.
-
-    Next comparison
-      B + D vs C + E
-      It would cut the corrections' total variance from 1.0623 to 0.8243 times one reading's.
-
-    """
-
-  expect_report(input, stdout, "--round")
-}
-
-test "with --round, an uncertainty that reaches a power of ten still has two digits"
-    with scenarios {
-  input = """
-    reference R 1g +0.1
-    weight A 1g
-    uncertainty 0.0997
-    deviation 0.001
-    tolerance 1g 1
-    A vs R = 0.035
-    R vs A = -0.035
-    A vs R = 0.035
-    R vs A = -0.034
-    """
-
-  stdout = """
-    Corrections, in mg
-      Weight          Nominal  Correction  Std. error  Exact
-      R                    1g    +0.10000   certified  1/10
-      A                    1g    +0.13485     0.00019  1753/13000
-      balance drift  per step    +0.00019     0.00010  1/5200
-
-    Formulas (y1, y2, ... are the readings, and ref is the certified correction)
-      R = ref
-      A = (7*y1 - 6*y2 + 9*y3 - 4*y4 + 26*ref) / 26
-      balance drift = (y1 + y2 + 5*y3 + 5*y4) / 26
-
-    Leftover errors (reading minus fit), in mg
-          Comparison  Reading  Leftover  Exact
-      y1  A vs R       +0.035  +0.00015  1/6500
-      y2  R vs A       -0.035  -0.00035  -9/26000
-      y3  A vs R       +0.035  -0.00023  -3/13000
-      y4  R vs A       -0.034  +0.00027  7/26000
-      One reading's standard deviation is 0.00037 (2 degrees of freedom).
-
-    Certificate, in mg
-      Weight  Nominal  Correction  Uncertainty  Tolerance  Verdict
-      R            1g       +0.10         0.10       none  reference
-      A            1g       +0.13         0.10          1  pass
-
-    Next comparison
-      A vs R
-      It would cut the corrections' total variance from 0.2692 to 0.2055 times one reading's.
-
-    """
-
-  expect_report(input, stdout, "--round")
-}
-
-test "--round may round to the tens, with ties to even, and goes with --max-weights"
-    with scenarios {
-  input = """
-    unit ug
-    reference R 1kg +500
-    weight A 1kg
-    weight B 1kg
-    weight C 1kg
-    uncertainty 126
-    deviation 10
-    tolerance 1kg 1600
-    A vs R = 725
-    B vs R = -1735
-    C vs R = -504
-    R vs C = 504
-    R vs B = 1735
-    R vs A = -725
-    """
-
-  stdout = """
-    Corrections, in ug
-      Weight          Nominal  Correction  Std. error  Exact
-      R                   1kg     +500.00   certified  500
-      A                   1kg    +1225.00        0.00  1225
-      B                   1kg    -1235.00        0.00  -1235
-      C                   1kg       -4.00        0.00  -4
-      balance drift  per step        0.00        0.00  0
-
-    Formulas (y1, y2, ... are the readings, and ref is the certified correction)
-      R = ref
-      A = (4*y1 + y2 + y3 + y4 + y5 - 2*y6 + 6*ref) / 6
-      B = (y1 + 6*y2 + y3 + y4 - 4*y5 + y6 + 10*ref) / 10
-      C = (y1 + y2 + 16*y3 - 14*y4 + y5 + y6 + 30*ref) / 30
-      balance drift = (y1 + y2 + y3 + y4 + y5 + y6) / 15
-
-    Leftover errors (reading minus fit), in ug
-          Comparison  Reading  Leftover  Exact
-      y1  A vs R         +725      0.00  0
-      y2  B vs R        -1735      0.00  0
-      y3  C vs R         -504      0.00  0
-      y4  R vs C         +504      0.00  0
-      y5  R vs B        +1735      0.00  0
-      y6  R vs A         -725      0.00  0
-      One reading's standard deviation is 0.00 (2 degrees of freedom).
-
-    Certificate, in ug
-      Weight  Nominal  Correction  Uncertainty  Tolerance  Verdict
-      R           1kg        +500          130       none  reference
-      A           1kg       +1220          130       1600  pass
-      B           1kg       -1240          130       1600  pass
-      C           1kg           0          130       1600  pass
-
-    Next comparison
-      A vs R
-      It would cut the corrections' total variance from 1.7333 to 1.3638 times one reading's.
-      All comparisons of up to 2 weights were tried, but not all larger ones.
-      To try more, use --max-weights with a larger number.
-
-    """
-
-  expect_report(input, stdout, "--round --max-weights 2")
-}
-
-test "--round leaves an unknown or undetermined row as it is" with scenarios {
-  input = """
-    reference R 1g -0.02
-    weight A 1g
-    weight B 1g
-    uncertainty 0.03
-    tolerance 1g 0.3
-    A vs R = 0.125
-    R vs A = -0.120
-    """
-
-  stdout = """
-    Corrections, in mg
-      Weight          Nominal    Correction  Std. error  Exact
-      R                    1g      -0.02000   certified  -1/50
-      A                    1g      +0.10500     unknown  21/200
-      B                    1g  undetermined
-      balance drift  per step      +0.00500     unknown  1/200
-
-    Undetermined
-      B isn't in any comparison.
-
-    Formulas (y1, y2, ... are the readings, and ref is the certified correction)
-      R = ref
-      A = y1 + ref
-      balance drift = y1 + y2
-
-    Leftover errors (reading minus fit), in mg
-          Comparison  Reading  Leftover  Exact
-      y1  A vs R       +0.125   0.00000  0
-      y2  R vs A       -0.120   0.00000  0
-      No comparison is to spare, so these are zero however noisy the balance is.
-
-    Certificate, in mg
-      Weight  Nominal    Correction  Uncertainty  Tolerance  Verdict
-      R            1g        -0.020        0.030       none  reference
-      A            1g      +0.10500      unknown        0.3  unchecked
-      B            1g  undetermined
-      No other reading checks y1 and y2.
-
-    Next comparison
-      B vs A
-      It would determine B.
-
-    """
-
-  expect_report(input, stdout, "--round")
-}
-
-test "--round may take more places than the rest of the report" with scenarios {
-  input = """
-    reference R 1g 0
-    weight A 1g
-    uncertainty 0.004
-    deviation 0.002
-    A vs R = 1
-    R vs A = -1
-    A vs R = 1
-    """
-
-  stdout = """
-    Corrections, in mg
-      Weight          Nominal  Correction  Std. error  Exact
-      R                    1g        0.00   certified  0
-      A                    1g       +1.00        0.00  1
-      balance drift  per step        0.00        0.00  0
-
-    Formulas (y1, y2, ... are the readings, and ref is the certified correction)
-      R = ref
-      A = (5*y1 - 6*y2 + 3*y3 + 14*ref) / 14
-      balance drift = (-y1 + 4*y2 + 5*y3) / 14
-
-    Leftover errors (reading minus fit), in mg
-          Comparison  Reading  Leftover  Exact
-      y1  A vs R           +1      0.00  0
-      y2  R vs A           -1      0.00  0
-      y3  A vs R           +1      0.00  0
-      One reading's standard deviation is 0.00 (1 degree of freedom).
-
-    Certificate, in mg
-      Weight  Nominal  Correction  Uncertainty  Tolerance  Verdict
-      R            1g      0.0000       0.0040       none  reference
-      A            1g       +1.00         0.51       none  no tolerance
-
-    Next comparison
-      R vs A
-      It would cut the corrections' total variance from 0.3571 to 0.2692 times one reading's.
-
-    """
-
-  expect_report(input, stdout, "--round")
-}
-
-test "--round changes nothing in a file with no uncertainty" with scenarios {
-  expect_report(pair, pair_report, "--round")
 }

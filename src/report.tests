@@ -1,5 +1,6 @@
 import ./certificate { Verdict, certify }
 import ./doubts { expect_doubts }
+import ./rounding { expect_rounding }
 import ./uncertainty { expect_uncertainties }
 import ./testing/certificate_model
 import ./testing/model
@@ -144,57 +145,6 @@ fn expect_verdicts(trial: Trial, text: Str) {
 
 test "each printed tolerance and verdict is the model's" (trial: Trial) {
   expect_verdicts(trial, report_on(trial.text()))
-}
-
-// Returns a report's lines, apart from those of the certificate's table.
-fn outside_table(text: Str, sample: Sample) -> List<Text> {
-  var lines = text.lines().map(line => Text(line))
-  title = lines.find_where(line => line.starts_with("Certificate")) else panic("there is one")
-  lines.remove_range(title + 1, title + 2 + sample.weights())
-  lines
-}
-
-// `plain` is the report without --round.
-fn expect_rounding(trial: Trial, plain: Str) {
-  (sample, text) = (trial.sample(), report_on(trial.text(), should_round: true))
-  expect outside_table(text, sample) == outside_table(plain, sample)
-  for weight in 0..sample.weights() {
-    (cells, before) =
-      (certified_cells(weight, sample, text), certified_cells(weight, sample, plain))
-    if before is ["undetermined"] | [_, "unknown", ..] {
-      expect cells == before
-      continue
-    }
-
-    square = certificate_model.squared_uncertainty(trial, weight) else panic("it's known")
-    expect is_root_up_to_two_digits(cells[1], square) and cells[2..] == before[2..]
-    place = place_of_second_digit(cells[1]) else panic("it has two digits")
-    if weight == 0 {
-      expect_certified(cells[0], sample.certified, place)
-    } else {
-      correction = model.estimate(sample, weight) else panic("it's determined")
-      expect is_rounded_at(cells[0], correction, place)
-    }
-  }
-}
-
-// The reference is shown down to this place, or to its last digit other than 0 if that's lower.
-fn expect_certified(text: Str, certified: Number, place: Int) {
-  var last = -certified.places, digits = certified.digits
-  while last < place and digits % 10 == 0 {
-    last += 1
-    digits /= 10
-  }
-
-  expect is_rounded_at(text, certified.value(), min(last, place))
-}
-
-test "rounding gives the model's figures, and changes nothing else" (trial: Trial) {
-  expect_rounding(trial, report_on(trial.text()))
-}
-
-test "rounding changes nothing where there's no certificate" (sample: Sample) {
-  expect report_on(sample.text(), should_round: true) == report_for(sample)
 }
 
 test "realistic sessions get the model's certificate, and between them every verdict" {
