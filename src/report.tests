@@ -1,20 +1,11 @@
-import ./certificate { Verdict, certify }
-import ./doubts { expect_doubts }
-import ./rounding { expect_rounding }
-import ./uncertainty { expect_uncertainties }
-import ./testing/certificate_model
+// How the corrections, their formulas and the leftover errors are printed. The report's other
+// sections are tested with their subjects: in undetermined.tests, certificate.tests and
+// advice.tests.
 import ./testing/model
-import ./testing/printed {
-  is_exactly, is_root, is_root_rounded_up, is_root_up_to_two_digits, is_rounded, is_rounded_at,
-  place_of_second_digit, square_of, whole_number,
-}
-import ./testing/reports {
-  cells_for, certified_cells, lines_under, listed, name_of, names_in, places_of, report_for,
-  report_on, unit_of,
-}
-import ./testing/samples { Design, Number, Sample, decimal, most_places, small_boxes, ten_to }
-import ./testing/signs { comparison_text, signs_in, weights_in }
-import ./testing/trials { Trial, realistic, short_with_pauses }
+import ./testing/printed { is_exactly, is_root, is_rounded, whole_number }
+import ./testing/reports { cells_for, lines_under, name_of, places_of, report_for, unit_of }
+import ./testing/samples { Sample, most_places, ten_to }
+import ./testing/signs { comparison_text }
 
 // Works out a formula from its printed text, as a technician would.
 fn evaluate(formula: Str, sample: Sample) -> Fraction {
@@ -124,55 +115,4 @@ test "weights are listed heaviest first, and equal ones as declared" (sample: Sa
     expect cells[0] == "W{weight}"
     expect amount.to_int().map(count => count * size) == masses[weight] * sample.smallest.micrograms
   }
-}
-
-test "criteria add a certificate before the advice, and change nothing else" (trial: Trial) {
-  var sections = report_on(trial.text()).split_text("\n\n").map(part => Text(part))
-  expect sections.remove(sections.size - 2).starts_with("Certificate, in ")
-  expect sections.join("\n\n") == report_for(trial.sample())
-}
-
-fn expect_verdicts(trial: Trial, text: Str) {
-  sample = trial.sample()
-  expect certified_cells(0, sample, text)[2..] == ["none", "reference"]
-  for weight in 1..sample.weights() {
-    if model.estimate(sample, weight) is none { continue }
-    cells = certified_cells(weight, sample, text)
-    expect cells[2] == (trial.tolerance_for(sample.masses()[weight])?.text() else "none")
-    expect cells[3..].join(" ") == certificate_model.verdict(trial, weight)
-  }
-}
-
-test "each printed tolerance and verdict is the model's" (trial: Trial) {
-  expect_verdicts(trial, report_on(trial.text()))
-}
-
-test "realistic sessions get the model's certificate, and between them every verdict" {
-  set_time_limit(120s)
-  var seen = Set<Verdict>()
-  for seed in 0..200 {
-    trial = realistic(u16(seed))
-    text = report_on(trial.text())
-    expect_uncertainties(trial, text)
-    expect_doubts(trial, text)
-    expect_verdicts(trial, text)
-    expect_rounding(trial, text)
-    seen.extend(Verdict.all.filter(verdict => text.contains("  {verdict.words}\n")))
-  }
-
-  expect seen == Set.of(Verdict.all)
-}
-
-test "short sessions with pauses get the model's doubts and verdicts" {
-  set_time_limit(120s)
-  var with_barely_checked = 0
-  for seed in 0..400 {
-    trial = short_with_pauses(u16(seed))
-    text = report_on(trial.text())
-    expect_verdicts(trial, text)
-    expect_doubts(trial, text)
-    with_barely_checked += Int(text.contains("barely check"))
-  }
-
-  expect with_barely_checked >= 50
 }
