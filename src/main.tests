@@ -1,5 +1,5 @@
-// These tests run the real main on a simulated machine.
-import server/scenarios { CommandResult, run_command }
+// The command itself: where it reads from, its help, and its exit codes.
+import server/scenarios { CommandResult }
 import ./testing/reports { corrections_in }
 import ./testing/runs { checked_report, pair, result_of }
 
@@ -17,92 +17,57 @@ test "reports on a file, or on standard input" with scenarios {
   expect result_of(pair, "-") == CommandResult { stdout }
 }
 
-test "the reference is printed with every certified digit" with scenarios {
-  with_tool(() => {
-    input = pair.replace("+0.5", "-0.123456789012345678901234567")
-    expect run_command("", input: input).stdout.contains(" -0.12345678901234567890123456700 ")
-  })
-}
+test "the help shows the optional lines, and --round" with scenarios {
+  line = each(
+    "\nskip  ",
+    "\nskip 5 ",
+    "\nzero unknown ",
+    "\nuncertainty 0.030 ",
+    "\ndeviation 0.003 ",
+    "\ntolerance 50g 0.10 ",
+    "\n  --round ",
+  )
 
-test "a mistake in the input exits with 1, and prints no report" with scenarios {
-  with_tool(() => {
-    expect run_command("", input: pair + "A vs Q = 1")
-      == CommandResult { exit_code: 1, stderr: "calibrate: line 6: there's no weight named `Q`\n" }
-    expect run_command("binary")
-      == CommandResult { exit_code: 1, stderr: "calibrate: the input isn't UTF-8 text\n" }
-    expect run_command("").exit_code == 1
-  })
+  expect result_of("", "--help").stdout.contains(line)
 }
 
 test "a missing file or a wrong option exits with 2" with scenarios {
-  with_tool(() => {
-    expect run_command("none")
-      == CommandResult { exit_code: 2, stderr: "calibrate: \"none\": no such file or folder\n" }
-    expect run_command("--nope").exit_code == 2
-  })
+  expect result_of("", "none")
+    == CommandResult { exit_code: 2, stderr: "calibrate: \"none\": no such file or folder\n" }
+  expect result_of("", "--nope").exit_code == 2
 }
 
+// Mistakes in the input. What counts as one is tested in parse.tests.
+
+fn refusal(message: Str) -> CommandResult {
+  CommandResult { exit_code: 1, stderr: "calibrate: {message}\n" }
+}
+
+test "a mistake in the input exits with 1, and prints no report" with scenarios {
+  expect result_of(pair + "A vs Q = 1") == refusal("line 6: there's no weight named `Q`")
+  expect result_of("", "binary") == refusal("the input isn't UTF-8 text")
+  expect result_of("").exit_code == 1
+}
+
+const box = "reference R 1g 0\nweight A 1g\n"
+
 test "a wrong skip exits with 1, and names its line" with scenarios {
-  with_tool(() => {
-    stderr = "calibrate: line 4: expected `skip`, or `skip N` with N in digits from 1 to 1000000\n"
-    expect run_command("", input: "reference R 1g 0\nweight A 1g\nA vs R = 1\nskip 0\n")
-      == CommandResult { exit_code: 1, stderr }
-  })
+  expect result_of(box + "A vs R = 1\nskip 0\n")
+    == refusal("line 4: expected `skip`, or `skip N` with N in digits from 1 to 1000000")
 }
 
 test "a second zero unknown exits with 1, and names its line" with scenarios {
-  with_tool(() => {
-    stderr = "calibrate: line 4: the zero was already declared unknown\n"
-    expect run_command("", input: "reference R 1g 0\nweight A 1g\nzero unknown\nzero unknown\n")
-      == CommandResult { exit_code: 1, stderr }
-  })
-}
-
-test "the help shows skip and zero unknown" with scenarios {
-  with_tool(() => {
-    expect run_command("--help").stdout.contains(each("\nskip  ", "\nskip 5 ", "\nzero unknown "))
-  })
+  expect result_of(box + "zero unknown\nzero unknown\n")
+    == refusal("line 4: the zero was already declared unknown")
 }
 
 test "a second tolerance for one mass exits with 1, and names its line" with scenarios {
-  input = """
-    reference R 1g 0
-    weight A 1g
-    uncertainty 0.01
-    tolerance 1g 0.1
-    A vs R = 0.02
-    tolerance 1000mg 0.1
-    """
-
-  with_tool(() => {
-    stderr = "calibrate: line 6: the tolerance for 1g was already given\n"
-    expect run_command("", input: input) == CommandResult { exit_code: 1, stderr }
-  })
+  input = box + "uncertainty 0.01\ntolerance 1g 0.1\nA vs R = 0.02\ntolerance 1000mg 0.1"
+  expect result_of(input) == refusal("line 6: the tolerance for 1g was already given")
 }
 
 test "a tolerance with no uncertainty exits with 1, and names its line" with scenarios {
-  input = """
-    reference R 1g 0
-    weight A 1g
-    A vs R = 0.02
-    tolerance 1g 0.1
-    deviation 0.003
-    """
-
-  with_tool(() => {
-    stderr = "calibrate: line 4: this needs the reference's uncertainty: "
-      + "add a line such as `uncertainty 0.030`\n"
-    expect run_command("", input: input) == CommandResult { exit_code: 1, stderr }
-  })
-}
-
-test "the help shows the lines for a certificate" with scenarios {
-  with_tool(() => {
-    line = each("\nuncertainty 0.030 ", "\ndeviation 0.003 ", "\ntolerance 50g 0.10 ")
-    expect run_command("--help").stdout.contains(line)
-  })
-}
-
-test "the help shows --round" with scenarios {
-  with_tool(() => { expect run_command("--help").stdout.contains("\n  --round ") })
+  expect result_of(box + "A vs R = 0.02\ntolerance 1g 0.1\ndeviation 0.003") == refusal(
+    "line 4: this needs the reference's uncertainty: add a line such as `uncertainty 0.030`"
+  )
 }

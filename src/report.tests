@@ -1,11 +1,18 @@
 // How the corrections, their formulas and the leftover errors are printed. The report's other
 // sections are tested with their subjects: in undetermined.tests, certificate.tests and
 // advice.tests.
+import server/scenarios
 import ./testing/model
 import ./testing/printed { is_exactly, is_root, is_rounded, whole_number }
 import ./testing/reports { cells_for, lines_under, name_of, places_of, report_for, unit_of }
+import ./testing/runs { pair, result_of }
 import ./testing/samples { Sample, most_places, ten_to }
 import ./testing/signs { comparison_text }
+
+test "the reference is printed with every certified digit" with scenarios {
+  input = pair.replace("+0.5", "-0.123456789012345678901234567")
+  expect result_of(input).stdout.contains(" -0.12345678901234567890123456700 ")
+}
 
 // Works out a formula from its printed text, as a technician would.
 fn evaluate(formula: Str, sample: Sample) -> Fraction {
