@@ -79,6 +79,21 @@ test "with no comparison to spare, every reading is unchecked and none is suspec
   expect doubts_in("deviation 0.001") == no_doubts
 }
 
+test "unchecked readings are named even if no weight's formula uses them" with scenarios {
+  input = """
+    reference R 5g 0
+    weight A 1g
+    weight B 1g
+    uncertainty 0.1
+    A vs B = 0.2
+    B vs A = -0.1
+    """
+
+  stdout = checked_report(input, "unchecked-and-unused")
+  expect certificate_in(stdout)[1..]
+    == ["A 1g undetermined", "B 1g undetermined", "No other reading checks y1 and y2."]
+}
+
 test "a leftover that only happens to be zero is checked" {
   expect doubts_in("A vs R = 1\nR vs A = -1\nA vs R = 1").unchecked.is_empty()
 }
@@ -142,6 +157,25 @@ test "a variance that would be just ten times as large isn't leaning" with scena
 test "a reading that only the drift leans on isn't barely checked" {
   expect doubts_in("A vs R = 1\nR vs A = 1\nR vs A = 1\nA vs R = 1\nskip 1000\nA vs R = 1")
     == no_doubts
+}
+
+test "a weight passes though the drift leans on a reading" with scenarios {
+  input = """
+    reference R 1g 0
+    weight A 1g
+    uncertainty 0.1
+    deviation 0.05
+    tolerance 1g 3
+    A vs R = 1.0
+    R vs A = -1.0
+    R vs A = -1.1
+    A vs R = 1.0
+    skip 1000
+    A vs R = 1.5
+    """
+
+  stdout = checked_report(input, "drift-leans")
+  expect certificate_in(stdout)[1..] == ["A 1g +1.025 0.113 3 pass"]
 }
 
 test "barely checked readings are named last, and may be suspect too" with scenarios {

@@ -1,7 +1,7 @@
 // The command itself: where it reads from, its help, and its exit codes.
-import server/scenarios { CommandResult }
+import server/scenarios { CommandResult, run_command, write_file }
 import ./testing/reports { corrections_in }
-import ./testing/runs { checked_report, pair, result_of }
+import ./testing/runs { checked_report, pair, result_of, saved_report }
 
 // Other files' tests run the command in this too, mostly by way of testing/runs.tests.
 pub fn with_tool(scene: fn()) {
@@ -15,6 +15,19 @@ test "reports on a file, or on standard input" with scenarios {
   expect corrections_in(stdout)[1] == "A 1g +2.479 0.016 347/140"
   expect result_of("", "pair") == CommandResult { stdout }
   expect result_of(pair, "-") == CommandResult { stdout }
+}
+
+test "a file may have a byte-order mark, any line endings, and its declarations last"
+    with scenarios {
+  text = "\u{feff}R vs A+B = -0.0000040\r\nA vs B=.0000012 # first pair\r"
+    + "A + B vs R = +0.0000046\r\nB vs A = -0.0000004\r\n"
+    + "unit g\r\nweight B 0.5mg\r\nweight A 500\u{b5}g\r\nreference R 1mg -0.0000010"
+  stdout = saved_report("untidy-file")
+  expect corrections_in(stdout)[2] == "A 500ug +0.000002050 0.000000063 41/20000000"
+  with_tool(() => {
+    write_file("set.txt", text)
+    expect run_command("set.txt") == CommandResult { stdout }
+  })
 }
 
 test "the help shows the optional lines, and --round" with scenarios {
@@ -70,4 +83,16 @@ test "a tolerance with no uncertainty exits with 1, and names its line" with sce
   expect result_of(box + "A vs R = 0.02\ntolerance 1g 0.1\ndeviation 0.003") == refusal(
     "line 4: this needs the reference's uncertainty: add a line such as `uncertainty 0.030`"
   )
+}
+
+const halves = "reference R 1g 0\nweight A 500mg\n"
+
+test "unequal nominal totals exit with 1, and are both given" with scenarios {
+  expect result_of(halves + "weight B 200mg\nR vs A + B = 0.1\n")
+    == refusal("line 4: the nominal totals differ: 1g on the left, 700mg on the right")
+}
+
+test "a wrong skip is found before a wrong comparison above it" with scenarios {
+  expect result_of(halves + "R vs A + A = 0.1\nskip 1 2\n")
+    == refusal("line 4: expected `skip`, or `skip N` with N in digits from 1 to 1000000")
 }

@@ -4,14 +4,43 @@
 import server/scenarios
 import ./testing/model
 import ./testing/printed { is_exactly, is_root, is_rounded, whole_number }
-import ./testing/reports { cells_for, lines_under, name_of, places_of, report_for, unit_of }
-import ./testing/runs { pair, result_of }
+import ./testing/reports {
+  cells_for, corrections_in, lines_under, name_of, places_of, report_for, unit_of,
+}
+import ./testing/runs { checked_report, pair, result_of }
 import ./testing/samples { Sample, most_places, ten_to }
 import ./testing/signs { comparison_text }
 
 test "the reference is printed with every certified digit" with scenarios {
   input = pair.replace("+0.5", "-0.123456789012345678901234567")
   expect result_of(input).stdout.contains(" -0.12345678901234567890123456700 ")
+}
+
+test "a printed correction's tie goes to the even digit" with scenarios {
+  input = """
+    reference R 1g 0
+    weight A 1g
+    weight B 1g
+    A vs R = 1
+    R vs A = 0
+    R vs A = 0
+    A vs R = 0
+    A vs R = 0
+    R vs A = 0
+    R vs A = 0
+    A vs R = 0
+    B vs R = -3
+    R vs B = 0
+    R vs B = 0
+    B vs R = 0
+    B vs R = 0
+    R vs B = 0
+    R vs B = 0
+    B vs R = 0
+    """
+
+  stdout = checked_report(input, "ties-to-even")
+  expect corrections_in(stdout)[1..=2] == ["A 1g +0.12 0.28 1/8", "B 1g -0.38 0.28 -3/8"]
 }
 
 // Works out a formula from its printed text, as a technician would.

@@ -202,6 +202,22 @@ test "--round leaves a verdict that the rounded figures wouldn't give" with scen
   expect rounded_rows(twins("0.876", "0.121") + "tolerance 1g 1")[1] == "A 1g +0.88 0.13 1 pass"
 }
 
+test "a rounded row may pass beside a reference that has more places" with scenarios {
+  input = """
+    reference R 1g +0.01200
+    weight A 1g
+    uncertainty 0.1
+    deviation 0.06
+    tolerance 1g 1
+    A vs R = 0.864
+    R vs A = -0.864
+    A vs R = 0.864
+    """
+
+  stdout = checked_report(input, "round-beside-reference", "--round")
+  expect certificate_in(stdout) == ["R 1g +0.012 0.10 none reference", "A 1g +0.88 0.13 1 pass"]
+}
+
 test "--round leaves an unknown or undetermined row as it is" with scenarios {
   input = """
     reference R 1g -0.02

@@ -64,6 +64,25 @@ test "with no comparisons, the zero's reason comes last" with scenarios {
   expect reasons_in(stdout).last() == "The balance zero can't show before the first comparison."
 }
 
+test "the drift's reason stands where the reference is listed" with scenarios {
+  input = """
+    weight L 500mg
+    weight M 0.5g
+    reference R 1g +0.02
+    weight H 2g
+    zero unknown
+    """
+
+  stdout = checked_report(input, "order-of-reasons")
+  expect reasons_in(stdout) == [
+    "H isn't in any comparison.",
+    "The balance drift can't show before the second comparison.",
+    "L isn't in any comparison.",
+    "M isn't in any comparison.",
+    "The balance zero can't show before the first comparison.",
+  ]
+}
+
 test "the printed reasons for undetermined are the model's" (sample: Sample) {
   taken = sample.taken()
   var groups = List<List<Text>>()

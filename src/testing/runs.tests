@@ -41,11 +41,15 @@ pub fn result_of(input: Str, options: Str = "") -> CommandResult {
   result
 }
 
+pub fn saved_report(name: Str) -> Text {
+  (_, saved) = saved_reports.first_where(file => file.0 == "{name}.txt") else panic("it was saved")
+  saved.utf8() else panic("it's text")
+}
+
 // Expects the command to print just what's in whole_reports/NAME.txt, and returns that. A test then
 // spells out only the rows that it's about, and the rest are still compared.
 pub fn checked_report(input: Str, name: Str, options: Str = "") -> Text {
-  (_, saved) = saved_reports.first_where(file => file.0 == "{name}.txt") else panic("it was saved")
-  stdout = saved.utf8() else panic("it's text")
+  stdout = saved_report(name)
   expect result_of(input, options) == CommandResult { stdout }
   stdout
 }
