@@ -6,7 +6,7 @@ import ./parse { parse }
 import ./planner { Reach, advise }
 import ./testing/model
 import ./testing/printed { is_rounded }
-import ./testing/reports { advice_in, listed, name_of, names_in, report_for, report_on }
+import ./testing/reports { advice_in, listed, column_name, names_in, report_for, report_on }
 import ./testing/runs { checked_report, pair, result_of }
 import ./testing/samples { Design, Sample, small_boxes }
 import ./testing/signs { signs_in, weights_in }
@@ -74,7 +74,7 @@ test "the printed suggestion is balanced, and would do what the report says" (sa
   (now, then) = (model.precision(before).1, model.precision(after).1)
   if not gained.is_empty() {
     expect names_in(benefit.trim_prefix("It would determine "))
-      == gained.map(column => name_of(column, sample))
+      == gained.map(column => column_name(column, sample))
   } else if model.rank(after) > model.rank(before) {
     expect benefit.starts_with("It would determine no new weight yet")
   } else if then.compare(now) == 0 {

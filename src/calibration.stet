@@ -2,9 +2,8 @@
 //
 //     reading = corrections on the left - corrections on the right + step * drift + zero + error
 //
-// Unknown j of the fit is the correction of weight j. The reference's correction is known, so it
-// moves over to the readings' side, and the drift takes its place among the unknowns. The zero is
-// 0, unless the session says that it's unknown. Then it's one more unknown, after the weights.
+// The reference's correction is known, so it moves over to the readings' side. The zero is 0,
+// unless the session says that it's unknown.
 part calibration_terms, calibration_proofs, leftover_proofs
 
 import big { Integer }
@@ -21,6 +20,9 @@ import ./fraction { Fraction, Written, in_places, power_of_ten }
 import ./least_squares { Equations, Fit }
 import ./session { Comparison, Session, Weighing, is_fair }
 import ./sums { dot, dot_big, exact, inner, item, predictions }
+import ./unknowns {
+  Quantity, equation_row, is_row_for, quantities_among, sign_of, unknown_count, unknown_for,
+}
 import ./verify {
   hides, is_accounted_for, is_solution, nothing_fits_better, only_noise_gets_in,
   covariance_covers_sums, covariance_is_of_formulas, exact_rows,
@@ -41,6 +43,8 @@ pub data Calibration {
   drift: Finding,
   // What the empty balance would read at step 0, if the session says that's unknown.
   zero: Finding?,
+  // The undetermined quantities, in the groups that the comparisons can't separate.
+  confounded: List<List<Quantity>>,
   // Each reading, minus what the corrections, the drift and the zero predict for it.
   residuals: List<Fraction>,
   // Estimated from the residuals, if there are more comparisons than the solution needs.
@@ -48,20 +52,16 @@ pub data Calibration {
   fit: Fit,
 }
 
-fn sign_in(comparison: Comparison, weight: Size) -> Int {
-  if comparison.left.has(weight) { 1 } else if comparison.right.has(weight) { -1 } else { 0 }
+pub fn Calibration.finding(self, quantity: Quantity) -> read Finding {
+  match quantity {
+    :weight(at) => @corrections[at]
+    :drift => @drift
+    :zero => @zero else panic("the zero is only asked for if it's unknown")
+  }
 }
 
-// Returns how much of each unknown is in the reading of a comparison that's taken at `step`.
-pub fn equation_row(session: Session, comparison: Comparison, step: Int) -> List<Int> {
-  claim if is_fair(comparison, session.weights) { is_row_for(result, session, comparison, step) }
-
-  var row = List.filled(session.weights.size, 0)
-  for weight in comparison.left { row[weight] = 1 }
-  for weight in comparison.right { row[weight] = -1 }
-  row[session.reference] = step
-  if session.has_unknown_zero { row.push(1) }
-  row
+fn sign_in(comparison: Comparison, weight: Size) -> Int {
+  if comparison.left.has(weight) { 1 } else if comparison.right.has(weight) { -1 } else { 0 }
 }
 
 // The most decimal places that any of the session's numbers has.
@@ -90,13 +90,20 @@ fn equations_of(session: Session, places: Size) -> Equations {
     targets.push(weighing.reading.scaled_to(places).sub(reference_part))
   }
 
-  Equations { unknowns: session.weights.size + Int(session.has_unknown_zero), rows, targets }
+  Equations { unknowns: unknown_count(session), rows, targets }
 }
 
 // `scale` is the denominator that puts the fit's values in the session's unit.
-fn finding_for(unknown: Size, session: Session, fit: Fit, scale: Integer) -> Finding {
-  claim is_handed_on(result, unknown, fit, session, scale.value())
+fn finding_for(quantity: Quantity, session: Session, fit: Fit, scale: Integer) -> Finding {
+  claim if unknown_for(quantity, session) is some(unknown) {
+    is_handed_on(result, unknown, fit, session, scale.value())
+  } else {
+    result is :certified(kept)
+      and kept.numerator.value() == session.certified.digits.value()
+      and kept.denominator.value() == big.power(10, session.certified.places)
+  }
 
+  unknown = unknown_for(quantity, session) else return :certified(session.certified.value())
   per_reading = fit.formulas[unknown] else return :undetermined
   signs = session.weighings.map(weighing => sign_in(weighing.comparison, session.reference))
   prove signs == reference_signs(session)
@@ -194,21 +201,13 @@ pub fn calibrate(session: Session) -> Calibration {
   fit = least_squares.solve(equations)
   scale = fit.denominator.mul(power_of_ten(places))
 
-  var corrections = List.filled_by(session.weights.size, at => finding_for(at, session, fit, scale))
-  certified = Fraction {
-    numerator: session.certified.digits,
-    denominator: power_of_ten(session.certified.places),
-  }
-
-  drift = replace(edit corrections[session.reference], :certified(certified))
   calibration = Calibration {
-    corrections,
-    drift,
-    zero: if session.has_unknown_zero {
-      finding_for(session.weights.size, session, fit, scale)
-    } else {
-      none
-    },
+    corrections: List.filled_by(session.weights.size, at => {
+      finding_for(:weight(at), session, fit, scale)
+    }),
+    drift: finding_for(:drift, session, fit, scale),
+    zero: if session.has_unknown_zero { finding_for(:zero, session, fit, scale) } else { none },
+    confounded: fit.confounded_groups().map(group => quantities_among(group, session)),
     residuals: fit.residuals.map(numerator => Fraction { numerator, denominator: scale }),
     reading_variance: reading_variance(fit, scale),
     fit,

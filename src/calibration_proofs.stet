@@ -1,18 +1,6 @@
 // Carries the solver's guarantees over to the session. Nothing here runs.
 part of calibration
 
-spec fn sign_of(comparison: Comparison, weight: Int) -> Int {
-  Int(comparison.left.any(at => at == weight)) - Int(comparison.right.any(at => at == weight))
-}
-
-spec fn is_row_for(row: [Int], session: Session, comparison: Comparison, step: Int) -> Bool {
-  row.size == unknowns_in(session)
-    and (every at in 0..session.weights.size {
-      row[at] == if at == session.reference { step } else { sign_of(comparison, at) }
-    })
-    and (if session.has_unknown_zero { row[session.weights.size] == 1 })
-}
-
 spec fn row_at(position: Int, session: Session) -> [Int] {
   weighing = session.weighings.get(position) else return []
   range_list(0, unknowns_in(session)).map(at => {

@@ -1,11 +1,11 @@
 // Works out exactly what one more comparison would do for precision, without solving again. That
 // depends only on which weights are compared and when, and not on any reading.
 import big { Integer }
-import ./calibration { equation_row }
 import ./fraction { Fraction }
 import ./least_squares { Fit }
 import ./session { Comparison, Session }
 import ./sums { dot, dot_big }
+import ./unknowns { equation_row, unknown_for }
 
 // Where the calibration would stand after a comparison.
 pub data Outlook {
@@ -47,29 +47,37 @@ pub fn Outlook.is_better_than(self, other: Outlook) -> Bool {
   @total_variance.compare(other.total_variance) < 0
 }
 
-// The lists of weights leave out the reference. The drift and the zero aren't weights.
+// A weight's position in the session, and its number among the fit's unknowns.
+data Undetermined { weight: Size, unknown: Size }
+
+// The lists leave out the reference. The drift and the zero aren't weights.
 pub type Forecaster {
   session: read Session,
   fit: read Fit,
+  // The unknowns of the weights that are determined.
   determined: List<Size>,
-  pub readonly undetermined: List<Size>,
+  undetermined: List<Undetermined>,
   pub readonly total_variance: Fraction,
 }
 
 pub fn Forecaster.new(session: Session, fit: Fit) -> Forecaster {
-  var determined = List<Size>(), undetermined = List<Size>(), total = Integer.from_int(0)
-  for weight, formula in fit.formulas[..session.weights.size] {
-    if weight == session.reference { continue }
-    if formula is none {
-      undetermined.push(weight)
+  var determined = List<Size>(), undetermined = List<Undetermined>(), total = Integer.from_int(0)
+  for weight in 0..session.weights.size {
+    unknown = unknown_for(:weight(weight), session) else continue
+    if fit.formulas[unknown] is none {
+      undetermined.push(Undetermined { weight, unknown })
     } else {
-      determined.push(weight)
-      total = total.add(fit.covariance[weight][weight])
+      determined.push(unknown)
+      total = total.add(fit.covariance[unknown][unknown])
     }
   }
 
   total_variance = Fraction { numerator: total, denominator: fit.denominator }
   Forecaster { session, fit, determined, undetermined, total_variance }
+}
+
+pub fn Forecaster.undetermined_weights(self) -> List<Size> {
+  @undetermined.map(sought => sought.weight)
 }
 
 fn Forecaster.next_row(self, comparison: Comparison) -> List<Int> {
@@ -108,7 +116,7 @@ fn Forecaster.prediction(self, row: [Int]) -> (List<Integer>, Integer) {
 // Sherman-Morrison formula.
 fn Forecaster.outlook_of_repeat(self, row: [Int]) -> Outlook {
   (covariances, surprise) = @prediction(row)
-  counted = @determined.map(weight => covariances[weight])
+  counted = @determined.map(unknown => covariances[unknown])
   change = Fraction {
     numerator: dot_big(counted, counted).neg(),
     denominator: surprise.mul(@fit.denominator),
@@ -132,12 +140,15 @@ fn Forecaster.outlook_of_independent(
 ) -> Outlook {
   spots = @fit.blind_spots
   response = responses[pivot]
-  newly_determined = @undetermined.filter(weight => {
-    moved = spots[pivot][weight]
+  gained = @undetermined.filter(sought => {
+    moved = spots[pivot][sought.unknown]
     not moved.is_zero()
-      and (every at, spot in spots { spot[weight].mul(response) == moved.mul(responses[at]) })
+      and (every at, spot in spots {
+        spot[sought.unknown].mul(response) == moved.mul(responses[at])
+      })
   })
 
+  newly_determined = gained.map(sought => sought.weight)
   if newly_determined.is_empty() {
     return Outlook { newly_determined, is_independent: true, total_variance: @total_variance }
   }
@@ -145,10 +156,10 @@ fn Forecaster.outlook_of_independent(
   // With r = moved / response, a weight's variance is its own - 2 r covariance + r^2 surprise.
   (covariances, surprise) = @prediction(row)
   var added = Integer.from_int(0)
-  for weight in newly_determined {
-    moved = spots[pivot][weight]
-    own_part = @fit.covariance[weight][weight].mul(response).mul(response)
-    shared_part = covariances[weight].mul(moved).mul(response).mul_int(2)
+  for sought in gained {
+    moved = spots[pivot][sought.unknown]
+    own_part = @fit.covariance[sought.unknown][sought.unknown].mul(response).mul(response)
+    shared_part = covariances[sought.unknown].mul(moved).mul(response).mul_int(2)
     added = added.add(own_part).sub(shared_part).add(surprise.mul(moved).mul(moved))
   }
 

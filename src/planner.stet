@@ -191,6 +191,11 @@ pub fn advise(session: Session, fit: Fit, reach: Reach) -> Advice {
 
   // Waiting wouldn't help. If a comparison measures nothing new either way round, then the drift
   // is known already, so it measures nothing new at any later step.
-  beyond_help: List<Size> = if is_stalled(best, fit) { forecaster.undetermined } else { [] }
+  beyond_help: List<Size> = if is_stalled(best, fit) {
+    forecaster.undetermined_weights()
+  } else {
+    []
+  }
+
   Advice { best, tried_up_to: none, total_variance, beyond_help }
 }

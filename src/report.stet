@@ -8,18 +8,32 @@ import ./fraction { Fraction, divide_exactly, gcd }
 import ./planner { Advice, Suggestion }
 import ./rounding { root_up_to_two_digits, round_to_place }
 import ./session { Session, mass_text }
+import ./unknowns { Quantity, quantities_in }
 
 // Averaging gives a result finer steps than any one reading has.
 const extra_places = 2
 
 const fewest_variance_places = 4
 
-// They have a space, so no weight can have these names.
-const drift_name = "balance drift"
-const zero_name = "balance zero"
-
 fn section(title: Str, body: Str) -> Text {
   "{title}\n" + body.lines().map(line => "  {line}\n").join("")
+}
+
+// The drift's name and the zero's have a space, so no weight can have them.
+fn name_of(quantity: Quantity, session: Session) -> Text {
+  match quantity {
+    :weight(at) => session.weights[at].name
+    :drift => "balance drift"
+    :zero => "balance zero"
+  }
+}
+
+fn nominal_cell(quantity: Quantity, session: Session) -> Text {
+  match quantity {
+    :weight(at) => mass_text(session.weights[at].nominal)
+    :drift => "per step"
+    :zero => "at start"
+  }
 }
 
 fn finding_cells(finding: Finding, reading_variance: Fraction?, places: Size) -> List<Text> {
@@ -35,15 +49,9 @@ fn finding_cells(finding: Finding, reading_variance: Fraction?, places: Size) ->
 
 fn corrections_section(session: Session, calibration: Calibration, places: Size) -> Text {
   var rows: List<List<Text>> = [["Weight", "Nominal", "Correction", "Std. error", "Exact"]]
-  for at, weight in session.weights {
-    cells = finding_cells(calibration.corrections[at], calibration.reading_variance, places)
-    rows.push([weight.name, mass_text(weight.nominal)] + cells)
-  }
-
-  drift_cells = finding_cells(calibration.drift, calibration.reading_variance, places)
-  rows.push([drift_name, "per step"] + drift_cells)
-  if calibration.zero is some(zero) {
-    rows.push([zero_name, "at start"] + finding_cells(zero, calibration.reading_variance, places))
+  for quantity in quantities_in(session) {
+    cells = finding_cells(calibration.finding(quantity), calibration.reading_variance, places)
+    rows.push([name_of(quantity, session), nominal_cell(quantity, session)] + cells)
   }
 
   table = unicode.format_table(rows, [:left, :right, :right, :right])
@@ -58,30 +66,22 @@ fn list_text(names: [Text]) -> Text {
   if last == 0 { names[0] } else { "{names[..last].join(", ")} and {names[last]}" }
 }
 
-// `group` has unknowns of the fit, among which the reference's position stands for the drift, and
-// the one after the weights for the zero.
-fn reason_undetermined(session: Session, group: [Size]) -> Text {
-  (drift, zero) = (session.reference, session.weights.size)
-  if group is [alone] {
-    if alone == drift {
-      return "The {drift_name} can't show before the second comparison."
-    }
+fn reason_undetermined(session: Session, group: [Quantity]) -> Text {
+  names = group.map(quantity => {
+    name = name_of(quantity, session)
+    if quantity is :weight(_) { name } else { "the {name}" }
+  })
 
-    if alone == zero {
-      return "The {zero_name} can't show before the first comparison."
-    }
-
-    return "{session.weights[alone].name} isn't in any comparison."
+  match group {
+    [:weight(_)] => "{names[0]} isn't in any comparison."
+    [:drift] => "The balance drift can't show before the second comparison."
+    [:zero] => "The balance zero can't show before the first comparison."
+    else => "The comparisons can't separate {list_text(names)}."
   }
-
-  var names = group.filter(at => at != drift and at != zero).map(at => session.weights[at].name)
-  if group.has(drift) { names.push("the {drift_name}") }
-  if group.has(zero) { names.push("the {zero_name}") }
-  "The comparisons can't separate {list_text(names)}."
 }
 
 fn undetermined_section(session: Session, calibration: Calibration) -> Text? {
-  groups = calibration.fit.confounded_groups()
+  groups = calibration.confounded
   if groups.is_empty() { return none }
   section("Undetermined", groups.map(group => reason_undetermined(session, group)).join("\n"))
 }
@@ -114,20 +114,13 @@ fn formula_text(formula: Formula) -> Text {
 
 fn formulas_section(session: Session, calibration: Calibration) -> Text {
   var body = ""
-  for at, weight in session.weights {
-    match calibration.corrections[at] {
-      :certified(_) => body.add("{weight.name} = ref\n")
-      :estimated(estimate) => body.add("{weight.name} = {formula_text(estimate.formula)}\n")
+  for quantity in quantities_in(session) {
+    name = name_of(quantity, session)
+    match calibration.finding(quantity) {
+      :certified(_) => body.add("{name} = ref\n")
+      :estimated(estimate) => body.add("{name} = {formula_text(estimate.formula)}\n")
       :undetermined => {}
     }
-  }
-
-  if calibration.drift is :estimated(drift) {
-    body.add("{drift_name} = {formula_text(drift.formula)}\n")
-  }
-
-  if calibration.zero is some(:estimated(zero)) {
-    body.add("{zero_name} = {formula_text(zero.formula)}\n")
   }
 
   section("Formulas (y1, y2, ... are the readings, and ref is the certified correction)", body)

@@ -5,7 +5,7 @@ import server/scenarios
 import ./testing/model
 import ./testing/printed { is_exactly, is_root, is_rounded, whole_number }
 import ./testing/reports {
-  cells_for, corrections_in, lines_under, name_of, places_of, report_for, unit_of,
+  cells_for, corrections_in, lines_under, column_name, places_of, report_for, unit_of,
 }
 import ./testing/runs { checked_report, pair, result_of }
 import ./testing/samples { Sample, most_places, ten_to }
@@ -70,7 +70,7 @@ test "each printed formula gives the printed value, which is the model's" (sampl
   formulas = lines_under("Formulas", text)
   var expected: List<(Text, Fraction?)> = [("W0", sample.certified.value())]
   for column in 0..sample.columns() {
-    expected.push((name_of(column, sample), model.estimate(sample, column)))
+    expected.push((column_name(column, sample), model.estimate(sample, column)))
   }
 
   for (name, estimate) in expected {
@@ -93,7 +93,7 @@ test "each printed standard error is the model's" (sample: Sample) {
   (design, scatter) = (sample.design(), model.reading_variance(sample))
   for column in 0..sample.columns() {
     multiple = model.variance(design, column) else continue
-    error = cells_for(name_of(column, sample), sample, text)[1]
+    error = cells_for(column_name(column, sample), sample, text)[1]
     if scatter is some(of_one) {
       variance = Fraction {
         numerator: of_one.numerator.mul(multiple.numerator),

@@ -1,7 +1,7 @@
 // A weight that can't be separated from something else gets no number, and the report says why.
 import server/scenarios
 import ./testing/model
-import ./testing/reports { corrections_in, name_of, names_in, reasons_in, report_for }
+import ./testing/reports { corrections_in, column_name, names_in, reasons_in, report_for }
 import ./testing/runs { checked_report, pair, result_of }
 import ./testing/samples { Sample }
 
@@ -101,11 +101,11 @@ test "the printed reasons for undetermined are the model's" (sample: Sample) {
     } else {
       expect reason == "The balance drift can't show before the second comparison."
       expect taken.size < 2
-      groups.push([name_of(0, sample)])
+      groups.push([column_name(0, sample)])
     }
   }
 
   expected = model.confounded_groups(sample.design())
   expect groups.sorted()
-    == expected.map(group => group.map(column => name_of(column, sample)).sorted()).sorted()
+    == expected.map(group => group.map(column => column_name(column, sample)).sorted()).sorted()
 }

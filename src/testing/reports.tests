@@ -46,7 +46,7 @@ pub fn places_of(sample: Sample) -> Size {
 }
 
 // In the model, column 0 is the drift's, and the zero's follows the weights'.
-pub fn name_of(column: Int, sample: Sample) -> Text {
+pub fn column_name(column: Int, sample: Sample) -> Text {
   if column == sample.weights() { return "balance zero" }
   if column == 0 { "balance drift" } else { "W{column}" }
 }
