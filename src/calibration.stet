@@ -142,10 +142,11 @@ pub fn leftover_variance(session: Session, fit: Fit, position: Size) -> Fraction
   weighing = session.weighings[position]
   row = equation_row(session, weighing.comparison, weighing.step)
   prove row == row_at(position, session)
-  spec spread = predictions(exact_rows(fit.covariance), row)
+  spec covariances = predictions(exact_rows(fit.covariance), row)
   var share = Integer.from_int(0)
   for unknown, factor in row {
-    invariant share.value() == range_list(0, unknown).sum(at => item(row, at) * item(spread, at))
+    invariant share.value()
+      == range_list(0, unknown).sum(at => item(row, at) * item(covariances, at))
 
     // Most comparisons use few of the weights, so this saves most of the work.
     if factor != 0 {

@@ -97,7 +97,8 @@ spec fn values_from(unknowns: [Int], session: Session, certified: Int) -> Values
   }
 }
 
-proof fn verdict_is_right(
+// An unknown has no formula exactly when the comparisons can't separate it from the others.
+proof fn undetermined_is_right(
   fit: Fit,
   equations: Equations,
   session: Session,
@@ -388,7 +389,7 @@ proof fn keeps_promises(
   claim every unknown in 0..unknowns_in(session) {
     (finding_of(unknown, calibration, session) is :undetermined) == is_inseparable(unknown, session)
   } by {
-    verdict_is_right(fit, equations, session, places, unknown)
+    undetermined_is_right(fit, equations, session, places, unknown)
   }
 
   claim every unknown in 0..unknowns_in(session) {

@@ -27,7 +27,7 @@ pub data Doubts {
 }
 
 // The variance of a reading's leftover, as a multiple of one reading's.
-spec fn spread_of(at: Int, session: Session, calibration: Calibration) -> Ratio {
+spec fn leftover_variance_of(at: Int, session: Session, calibration: Calibration) -> Ratio {
   all = calibration.fit.denominator.value()
   Ratio { above: all - own_share(at, calibration.fit, session), below: all }
 }
@@ -35,7 +35,7 @@ spec fn spread_of(at: Int, session: Session, calibration: Calibration) -> Ratio 
 // The square of a reading's leftover, over that leftover's variance.
 spec fn misfit_of(at: Int, session: Session, calibration: Calibration) -> Ratio {
   leftover = calibration.residuals.get(at) else return whole(0)
-  quotient(square(exactly(leftover)), spread_of(at, session, calibration))
+  quotient(square(exactly(leftover)), leftover_variance_of(at, session, calibration))
 }
 
 // With `skip` in the reading's place, this weight's variance would be more than 10 times as large.
@@ -50,7 +50,10 @@ pub spec fn leans_on(weight: Int, at: Int, session: Session, calibration: Calibr
   // Without an unchecked reading, a weight that uses it would be undetermined.
   if is_unchecked(at, session) { return multiple.above != 0 }
   most_gain = product(exactly(estimate.variance), whole(10 - 1))
-  not is_at_most(square(multiple), product(most_gain, spread_of(at, session, calibration)))
+  not is_at_most(
+    square(multiple),
+    product(most_gain, leftover_variance_of(at, session, calibration)),
+  )
 }
 
 // Its leftover's size is more than 4 times that leftover's own standard deviation.
@@ -101,20 +104,20 @@ pub spec fn are_true_doubts(
     })
 }
 
-// `spread` is the variance of the reading's leftover.
+// `variance` is that of the reading's leftover.
 fn weights_leaning_on(
   at: Size,
-  spread: Fraction,
+  variance: Fraction,
   session: Session,
   calibration: Calibration,
 ) -> Set<Size> {
-  proved require exactly(spread) == spread_of(at, session, calibration)
-  proved require (spread.numerator.value() == 0) == is_unchecked(at, session)
+  proved require exactly(variance) == leftover_variance_of(at, session, calibration)
+  proved require (variance.numerator.value() == 0) == is_unchecked(at, session)
   claim every weight: Size {
     result.has(weight) == leans_on(weight, at, session, calibration)
   }
 
-  limit = spread.times(Fraction.of(most_variance_growth - 1, 1))
+  limit = variance.times(Fraction.of(most_variance_growth - 1, 1))
   var weights = Set<Size>()
   for weight, finding in calibration.corrections {
     invariant every done: Size {

@@ -64,14 +64,14 @@ pub proof fn covariance_covers_sums(fit: Fit, equations: Equations, factors: [In
   require factors.size == equations.unknowns, truth.size == equations.unknowns
   require every spot in fit.blind_spots { inner(exact(spot), factors) == 0 }
 
-  spec spread = predictions(exact_rows(fit.covariance), factors)
-  spec formula = predictions(equations.rows, spread)
+  spec covariances = predictions(exact_rows(fit.covariance), factors)
+  spec formula = predictions(equations.rows, covariances)
   claim inner(formula, predictions(equations.rows, truth))
     == fit.denominator.value() * inner(factors, truth)
-  claim inner(formula, formula) == fit.denominator.value() * inner(factors, spread)
+  claim inner(formula, formula) == fit.denominator.value() * inner(factors, covariances)
 
   recovers(fit, equations, factors, truth)
-  recovers(fit, equations, factors, spread)
+  recovers(fit, equations, factors, covariances)
 }
 
 proof fn recovers(fit: Fit, equations: Equations, factors: [Int], values: [Int]) {

@@ -35,7 +35,11 @@ spec fn factor_for(freedom: Int) -> Ratio {
 }
 
 // The square of b before its floor, where the uncertainty is the square root of a^2 + b^2.
-spec fn squared_spread(estimate: Estimate, calibration: Calibration, deviation: Amount?) -> Ratio? {
+spec fn squared_scatter(
+  estimate: Estimate,
+  calibration: Calibration,
+  deviation: Amount?,
+) -> Ratio? {
   multiple = exactly(estimate.variance)
   seen = if calibration.reading_variance is some(variance) { exactly(variance) } else { whole(0) }
   if deviation is some(amount) {
@@ -58,11 +62,11 @@ pub spec fn is_whole_uncertainty(
   calibration: Calibration,
   deviation: Amount?,
 ) -> Bool {
-  spread = squared_spread(estimate, calibration, deviation) else return squared is none
+  scatter = squared_scatter(estimate, calibration, deviation) else return squared is none
   floor = square(half_of_place(session.reading_places()))
   squared is some(known)
     and exactly(known)
-      == total(square(share), if is_at_most(floor, spread) { spread } else { floor })
+      == total(square(share), if is_at_most(floor, scatter) { scatter } else { floor })
     and is_at_most(square(share), exactly(known))
 }
 
@@ -82,11 +86,11 @@ fn scatter_part(estimate: Estimate, calibration: Calibration, deviation: Amount?
   require not estimate.variance.numerator.negative
   require not (calibration.reading_variance?.numerator.negative else false)
 
-  spec spread = squared_spread(estimate, calibration, deviation)
+  spec due = squared_scatter(estimate, calibration, deviation)
   claim if result is some(part) {
-    spread == exactly(part) and part.numerator.value() >= 0
+    due == exactly(part) and part.numerator.value() >= 0
   } else {
-    spread is none
+    due is none
   }
 
   if deviation is some(known) {
@@ -133,12 +137,12 @@ pub fn squared_uncertainty(
   share = criteria.uncertainty.value().times(ratio)
   scatter = try scatter_part(estimate, calibration, criteria.deviation)
   floor = last_digit_part(session)
-  spread = if floor.compare(scatter) <= 0 { scatter } else { floor }
-  proof adding_never_shrinks(square(exactly(share)), exactly(spread))
-  squared = share.squared().plus(spread)
+  weighing_part = if floor.compare(scatter) <= 0 { scatter } else { floor }
+  proof adding_never_shrinks(square(exactly(share)), exactly(weighing_part))
+  squared = share.squared().plus(weighing_part)
   prove is_at_most(exactly(floor), exactly(squared)) by {
-    adding_never_shrinks(exactly(spread), square(exactly(share)))
-    order_carries_on(exactly(floor), exactly(spread), exactly(squared))
+    adding_never_shrinks(exactly(weighing_part), square(exactly(share)))
+    order_carries_on(exactly(floor), exactly(weighing_part), exactly(squared))
   }
 
   squared

@@ -22,7 +22,7 @@ test "rejects false residuals, and a fit that's consistent but not the best" {
   expect not verify(worse, example())
 }
 
-test "rejects a wrong formula, and a wrong verdict either way" {
+test "rejects a wrong formula, and a wrong answer on what's undetermined either way" {
   var fit = solve(example())
   match each(0..4) {
     0 => fit.formulas[0] = integers([2, 0, 0])  // It gives another value.

@@ -12,8 +12,8 @@ pub data Amount { digits: Digits, places: Places }
 
 // A sample's own readings disagree wildly. Calm ones are at most this many hundredths, which is
 // about the size of the amounts, and often makes ties.
-type Spread = Int where 0 <= it <= 9
-pub type Balance = wild | calm(Spread)
+type Hundredths = Int where 0 <= it <= 9
+pub type Balance = wild | calm(Hundredths)
 
 // A tolerance has fewer places than the other amounts, so that it's often the largest.
 type FewPlaces = Int where 0 <= it <= 2
@@ -36,17 +36,17 @@ pub fn Amount.value(self) -> Fraction {
 
 pub fn Amount.text(self) -> Text { decimal(Integer.from_int(@digits), @places) }
 
-fn calmed(number: Number, spread: Spread) -> Number {
-  Number { digits: number.digits % i32(spread + 1), places: 2 }
+fn calmed(number: Number, most: Hundredths) -> Number {
+  Number { digits: number.digits % i32(most + 1), places: 2 }
 }
 
 // The session without its criteria.
 pub fn Trial.sample(self) -> Sample {
-  :calm(spread) = @balance else return @plain
+  :calm(most) = @balance else return @plain
   Sample {
     ..@plain,
-    certified: calmed(@plain.certified, spread),
-    steps: @plain.steps.map(step => (step.0, calmed(step.1, spread))),
+    certified: calmed(@plain.certified, most),
+    steps: @plain.steps.map(step => (step.0, calmed(step.1, most))),
   }
 }
 
