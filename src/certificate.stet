@@ -10,7 +10,6 @@ import ./ratios {
   size_of, square, whole,
 }
 import ./session { Amount, Criteria, Session }
-import ./sums { exact, item }
 import ./uncertainty { covers_last_digit, is_whole_uncertainty, share_of, squared_uncertainty }
 
 pub table Verdict | words: Str {

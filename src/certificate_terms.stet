@@ -18,17 +18,11 @@ spec fn verdict_by_size(correction: Ratio, squared: Ratio, tolerance: Ratio) -> 
   if root_is_at_most(squared, difference(tolerance, size)) { :passed } else { :borderline }
 }
 
-spec fn uses_unchecked(estimate: Estimate, session: Session) -> Bool {
-  any at in 0..session.weighings.size {
-    is_unchecked(at, session) and item(exact(estimate.formula.per_reading), at) != 0
-  }
-}
-
 spec fn any_is_suspect(session: Session, calibration: Calibration, criteria: Criteria) -> Bool {
   any at in 0..session.weighings.size { is_suspect(at, session, calibration, criteria.deviation) }
 }
 
-// The first rule that applies.
+// The first rule that applies. A weight leans on every unchecked reading that's in its formula.
 spec fn verdict_due(
   weight: Int,
   estimate: Estimate,
@@ -39,7 +33,6 @@ spec fn verdict_due(
   criteria: Criteria,
 ) -> Verdict {
   if any_is_suspect(session, calibration, criteria) { return :recheck }
-  if uses_unchecked(estimate, session) { return :unchecked }
   if (any at in 0..session.weighings.size { leans_on(weight, at, session, calibration) }) {
     return :unchecked
   }

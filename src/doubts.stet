@@ -104,6 +104,33 @@ pub spec fn are_true_doubts(
     })
 }
 
+// One for each reading, which is zero exactly when the reading is unchecked.
+spec fn are_leftover_variances(
+  variances: [Fraction],
+  session: Session,
+  calibration: Calibration,
+) -> Bool {
+  variances.size == session.weighings.size
+    and variances.size == calibration.residuals.size
+    and (every at, variance in variances {
+      exactly(variance) == leftover_variance_of(at, session, calibration)
+        and (variance.numerator.value() == 0) == is_unchecked(at, session)
+    })
+}
+
+fn unchecked_readings(variances: [Fraction]) -> List<Size> {
+  claim every at: Size {
+    result.has(at) == (at < variances.size and variances[at].numerator.value() == 0)
+  }
+
+  var unchecked = List<Size>()
+  for at, variance in variances {
+    if variance.numerator.is_zero() { unchecked.push(at) }
+  }
+
+  unchecked
+}
+
 // `variance` is that of the reading's leftover.
 fn weights_leaning_on(
   at: Size,
@@ -138,83 +165,148 @@ fn weights_leaning_on(
   weights
 }
 
-pub fn find_doubts(session: Session, calibration: Calibration, deviation: Amount?) -> Doubts {
-  proved require has_true_leftovers(calibration, session)
-  claim are_true_doubts(result, session, calibration, deviation)
+// Returns the weights that lean on any reading, and the readings that are barely checked.
+fn find_leaning(
+  variances: [Fraction],
+  session: Session,
+  calibration: Calibration,
+) -> (Set<Size>, List<Size>) {
+  proved require are_leftover_variances(variances, session, calibration)
+  claim every weight in 0..calibration.corrections.size {
+    result.0.has(weight)
+      == (any at in 0..variances.size { leans_on(weight, at, session, calibration) })
+  }
 
-  var largest = Fraction.of(0, 1), worst = List<Size>(), unchecked = List<Size>()
-  var barely_checked = List<Size>(), leaning = Set<Size>()
-  for at, leftover in calibration.residuals {
-    invariant every done in 0..at { unchecked.has(done) == is_unchecked(done, session) }
-    invariant every done in unchecked { done < at }
-    invariant every done in 0..at {
-      barely_checked.has(done) == is_barely_checked(done, session, calibration)
-    }
+  claim every at: Size {
+    result.1.has(at) == (at < variances.size and is_barely_checked(at, session, calibration))
+  }
 
-    invariant every done in barely_checked { done < at }
+  var leaning = Set<Size>(), barely_checked = List<Size>()
+  for at, variance in variances {
     invariant every weight in 0..calibration.corrections.size {
       leaning.has(weight) == (any done in 0..at { leans_on(weight, done, session, calibration) })
     }
 
-    invariant largest.numerator.value() == 0 or not worst.is_empty()
-    invariant every done in 0..at {
-      if not is_unchecked(done, session) {
-        misfit_of(done, session, calibration).below > 0
-          and is_at_most(misfit_of(done, session, calibration), exactly(largest))
+    invariant every done: Size {
+      barely_checked.has(done) == (done < at and is_barely_checked(done, session, calibration))
+    }
+
+    weights = weights_leaning_on(at, variance, session, calibration)
+    leaning.add_all(weights)
+    if not weights.is_empty() and not variance.numerator.is_zero() { barely_checked.push(at) }
+  }
+
+  (leaning, barely_checked)
+}
+
+// The largest misfit of any reading that's checked, and the readings that have it.
+data Worst { misfit: Fraction, readings: List<Size> }
+
+// That's so of the readings before `end`.
+spec fn is_worst_before(
+  end: Int,
+  worst: Worst,
+  session: Session,
+  calibration: Calibration,
+) -> Bool {
+  (worst.misfit.numerator.value() == 0 or not worst.readings.is_empty())
+    and (every at in 0..end {
+      if not is_unchecked(at, session) {
+        misfit_of(at, session, calibration).below > 0
+          and is_at_most(misfit_of(at, session, calibration), exactly(worst.misfit))
       }
-    }
+    })
+    and (every at in worst.readings {
+      at < end
+        and not is_unchecked(at, session)
+        and is_at_most(exactly(worst.misfit), misfit_of(at, session, calibration))
+    })
+}
 
-    invariant every done in worst {
-      done < at
-        and not is_unchecked(done, session)
-        and is_at_most(exactly(largest), misfit_of(done, session, calibration))
-    }
+fn find_worst(variances: [Fraction], session: Session, calibration: Calibration) -> Worst {
+  proved require are_leftover_variances(variances, session, calibration)
+  claim is_worst_before(variances.size, result, session, calibration)
 
-    variance = leftover_variance(session, calibration.fit, at)
-    dependents = weights_leaning_on(at, variance, session, calibration)
-    leaning.add_all(dependents)
-    if variance.numerator.is_zero() {
-      unchecked.push(at)
-      continue
-    }
+  var worst = Worst { misfit: Fraction.of(0, 1), readings: [] }
+  for at, variance in variances {
+    invariant is_worst_before(at, worst, session, calibration)
 
-    if not dependents.is_empty() { barely_checked.push(at) }
-    misfit = leftover.squared().over(variance)
+    if variance.numerator.is_zero() { continue }
+    misfit = calibration.residuals[at].squared().over(variance)
     prove exactly(misfit) == misfit_of(at, session, calibration)
-    order = misfit.compare(largest)
+    order = misfit.compare(worst.misfit)
     if order > 0 {
       prove every done in 0..at {
         if not is_unchecked(done, session) {
           is_at_most(misfit_of(done, session, calibration), exactly(misfit))
         }
       } by {
-        order_carries_on(misfit_of(done, session, calibration), exactly(largest), exactly(misfit))
+        order_carries_on(
+          misfit_of(done, session, calibration),
+          exactly(worst.misfit),
+          exactly(misfit),
+        )
       }
 
-      largest = misfit
-      worst.clear()
+      worst = Worst { misfit, readings: [at] }
+    } else if order == 0 {
+      worst.readings.push(at)
     }
-
-    if order >= 0 { worst.push(at) }
   }
 
-  known = deviation else return Doubts { suspect: [], unchecked, barely_checked, leaning }
+  worst
+}
+
+// One bad reading spreads into the other leftovers, so only the worst are named.
+fn suspect_readings(
+  variances: [Fraction],
+  session: Session,
+  calibration: Calibration,
+  deviation: Amount?,
+) -> List<Size> {
+  proved require are_leftover_variances(variances, session, calibration)
+  claim every at in result {
+    at < variances.size and is_suspect(at, session, calibration, deviation)
+  }
+
+  claim every at in 0..variances.size {
+    if is_suspect(at, session, calibration, deviation) { not result.is_empty() }
+  }
+
+  known = deviation else return []
+  worst = find_worst(variances, session, calibration)
   limit = known.value().times(Fraction.of(most_deviations, 1)).squared()
   prove exactly(limit) == square(product(as_written(known), whole(4)))
-  prove every at in 0..session.weighings.size {
-    if not is_unchecked(at, session) and is_at_most(exactly(largest), exactly(limit)) {
-      is_at_most(misfit_of(at, session, calibration), exactly(limit))
+  if worst.misfit.compare(limit) <= 0 {
+    prove every at in 0..variances.size {
+      if not is_unchecked(at, session) {
+        is_at_most(misfit_of(at, session, calibration), exactly(limit))
+      }
+    } by {
+      order_carries_on(misfit_of(at, session, calibration), exactly(worst.misfit), exactly(limit))
     }
-  } by {
-    order_carries_on(misfit_of(at, session, calibration), exactly(largest), exactly(limit))
+
+    return []
   }
 
-  prove every at in worst {
-    if is_at_most(misfit_of(at, session, calibration), exactly(limit)) {
-      is_at_most(exactly(largest), exactly(limit))
-    }
+  prove every at in worst.readings {
+    not is_at_most(misfit_of(at, session, calibration), exactly(limit))
   }
 
-  if largest.compare(limit) <= 0 { worst.clear() }
-  Doubts { suspect: worst, unchecked, barely_checked, leaning }
+  worst.readings
+}
+
+pub fn find_doubts(session: Session, calibration: Calibration, deviation: Amount?) -> Doubts {
+  proved require has_true_leftovers(calibration, session)
+  claim are_true_doubts(result, session, calibration, deviation)
+
+  variances =
+    List.filled_by(session.weighings.size, at => leftover_variance(session, calibration.fit, at))
+  (leaning, barely_checked) = find_leaning(variances, session, calibration)
+  Doubts {
+    suspect: suspect_readings(variances, session, calibration, deviation),
+    unchecked: unchecked_readings(variances),
+    barely_checked,
+    leaning,
+  }
 }
