@@ -201,7 +201,7 @@ fn expect_safe_hint(sample: Sample, work: Size) -> Bool? {
   session = parse(sample.text())
   fit = calibrate(session).fit
   advice = advise(session, fit, :max_work(work))
-  tried = try advice.tried_up_to
+  :stopped_early(tried, _) = advice.ending else return none
   lines = advice_in(report_on(sample.text(), reach: :max_work(work)))
   expect lines.has("All comparisons of up to {tried} weights were tried, but not all larger ones.")
 

@@ -21,6 +21,9 @@ const small_box_weights = 26
 const small_box_comparisons = 500_000
 const small_box_steps = 20_000_000
 
+// Any other box gets this much work, which is counted in steps of the search.
+const large_box_work = 1_000_000_000
+
 // This runs the search without its forecasts, which are what takes the time.
 fn is_small_box(weights: [Weight]) -> Bool {
   proved require is_heaviest_first(weights)
@@ -43,24 +46,35 @@ fn is_small_box(weights: [Weight]) -> Bool {
   true
 }
 
-// Either of these takes some seconds. A long session makes each forecast more work, so a limit on
-// work can't promise the full search, even to a small box.
+// A small box gets the full search, and any other gets a limit on work. Each takes some seconds. A
+// long session makes every forecast more work, so no such limit could promise a small box all of
+// it.
 pub fn usual_reach(weights: [Weight]) -> Reach {
   proved require is_heaviest_first(weights)
 
-  if is_small_box(weights) { :max_pieces(small_box_weights) } else { :max_work(1_000_000_000) }
+  if is_small_box(weights) { :max_pieces(small_box_weights) } else { :max_work(large_box_work) }
 }
 
 pub data Suggestion { comparison: Comparison, outlook: Outlook }
 
+pub type Ending =
+  // Every comparison was tried.
+  | complete
+  // Every comparison was tried, and none measures anything new, so these weights stay undetermined.
+  | beyond_help(weights: List<Size>)
+  // All comparisons up to this size were tried. The hint is to use a larger --max-weights.
+  | stopped_early(tried_up_to: Size, should_hint: Bool)
+
 pub data Advice {
   best: Suggestion?,
-  // If larger comparisons were left out, the size up to which all were tried.
-  tried_up_to: Size?,
   // Of the weights that are determined now, as a multiple of one reading's variance.
   total_variance: Fraction,
-  // The undetermined weights, if it tried every comparison and none measures anything new.
-  beyond_help: List<Size>,
+  ending: Ending,
+}
+
+// If larger comparisons were left out, the size up to which all were tried.
+spec fn Advice.tried_up_to(self) -> Size? {
+  if @ending is :stopped_early(tried, _) { tried } else { none }
 }
 
 // Roughly how many steps of the search take as long as one forecast.
@@ -94,57 +108,16 @@ fn consider(take comparison: Comparison, forecaster: Forecaster, edit best: Sugg
   best = Suggestion { comparison, outlook }
 }
 
-// Something is undetermined, and the suggestion would do nothing about it.
-fn is_stalled(best: Suggestion?, fit: Fit) -> Bool {
-  not fit.blind_spots.is_empty() and not (best?.outlook.is_independent else false)
-}
-
-pub fn advise(session: Session, fit: Fit, reach: Reach) -> Advice {
-  // A suggestion has equal nominal totals, and never puts one weight on both sides.
-  claim if result.best is some(suggestion) { is_fair(suggestion.comparison, session.weights) }
-
-  // No comparison has a better forecast, apart from any larger ones that it says it didn't try.
-  claim if result.best is some(suggestion) {
-    identical(suggestion.outlook, Forecaster(session, fit).outlook(suggestion.comparison))
-  }
-
-  claim every other: Comparison {
-    if is_candidate(other, session.weights)
-        and pieces_in(other) <= (result.tried_up_to else pieces_in(other)) {
-      if Forecaster(session, fit).outlook(other) returns outlook {
-        is_covered(outlook, result.best)
-      }
-    }
-  }
-
-  // It tries every pair, and all that --max-weights allows, and suggests nothing larger than that.
-  claim if result.tried_up_to is some(tried) { tried >= 2 }
-  claim if reach is :max_pieces(most) {
-    (result.tried_up_to else most) == most
-      and (if result.best is some(suggestion) {
-        pieces_in(suggestion.comparison) <= most
-      } else {
-        true
-      })
-  }
-
-  // A reach that takes in the whole box gets the full search, however long the session is.
-  claim if reach is :max_pieces(most) and most >= session.weights.size {
-    result.tried_up_to is none
-  }
-
-  // It gives up on a weight only if no comparison of any size is forecast to measure anything new.
-  claim if not result.beyond_help.is_empty() {
-    every other: Comparison {
-      if is_candidate(other, session.weights) {
-        if Forecaster(session, fit).outlook(other) returns outlook { not outlook.is_independent }
-      }
-    }
-  }
-
-  forecaster = Forecaster(session, fit)
-  total_variance = forecaster.total_variance
-  var best: Suggestion? = none, work = 0
+// Tries comparisons from the smallest up, as far as the reach allows. If it leaves any out, it
+// returns the size up to which it tried them all.
+fn try_by_size(
+  session: Session,
+  fit: Fit,
+  forecaster: Forecaster,
+  reach: Reach,
+  edit best: Suggestion?,
+) -> Size? {
+  var work = 0
   for pieces in 2..session.weights.size + 1 {
     invariant every other: Comparison {
       if is_candidate(other, session.weights) and pieces_in(other) < pieces {
@@ -162,16 +135,7 @@ pub fn advise(session: Session, fit: Fit, reach: Reach) -> Advice {
         }
       }
 
-      if not reach.allows(pieces, work) {
-        if reach is :max_work(_) and is_stalled(best, fit) {
-          for comparison in shortlist(session.weights, draft => forecaster.responses(draft)) {
-            consider(comparison, forecaster, edit best)
-          }
-        }
-
-        return Advice { best, tried_up_to: pieces - 1, total_variance, beyond_help: [] }
-      }
-
+      if not reach.allows(pieces, work) { return pieces - 1 }
       match search.step() {
         :found(comparison) => {
           work += forecast_work(fit, pieces)
@@ -189,13 +153,86 @@ pub fn advise(session: Session, fit: Fit, reach: Reach) -> Advice {
     fits_in_box(other, session.weights)
   }
 
-  // Waiting wouldn't help. If a comparison measures nothing new either way round, then the drift
-  // is known already, so it measures nothing new at any later step.
-  beyond_help: List<Size> = if is_stalled(best, fit) {
-    forecaster.undetermined_weights()
-  } else {
-    []
+  none
+}
+
+fn measures_something_new(best: Suggestion?) -> Bool { best?.outlook.is_independent else false }
+
+// After a search that stopped early, a larger comparison may still find what's undetermined. But a
+// limit that the user set on the size has to hold.
+fn needs_shortlist(best: Suggestion?, fit: Fit, reach: Reach) -> Bool {
+  reach is :max_work(_) and not fit.blind_spots.is_empty() and not measures_something_new(best)
+}
+
+fn ending_for(best: Suggestion?, tried_up_to: Size?, forecaster: Forecaster) -> Ending {
+  if tried_up_to is some(tried) {
+    // A larger limit could still rule out a suggestion that's beyond these, and give a worse one.
+    is_beyond = best is some(suggestion) and suggestion.comparison.pieces() > tried
+    return :stopped_early(tried, not is_beyond)
   }
 
-  Advice { best, tried_up_to: none, total_variance, beyond_help }
+  // Waiting wouldn't help. If a comparison measures nothing new either way round, then the drift
+  // is known already, so it measures nothing new at any later step.
+  undetermined = forecaster.undetermined_weights()
+  if undetermined.is_empty() or measures_something_new(best) {
+    :complete
+  } else {
+    :beyond_help(undetermined)
+  }
+}
+
+pub fn advise(session: Session, fit: Fit, reach: Reach) -> Advice {
+  // A suggestion has equal nominal totals, and never puts one weight on both sides.
+  claim if result.best is some(suggestion) { is_fair(suggestion.comparison, session.weights) }
+
+  // No comparison has a better forecast, apart from any larger ones that it says it didn't try.
+  claim if result.best is some(suggestion) {
+    identical(suggestion.outlook, Forecaster(session, fit).outlook(suggestion.comparison))
+  }
+
+  claim every other: Comparison {
+    if is_candidate(other, session.weights)
+        and pieces_in(other) <= (result.tried_up_to() else pieces_in(other)) {
+      if Forecaster(session, fit).outlook(other) returns outlook {
+        is_covered(outlook, result.best)
+      }
+    }
+  }
+
+  // It tries every pair, and all that --max-weights allows, and suggests nothing larger than that.
+  claim if result.tried_up_to() is some(tried) { tried >= 2 }
+  claim if reach is :max_pieces(most) {
+    (result.tried_up_to() else most) == most
+      and (if result.best is some(suggestion) {
+        pieces_in(suggestion.comparison) <= most
+      } else {
+        true
+      })
+  }
+
+  // A reach that takes in the whole box gets the full search, however long the session is.
+  claim if reach is :max_pieces(most) and most >= session.weights.size {
+    result.tried_up_to() is none
+  }
+
+  // It gives up on a weight only if no comparison of any size is forecast to measure anything new.
+  claim if result.ending is :beyond_help(_) {
+    every other: Comparison {
+      if is_candidate(other, session.weights) {
+        if Forecaster(session, fit).outlook(other) returns outlook { not outlook.is_independent }
+      }
+    }
+  }
+
+  forecaster = Forecaster(session, fit)
+  var best: Suggestion? = none
+  tried_up_to = try_by_size(session, fit, forecaster, reach, edit best)
+  if tried_up_to is not none and needs_shortlist(best, fit, reach) {
+    for comparison in shortlist(session.weights, draft => forecaster.responses(draft)) {
+      consider(comparison, forecaster, edit best)
+    }
+  }
+
+  ending = ending_for(best, tried_up_to, forecaster)
+  Advice { best, total_variance: forecaster.total_variance, ending }
 }

@@ -54,7 +54,7 @@ test "a search that's cut short beats all that it says it tried" (sample: Sample
   session = parse(sample.text())
   fit = calibrate(session).fit
   advice = advise(session, fit, :max_work(work))
-  pieces = advice.tried_up_to else {
+  :stopped_early(pieces, _) = advice.ending else {
     expect advice == advice_for(session)
     return
   }
@@ -69,7 +69,7 @@ test "with no work to spare, it still tries every pair" {
 
   // This is the last pair. It gives B = y1 - 2*y2 + y3, with a variance of 6, and R vs B gives 9.
   expect advice.best?.comparison.text(session.weights) == "B vs A"
-  expect advice.tried_up_to == 2
+  expect advice.ending is :stopped_early(2, _)
 }
 
 // In micrograms, a 5-2-2-1 box from 1 mg to 1 kg, which has 25 weights.

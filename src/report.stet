@@ -258,19 +258,18 @@ fn advice_section(session: Session, advice: Advice) -> Text {
     lines.push("No comparison with equal nominal totals was found.")
   }
 
-  if advice.tried_up_to is some(pieces) {
-    lines.push("All comparisons of up to {pieces} weights were tried, but not all larger ones.")
-
-    // A larger limit could still rule out a suggestion that's beyond these, and give a worse one.
-    is_beyond = advice.best is some(best) and best.comparison.pieces() > pieces
-    if not is_beyond {
-      lines.push("To try more, use --max-weights with a larger number.")
+  match advice.ending {
+    :complete => {}
+    :beyond_help(weights) => {
+      names = weights_text(session, weights)
+      lines.push("No comparison can determine {names}. The set needs another weight.")
     }
-  }
-
-  if not advice.beyond_help.is_empty() {
-    names = weights_text(session, advice.beyond_help)
-    lines.push("No comparison can determine {names}. The set needs another weight.")
+    :stopped_early(pieces, should_hint) => {
+      lines.push("All comparisons of up to {pieces} weights were tried, but not all larger ones.")
+      if should_hint {
+        lines.push("To try more, use --max-weights with a larger number.")
+      }
+    }
   }
 
   section("Next comparison", lines.join("\n"))
