@@ -1,5 +1,5 @@
-// Exact fractions of any size, and how they're read and printed. The arithmetic elsewhere is done
-// on whole numbers over a common denominator, so there's little of it here.
+// Exact numbers of any size: fractions with their arithmetic, and decimals as they're read and
+// printed. Nothing here rounds. That's all in rounding.stet.
 import big { Integer }
 import ./ratios
 
@@ -7,7 +7,7 @@ import ./ratios
 pub data Fraction { numerator: Integer, denominator: Integer }
   where not denominator.negative and not denominator.is_zero()
 
-// A number as it was written: `digits` divided by 10 to the power `places`.
+// A decimal as it was read, or as it's to be printed: `digits` divided by 10 to the power `places`.
 pub data Written { digits: Integer, places: Size }
 
 pub fn power_of_ten(exponent: Size) -> Integer {
@@ -39,6 +39,18 @@ pub fn Written.scaled_to(self, places: Size) -> Integer {
 
 pub fn Written.value(self) -> Fraction {
   Fraction { numerator: @digits, denominator: power_of_ten(@places) }
+}
+
+pub fn Written.text(self) -> Text {
+  sign = if @digits.negative { "-" } else { "" }
+  padded = @digits.magnitude.decimal().pad_start(@places + 1, '0')
+  point = padded.size - @places
+  if @places == 0 { "{sign}{padded}" } else { "{sign}{padded[..point]}.{padded[point..]}" }
+}
+
+// The same, with a plus sign before a number that's above zero.
+pub fn Written.signed_text(self) -> Text {
+  if @digits.sign() > 0 { "+{@text()}" } else { @text() }
 }
 
 // Divides by a number that's known to go in exactly.
@@ -101,51 +113,4 @@ pub fn Fraction.exact_text(self) -> Text {
   numerator = divide_exactly(@numerator, common)
   if common == @denominator { return "{numerator}" }
   "{numerator}/{divide_exactly(@denominator, common)}"
-}
-
-// Rounds to the nearest, with ties to the even digit.
-pub fn Fraction.rounded_text(self, places: Size) -> Text {
-  scaled = @numerator.mul(power_of_ten(places))
-  digits = scaled.div_rounded(@denominator, :half_even) else panic("the denominator isn't zero")
-  decimal_text(digits, places)
-}
-
-// The same, with a plus sign before a number that's above zero after rounding.
-pub fn Fraction.signed_text(self, places: Size) -> Text {
-  text = @rounded_text(places)
-  if text.starts_with("-") or text.bytes.all(byte => byte is '0' | '.') { text } else { "+{text}" }
-}
-
-// Returns the square root, rounded to the nearest, with ties going up.
-pub fn Fraction.square_root_text(self, places: Size) -> Text {
-  require not @numerator.negative
-
-  // Twice the root, rounded down, says which half of the last digit the root is in.
-  scaled = @numerator.mul(power_of_ten(places).pow(2)).mul_int(4)
-  square = scaled.div_rounded(@denominator, :floor) else panic("the denominator isn't zero")
-  decimal_text(square.magnitude.sqrt().to_integer().add_int(1).shr(1), places)
-}
-
-// Returns the least number with this many places that isn't below the square root.
-pub fn Fraction.root_rounded_up(self, places: Size) -> Written {
-  require not @numerator.negative
-  claim result.places == places and result.digits.value() >= 0
-  claim ratios.is_at_most(ratios.exactly(self), ratios.square(ratios.as_written(result)))
-
-  scaled = @numerator.mul(power_of_ten(places)).mul(power_of_ten(places))
-  floor = scaled.div_rounded(@denominator, :floor) else panic("the denominator isn't zero")
-
-  // This starts at the root rounded down, so it goes up at most once.
-  var digits = floor.magnitude.sqrt().to_integer()
-  while digits.mul(digits).mul(@denominator).compare(scaled) < 0 { digits = digits.add_int(1) }
-  Written { digits, places }
-}
-
-pub fn Written.text(self) -> Text { decimal_text(@digits, @places) }
-
-fn decimal_text(digits: Integer, places: Size) -> Text {
-  sign = if digits.negative { "-" } else { "" }
-  padded = digits.magnitude.decimal().pad_start(places + 1, '0')
-  point = padded.size - places
-  if places == 0 { "{sign}{padded}" } else { "{sign}{padded[..point]}.{padded[point..]}" }
 }

@@ -6,7 +6,7 @@ import ./certificate { Assessment, Certificate }
 import ./doubts { Doubts }
 import ./fraction { Fraction, divide_exactly, gcd }
 import ./planner { Advice, Suggestion }
-import ./rounding { root_up_to_two_digits, round_to_place }
+import ./rounding { nearest, nearest_root, root_rounded_up, root_up_to_two_digits }
 import ./session { Session, mass_text }
 import ./unknowns { Quantity, quantities_in }
 
@@ -38,10 +38,11 @@ fn nominal_cell(quantity: Quantity, session: Session) -> Text {
 
 fn finding_cells(finding: Finding, reading_variance: Fraction?, places: Size) -> List<Text> {
   match finding {
-    :certified(value) => [value.signed_text(places), "certified", value.exact_text()]
+    :certified(value) => [nearest(value, places).signed_text(), "certified", value.exact_text()]
     :estimated(estimate) => {
-      error = reading_variance?.times(estimate.variance).square_root_text(places) else "unknown"
-      [estimate.value.signed_text(places), error, estimate.value.exact_text()]
+      error = reading_variance.map(of_one => nearest_root(of_one.times(estimate.variance), places))
+      value = estimate.value
+      [nearest(value, places).signed_text(), error?.text() else "unknown", value.exact_text()]
     }
     :undetermined => ["undetermined"]
   }
@@ -132,19 +133,20 @@ fn residuals_section(session: Session, calibration: Calibration, places: Size) -
 
   var rows: List<List<Text>> = [["", "Comparison", "Reading", "Leftover", "Exact"]]
   for at, weighing in session.weighings {
-    (written, residual) = (weighing.reading, calibration.residuals[at])
+    residual = calibration.residuals[at]
     rows.push([
       "y{at + 1}",
       weighing.comparison.text(session.weights),
-      written.value().signed_text(written.places),
-      residual.signed_text(places),
+      weighing.reading.signed_text(),
+      nearest(residual, places).signed_text(),
       residual.exact_text(),
     ])
   }
 
   scatter = if calibration.reading_variance is some(variance) {
     freedom = calibration.fit.degrees_of_freedom().with_noun("degree", "degrees")
-    "One reading's standard deviation is {variance.square_root_text(places)} ({freedom} of freedom)."
+    deviation = nearest_root(variance, places).text()
+    "One reading's standard deviation is {deviation} ({freedom} of freedom)."
   } else {
     "No comparison is to spare, so these are zero however noisy the balance is."
   }
@@ -152,28 +154,29 @@ fn residuals_section(session: Session, calibration: Calibration, places: Size) -
   section(title, unicode.format_table(rows, [:left, :left, :right, :right]) + scatter)
 }
 
-fn rounded_correction_text(assessment: Assessment, exponent: Int, places: Size) -> Text {
-  rounded = round_to_place(assessment.correction, exponent).written()
+fn rounded_correction_text(assessment: Assessment, last_place: Int, places: Size) -> Text {
+  rounded = nearest(assessment.correction, last_place)
 
   // The reference keeps exactly its certified value, which `places` is enough for.
   if assessment.verdict is :reference and rounded.value().compare(assessment.correction) != 0 {
-    return assessment.correction.signed_text(places).without_trailing_zeros()
+    return nearest(assessment.correction, places).signed_text().without_trailing_zeros()
   }
 
-  rounded.value().signed_text(rounded.places)
+  rounded.signed_text()
 }
 
 // Returns the correction and its uncertainty.
 fn figure_cells(assessment: Assessment, places: Size, should_round: Bool) -> List<Text> {
   if should_round and assessment.squared_uncertainty is some(squared) {
-    uncertainty = root_up_to_two_digits(squared)
-    correction = rounded_correction_text(assessment, uncertainty.exponent, places)
-    return [correction, uncertainty.written().text()]
+    (uncertainty, last_place) = root_up_to_two_digits(squared)
+    correction = rounded_correction_text(assessment, last_place, places)
+    return [correction, uncertainty.text()]
   }
 
   [
-    assessment.correction.signed_text(places),
-    assessment.squared_uncertainty?.root_rounded_up(places).text() else "unknown",
+    nearest(assessment.correction, places).signed_text(),
+    assessment.squared_uncertainty.map(squared => root_rounded_up(squared, places).text())
+      else "unknown",
   ]
 }
 
@@ -240,12 +243,10 @@ fn benefit_text(session: Session, suggestion: Suggestion, variance_now: Fraction
 
   // After many comparisons, it takes more places to see what one more does.
   var places = fewest_variance_places
-  while variance_now.rounded_text(places) == outlook.total_variance.rounded_text(places) {
-    places += 1
-  }
+  while nearest(variance_now, places) == nearest(outlook.total_variance, places) { places += 1 }
 
-  before = variance_now.rounded_text(places)
-  after = outlook.total_variance.rounded_text(places)
+  before = nearest(variance_now, places).text()
+  after = nearest(outlook.total_variance, places).text()
   "It would cut the corrections' total variance from {before} to {after} times one reading's."
 }
 

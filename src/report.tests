@@ -77,7 +77,8 @@ test "each printed formula gives the printed value, which is the model's" (sampl
     cells = cells_for(name, sample, text)
     formula = formulas.filter_map(line => line.strip_prefix("{name} = "))
     if estimate is some(value) {
-      expect cells[0] == value.signed_text(places_of(sample)) and cells[2] == value.exact_text()
+      expect cells[0] == nearest(value, places_of(sample)).signed_text()
+        and cells[2] == value.exact_text()
       expect is_rounded(cells[0], value, places_of(sample)) and is_exactly(cells[2], value)
       expect formula.map(each_formula => evaluate(each_formula, sample).compare(value)) == [0]
     } else {

@@ -1,117 +1,151 @@
-// Rounds a certificate's figures as they're quoted to a customer: an uncertainty to two significant
-// digits, and a correction to the same place.
+// All of the program's rounding, which turns an exact number into a decimal to print. Where
+// `places` is an Int, it may be below zero: -1 rounds to the tens. A step is a 1 in that last
+// place.
 import big { Integer }
 import ./fraction { Fraction, Written, power_of_ten }
 import ./ratios {
   Ratio, as_written, difference, exactly, is_at_most, product, size_of, square, whole,
 }
 
-// `digits` times 10 to the power `exponent`, which is the place of the last digit that counts.
-pub data Figure { digits: Integer, exponent: Int }
-
-// `big.power` is 1 for an exponent below zero, so only one of these two counts.
-spec fn shifted(digits: Int, exponent: Int) -> Ratio {
-  Ratio { above: digits * big.power(10, exponent), below: big.power(10, -exponent) }
+// This many steps. `big.power` is 1 for an exponent below zero, so only one of these two counts.
+spec fn steps(count: Int, places: Int) -> Ratio {
+  Ratio { above: count * big.power(10, -places), below: big.power(10, places) }
 }
 
-spec fn value_of(figure: Figure) -> Ratio { shifted(figure.digits.value(), figure.exponent) }
+// The decimal is this many steps, and has no digit after their place but zeros before the point.
+spec fn is_steps(number: Written, count: Int, places: Int) -> Bool {
+  as_written(number) == steps(count, places) and number.places == max(places, 0)
+}
+
+// How many steps a decimal is, if it ends at this place.
+spec fn steps_in(number: Written, places: Int) -> Int {
+  number.digits.value() / big.power(10, -places)
+}
+
+// This many steps are at most half of a step from the number. In a tie, the count is even.
+spec fn is_nearest(count: Int, places: Int, number: Ratio) -> Bool {
+  twice_error = product(whole(2), size_of(difference(steps(count, places), number)))
+  one_step = steps(1, places)
+  is_at_most(twice_error, one_step) and (count % 2 == 0 or not is_at_most(one_step, twice_error))
+}
 
 // The next lower number of two significant digits. Below 10 comes 9.9.
-spec fn next_lower(figure: Figure) -> Ratio {
-  digits = figure.digits.value()
-  if digits == 10 { shifted(99, figure.exponent - 1) } else { shifted(digits - 1, figure.exponent) }
+spec fn next_lower(count: Int, places: Int) -> Ratio {
+  if count == 10 { steps(99, places + 1) } else { steps(count - 1, places) }
 }
 
-// It's at most half of a step in its last place from the number. In a tie, its last digit is even.
-spec fn is_nearest(figure: Figure, number: Ratio) -> Bool {
-  twice_error = product(whole(2), size_of(difference(value_of(figure), number)))
-  one_step = shifted(1, figure.exponent)
-  is_at_most(twice_error, one_step)
-    and (figure.digits.value() % 2 == 0 or not is_at_most(one_step, twice_error))
+// The square root is at most this many steps.
+spec fn covers(count: Int, places: Int, squared: Fraction) -> Bool {
+  is_at_most(exactly(squared), square(steps(count, places)))
 }
 
-// The value of a 1 in this place.
-fn step(exponent: Int) -> Fraction {
-  claim exactly(result) == shifted(1, exponent)
+fn step(places: Int) -> Fraction {
+  claim exactly(result) == steps(1, places)
 
-  Fraction {
-    numerator: power_of_ten(max(exponent, 0)),
-    denominator: power_of_ten(max(-exponent, 0)),
+  Fraction { numerator: power_of_ten(max(-places, 0)), denominator: power_of_ten(max(places, 0)) }
+}
+
+// Fills in any zeros between the last step and the decimal point.
+fn from_steps(take count: Integer, places: Int) -> Written {
+  claim is_steps(result, count.value(), places) and steps_in(result, places) == count.value()
+
+  if places >= 0 { return Written { digits: count, places } }
+  Written { digits: count.mul(power_of_ten(-places)), places: 0 }
+}
+
+// Rounds to the nearest, with ties to the even digit.
+pub fn nearest(number: Fraction, places: Int) -> Written {
+  claim is_steps(result, steps_in(result, places), places)
+  claim is_nearest(steps_in(result, places), places, exactly(number))
+
+  scaled = number.over(step(places))
+  count = scaled.numerator.div_rounded(scaled.denominator, :half_even)
+    else panic("the divisor isn't zero")
+  spec error = count.value() * scaled.denominator.value() - scaled.numerator.value()
+  prove difference(steps(count.value(), places), exactly(number)).above == error
+  prove -scaled.denominator.value() <= 2 * error <= scaled.denominator.value()
+  prove count.value() % 2 == 0
+    or -scaled.denominator.value() < 2 * error < scaled.denominator.value()
+  prove is_nearest(count.value(), places, exactly(number))
+  from_steps(count, places)
+}
+
+// Returns the square root, rounded to the nearest, with ties going up.
+pub fn nearest_root(squared: Fraction, places: Size) -> Written {
+  require not squared.numerator.negative
+
+  // Twice the root, rounded down, says which half of the last digit the root is in.
+  scaled = squared.numerator.mul(power_of_ten(places).pow(2)).mul_int(4)
+  floor = scaled.div_rounded(squared.denominator, :floor) else panic("the denominator isn't zero")
+  Written { digits: floor.magnitude.sqrt().to_integer().add_int(1).shr(1), places }
+}
+
+// Returns the least number with this many places that isn't below the square root.
+pub fn root_rounded_up(squared: Fraction, places: Size) -> Written {
+  require not squared.numerator.negative
+  claim result.places == places and result.digits.value() >= 0
+  claim is_at_most(exactly(squared), square(as_written(result)))
+
+  scaled = squared.numerator.mul(power_of_ten(places)).mul(power_of_ten(places))
+  floor = scaled.div_rounded(squared.denominator, :floor) else panic("the denominator isn't zero")
+
+  // This starts at the root rounded down, so it goes up at most once.
+  var digits = floor.magnitude.sqrt().to_integer()
+  while digits.mul(digits).mul(squared.denominator).compare(scaled) < 0 {
+    digits = digits.add_int(1)
   }
-}
 
-// Fills in any zeros between the last digit and the decimal point.
-pub fn Figure.written(self) -> Written {
-  claim as_written(result) == value_of(self) and result.places == max(-@exponent, 0)
-
-  Written { digits: @digits.mul(power_of_ten(max(@exponent, 0))), places: max(-@exponent, 0) }
-}
-
-// Rounds to the nearest in this place, with ties to the even digit.
-pub fn round_to_place(number: Fraction, exponent: Int) -> Figure {
-  claim result.exponent == exponent and is_nearest(result, exactly(number))
-
-  steps = number.over(step(exponent))
-  digits =
-    steps.numerator.div_rounded(steps.denominator, :half_even) else panic("the divisor isn't zero")
-  spec error = digits.value() * steps.denominator.value() - steps.numerator.value()
-  prove difference(shifted(digits.value(), exponent), exactly(number)).above == error
-  prove -steps.denominator.value() <= 2 * error <= steps.denominator.value()
-  prove digits.value() % 2 == 0
-    or -steps.denominator.value() < 2 * error < steps.denominator.value()
-  Figure { digits, exponent }
-}
-
-// The square root is at most this many steps of this place.
-spec fn covers(count: Int, exponent: Int, squared: Fraction) -> Bool {
-  is_at_most(exactly(squared), square(shifted(count, exponent)))
+  Written { digits, places }
 }
 
 // Whether the square root is at most this many of a step, whose square is given.
 fn is_covered(squared: Fraction, count: Int, squared_step: Fraction) -> Bool {
-  claim every exponent: Int {
-    if exactly(squared_step) == square(shifted(1, exponent)) {
-      result == covers(count, exponent, squared)
+  claim every places: Int {
+    if exactly(squared_step) == square(steps(1, places)) {
+      result == covers(count, places, squared)
     }
   }
 
   limit = squared_step.times(Fraction.of(count * count, 1))
-  prove every exponent: Int {
-    if exactly(squared_step) == square(shifted(1, exponent)) {
-      exactly(limit) == square(shifted(count, exponent))
+  prove every places: Int {
+    if exactly(squared_step) == square(steps(1, places)) {
+      exactly(limit) == square(steps(count, places))
     }
   }
 
   squared.compare(limit) <= 0
 }
 
-// Returns the least number of two significant digits that isn't below the square root.
-pub fn root_up_to_two_digits(squared: Fraction) -> Figure {
+// Returns the least number of two significant digits that isn't below the square root, and the
+// place of its second digit.
+pub fn root_up_to_two_digits(squared: Fraction) -> (Written, Int) {
   require squared.numerator.sign() > 0
-  claim 10 <= result.digits.value() <= 99
-  claim not is_at_most(exactly(squared), square(next_lower(result)))
+  claim any count in 10..100 {
+    is_steps(result.0, count, result.1)
+      and not is_at_most(exactly(squared), square(next_lower(count, result.1)))
+  }
 
   // The uncertainty that a customer is given is never smaller than the true one.
-  claim is_at_most(exactly(squared), square(value_of(result)))
+  claim is_at_most(exactly(squared), square(as_written(result.0)))
 
   // Each bit of a square adds 0.150515 digits to its root, so this starts within a place or two.
   bits = squared.numerator.magnitude.bit_length() - squared.denominator.magnitude.bit_length()
-  var exponent = bits * 150_515 / 1_000_000 - 1
-  while is_covered(squared, 99, step(exponent - 1).squared()) { exponent -= 1 }
-  while not is_covered(squared, 99, step(exponent).squared()) {
-    invariant not covers(99, exponent - 1, squared)
+  var places = 1 - bits * 150_515 / 1_000_000
+  while is_covered(squared, 99, step(places + 1).squared()) { places += 1 }
+  while not is_covered(squared, 99, step(places).squared()) {
+    invariant not covers(99, places + 1, squared)
 
-    exponent += 1
+    places -= 1
   }
 
-  squared_step = step(exponent).squared()
-  var digits = 10
-  while not is_covered(squared, digits, squared_step) {
-    invariant 10 <= digits <= 99
-    invariant digits == 10 or not covers(digits - 1, exponent, squared)
+  squared_step = step(places).squared()
+  var count = 10
+  while not is_covered(squared, count, squared_step) {
+    invariant 10 <= count <= 99
+    invariant count == 10 or not covers(count - 1, places, squared)
 
-    digits += 1
+    count += 1
   }
 
-  Figure { digits: Integer.from_int(digits), exponent }
+  (from_steps(Integer.from_int(count), places), places)
 }

@@ -7,16 +7,51 @@ import ./testing/runs { checked_report, pair, result_of }
 import ./testing/samples { Number, Sample }
 import ./testing/trials { Trial }
 
+// Rounding to a given number of places.
+
+test "rounds ties to even, and never prints a signed zero" {
+  expect nearest(Fraction.of(1, 8), 2).signed_text() == "+0.12"
+  expect nearest(Fraction.of(-3, 8), 2).signed_text() == "-0.38"
+  expect nearest(Fraction.of(-1, 1000), 2).signed_text() == "0.00"
+  expect nearest(Fraction.of(1, 1000), 2).signed_text() == "0.00"
+  expect nearest(Fraction.of(25, 2), 0).text() == "12"
+}
+
+test "rounds square roots to the nearest" {
+  expect nearest_root(Fraction.of(2, 1), 4).text() == "1.4142"
+  expect nearest_root(Fraction.of(3, 1), 4).text() == "1.7321"
+  expect nearest_root(Fraction.of(1, 16), 1).text() == "0.3"
+  expect nearest_root(Fraction.of(0, 5), 2).text() == "0.00"
+}
+
+test "rounds square roots up, however little is over" {
+  expect root_rounded_up(Fraction.of(2, 1), 4).text() == "1.4143"
+  expect root_rounded_up(Fraction.of(1, 16), 2).text() == "0.25"
+  expect root_rounded_up(Fraction.of(4_000_000_000_000_001, 1_000_000_000_000_000), 1).text()
+    == "2.1"
+  expect root_rounded_up(Fraction.of(1, 1_000_000_000), 2).text() == "0.01"
+  expect root_rounded_up(Fraction.of(0, 5), 2).text() == "0.00"
+}
+
+type Places = Int where 0 <= it <= 30
+
+test "a printed decimal reads back unchanged" (digits: Int, places: Places) {
+  written = Written { digits: Integer.from_int(digits), places }
+  value = Fraction { numerator: written.digits, denominator: power_of_ten(places) }
+  expect Written.parse(nearest(value, places).signed_text()) == written
+}
+
 // The two figures of --round, by themselves.
 
 fn number(text: Str) -> Fraction { Written.parse(text)?.value() else panic("it's a decimal") }
 
-fn quoted(uncertainty: Str) -> Figure { root_up_to_two_digits(number(uncertainty).squared()) }
-
-fn shown(uncertainty: Str) -> Text { quoted(uncertainty).written().text() }
+fn shown(uncertainty: Str) -> Text {
+  root_up_to_two_digits(number(uncertainty).squared()).0.text()
+}
 
 fn beside(uncertainty: Str, correction: Str) -> Text {
-  round_to_place(number(correction), quoted(uncertainty).exponent).written().text()
+  (_, places) = root_up_to_two_digits(number(uncertainty).squared())
+  nearest(number(correction), places).text()
 }
 
 test "an uncertainty gets two significant digits, and no exponent" {
@@ -31,7 +66,7 @@ test "an uncertainty goes up, however little is over" {
   expect shown("0.021000000000000000000000000000001") == "0.022"
   expect ["0.0991", "0.1001", "9.901", "99.01", "121"].map(text => shown(text))
     == ["0.10", "0.11", "10", "100", "130"]
-  expect root_up_to_two_digits(Fraction.of(2, 1)).written().text() == "1.5"
+  expect root_up_to_two_digits(Fraction.of(2, 1)).0.text() == "1.5"
 }
 
 test "an uncertainty may be far from 1, either way" {
