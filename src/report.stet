@@ -6,7 +6,7 @@ import ./certificate { Assessment, Certificate }
 import ./doubts { Doubts }
 import ./fraction { Fraction, divide_exactly, gcd }
 import ./planner { Advice, Suggestion }
-import ./rounding { nearest, nearest_root, root_rounded_up, root_up_to_two_digits }
+import ./rounding { nearest, nearest_root, plain_figures, rounded_figures }
 import ./session { Session, mass_text }
 import ./unknowns { Quantity, quantities_in }
 
@@ -154,35 +154,24 @@ fn residuals_section(session: Session, calibration: Calibration, places: Size) -
   section(title, unicode.format_table(rows, [:left, :left, :right, :right]) + scatter)
 }
 
-fn rounded_correction_text(assessment: Assessment, last_place: Int, places: Size) -> Text {
-  rounded = nearest(assessment.correction, last_place)
-
-  // The reference keeps exactly its certified value, which `places` is enough for.
-  if assessment.verdict is :reference and rounded.value().compare(assessment.correction) != 0 {
-    return nearest(assessment.correction, places).signed_text().without_trailing_zeros()
-  }
-
-  rounded.signed_text()
-}
-
-// Returns the correction and its uncertainty.
-fn figure_cells(assessment: Assessment, places: Size, should_round: Bool) -> List<Text> {
-  if should_round and assessment.squared_uncertainty is some(squared) {
-    (uncertainty, last_place) = root_up_to_two_digits(squared)
-    correction = rounded_correction_text(assessment, last_place, places)
-    return [correction, uncertainty.text()]
+fn assessment_cells(
+  assessment: Assessment,
+  session: Session,
+  places: Size,
+  should_round: Bool,
+) -> List<Text> {
+  figures = if should_round {
+    rounded_figures(assessment, places, session.certified)
+  } else {
+    plain_figures(assessment, places)
   }
 
   [
-    nearest(assessment.correction, places).signed_text(),
-    assessment.squared_uncertainty.map(squared => root_rounded_up(squared, places).text())
-      else "unknown",
+    figures.correction.signed_text(),
+    figures.uncertainty?.text() else "unknown",
+    assessment.tolerance?.text() else "none",
+    assessment.verdict.words,
   ]
-}
-
-fn assessment_cells(assessment: Assessment, places: Size, should_round: Bool) -> List<Text> {
-  figure_cells(assessment, places, should_round)
-    + [assessment.tolerance?.text() else "none", assessment.verdict.words]
 }
 
 fn readings_text(positions: [Size]) -> Text { list_text(positions.map(at => "y{at + 1}")) }
@@ -215,7 +204,9 @@ fn certificate_section(
     ["Weight", "Nominal", "Correction", "Uncertainty", "Tolerance", "Verdict"],
   ]
   for at, weight in session.weights {
-    cells = certificate.assessments[at].map(known => assessment_cells(known, places, should_round))
+    cells = certificate.assessments[at].map(
+      known => assessment_cells(known, session, places, should_round)
+    )
     rows.push([weight.name, mass_text(weight.nominal)] + (cells else ["undetermined"]))
   }
 

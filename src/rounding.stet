@@ -2,6 +2,7 @@
 // `places` is an Int, it may be below zero: -1 rounds to the tens. A step is a 1 in that last
 // place.
 import big { Integer }
+import ./certificate { Assessment }
 import ./fraction { Fraction, Written, power_of_ten }
 import ./ratios {
   Ratio, as_written, difference, exactly, is_at_most, product, size_of, square, whole,
@@ -148,4 +149,47 @@ pub fn root_up_to_two_digits(squared: Fraction) -> (Written, Int) {
   }
 
   (from_steps(Integer.from_int(count), places), places)
+}
+
+// Returns how many of its decimal places a number needs, to keep its exact value.
+fn fewest_places(number: Written) -> Size {
+  // There may be many zeros at its end, so this tries to drop them all, then half as many, and so
+  // on.
+  var shortest = copy number, zeros = number.places
+  while zeros > 0 {
+    division = shortest.digits.div_rem_truncated(power_of_ten(zeros)) else panic("it isn't zero")
+    if division.remainder.is_zero() {
+      shortest = Written { digits: division.quotient, places: shortest.places - zeros }
+      zeros = min(zeros, shortest.places)
+    } else {
+      zeros /= 2
+    }
+  }
+
+  shortest.places
+}
+
+// A row of the certificate, as it's printed. The uncertainty is none if it's unknown.
+pub data Figures { correction: Written, uncertainty: Written? }
+
+// Without --round, both have the same places as the rest of the report.
+pub fn plain_figures(assessment: Assessment, places: Size) -> Figures {
+  Figures {
+    correction: nearest(assessment.correction, places),
+    uncertainty: assessment.squared_uncertainty.map(squared => root_rounded_up(squared, places)),
+  }
+}
+
+// With --round, a known uncertainty has two significant digits, and the correction ends at the same
+// place. But the reference keeps exactly its `certified` value, even if that takes more places.
+pub fn rounded_figures(assessment: Assessment, places: Size, certified: Written) -> Figures {
+  squared = assessment.squared_uncertainty else return plain_figures(assessment, places)
+  (uncertainty, last_place) = root_up_to_two_digits(squared)
+  correction_places = if assessment.verdict is :reference {
+    max(last_place, fewest_places(certified))
+  } else {
+    last_place
+  }
+
+  Figures { correction: nearest(assessment.correction, correction_places), uncertainty }
 }

@@ -92,6 +92,13 @@ test "a correction is rounded once, with ties to even and no signed zero" {
   expect beside("0.13", "-0.005") == "0.00"
 }
 
+test "a number needs its places up to its last digit other than 0" {
+  zeros = "0".repeat(each(0, 1, 2, 3, 7, 100))
+  texts = ["0.{zeros}", "1200.{zeros}", "-0.5{zeros}", "0.016{zeros}", "1.{zeros}1"]
+  expect texts.filter_map(text => Written.parse(text)).map(read => fewest_places(read))
+    == [0, 0, 1, 3, zeros.size + 1]
+}
+
 // A certificate with --round.
 
 fn rounded_rows(input: Str) -> List<Text> { certificate_in(result_of(input, "--round").stdout) }
