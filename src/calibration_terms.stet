@@ -58,6 +58,7 @@ pub spec fn has_formulas_variance(estimate: Estimate, session: Session) -> Bool 
 }
 
 // One reading's variance is the sum of the squared errors, over the degrees of freedom.
+// freedom_proofs.stet shows that it's right to count those from the blind spots.
 pub spec fn reports_scatter(calibration: Calibration, best: Account, session: Session) -> Bool {
   freedom = session.weighings.size - (unknowns_in(session) - calibration.fit.blind_spots.size)
   variance = calibration.reading_variance else return freedom == 0

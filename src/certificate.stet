@@ -1,5 +1,5 @@
 // Says whether each weight is within tolerance, and how sure that is.
-part certificate_terms
+part certificate_terms, certificate_proofs
 
 import ./balance { is_unchecked }
 import ./calibration { Calibration, Estimate, has_true_leftovers }

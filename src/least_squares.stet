@@ -27,6 +27,7 @@ pub data Fit {
 }
 
 // The number of equations beyond those needed to fix the values, which is what shows their scatter.
+// freedom_proofs.stet shows that it's right to count the blind spots.
 pub fn Fit.degrees_of_freedom(self) -> Int { @residuals.size - (@values.size - @blind_spots.size) }
 
 // Splits the undetermined unknowns into the groups that blind spots link together. The groups, and

@@ -1,5 +1,6 @@
 // Checks a fit against its equations, without trusting the elimination that found it.
-part guarantees, precision
+// The parts prove what follows for a fit that passes.
+part best_fit_proofs, covariance_proofs, freedom_proofs
 
 import big { Integer }
 import ./algebra {

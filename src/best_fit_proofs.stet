@@ -66,25 +66,3 @@ pub proof fn only_noise_gets_in(
     )
   }
 }
-
-// An unknown that could be changed without any equation noticing is never given a formula.
-pub proof fn hidden_means_undetermined(
-  fit: Fit,
-  equations: Equations,
-  unknown: Size,
-  change: [Integer],
-) {
-  require is_solution(fit, equations), hides(change, unknown, equations)
-  claim fit.formulas[unknown] is none
-
-  if fit.formulas[unknown] is some(formula) {
-    picks_out(equations.rows, exact(formula), exact(change), unknown, fit.denominator.value())
-    unnoticed = predictions(equations.rows, exact(change))
-    sum_bounds(
-      range_list(0, formula.size),
-      at => item(exact(formula), at) * item(unnoticed, at),
-      0,
-      0,
-    )
-  }
-}

@@ -1,5 +1,5 @@
-// What the check shows about the blind spots and the covariances, on which the standard errors and
-// the forecasts rest. Nothing here runs.
+// What the check shows about the covariances, on which the standard errors and the forecasts rest.
+// Nothing here runs.
 part of verify
 
 pub spec fn exact_rows(rows: [List<Integer>]) -> [List<Int>] { rows.map(row => exact(row)) }
@@ -11,37 +11,6 @@ pub spec fn blind_change(fit: Fit, multiples: [Int]) -> [Int] {
 
 pub spec fn at_anchors(fit: Fit, change: [Int]) -> [Int] {
   fit.anchors.map(anchor => item(change, anchor))
-}
-
-// No blind spot is made up of the others: multiples of them that cancel out are all zero.
-pub proof fn blind_spots_are_independent(fit: Fit, equations: Equations, multiples: [Int]) {
-  require is_solution(fit, equations), multiples.size == fit.blind_spots.size
-  require every moved in blind_change(fit, multiples) { moved == 0 }
-  claim every multiple in multiples { multiple == 0 }
-
-  prove every at in 0..multiples.size { multiples[at] == 0 } by {
-    moves = column_of(exact_rows(fit.blind_spots), fit.anchors[at])
-    inner_of_one(multiples, moves, at, fit.denominator.value())
-    prove blind_change(fit, multiples)[fit.anchors[at]] == 0
-  }
-}
-
-// Every change that no equation notices is made up of the blind spots. With the lemma above, that
-// makes them a basis, so counting them gives the right degrees of freedom.
-pub proof fn no_blind_spot_is_missing(
-  fit: Fit,
-  equations: Equations,
-  change: [Int],
-  unknown: Size,
-) {
-  require is_solution(fit, equations), change.size == equations.unknowns, unknown < change.size
-  require every row in equations.rows { inner(row, change) == 0 }
-  claim blind_change(fit, at_anchors(fit, change))[unknown]
-    == fit.denominator.value() * change[unknown]
-
-  splits(fit, equations, change, unknown)
-  shares = predictions(equations.rows, exact(fit.covariance[unknown]))
-  inner_of_one(shares, predictions(equations.rows, change), -1, 0)
 }
 
 // For targets with equal and independent noise, the covariance of two formulas is the sum of the
