@@ -47,8 +47,7 @@ fn is_small_box(weights: [Weight]) -> Bool {
 }
 
 // A small box gets the full search, and any other gets a limit on work. Each takes some seconds. A
-// long session makes every forecast more work, so no such limit could promise a small box all of
-// it.
+// long session makes every forecast more work, so that limit couldn't promise a full search.
 pub fn usual_reach(weights: [Weight]) -> Reach {
   proved require is_heaviest_first(weights)
 
