@@ -17,6 +17,20 @@ test "reports on a file, or on standard input" with scenarios {
   expect result_of(pair, "-") == CommandResult { stdout }
 }
 
+const readme: Str = embed "../README.md"
+const example: Str = embed "../examples/100g-set.txt"
+
+fn indented(text: Str) -> Text {
+  text.lines().map(line => if line.is_empty() { "\n" } else { "    {line}\n" }).join("")
+}
+
+test "README.md's example runs as it's shown" with scenarios {
+  ending =
+    result_of(example, "--round").stdout.cut_text("\nCertificate,").1 else panic("it has one")
+  expect readme.contains(indented(example))
+  expect readme.contains(indented("Certificate,{ending}"))
+}
+
 test "a file may have a byte-order mark, any line endings, and its declarations last"
     with scenarios {
   text = "\u{feff}R vs A+B = -0.0000040\r\nA vs B=.0000012 # first pair\r"
