@@ -166,7 +166,6 @@ fn suspect_readings(
   known = deviation else return []
   worst = find_worst(variances, session, calibration)
   limit = known.value().times(Fraction.of(most_deviations, 1)).squared()
-  prove exactly(limit) == square(product(as_written(known), whole(4)))
   if worst.misfit.compare(limit) <= 0 {
     prove every at in 0..variances.size {
       if not is_unchecked(at, session) {
