@@ -148,9 +148,8 @@ fn Forecaster.outlook_of_independent(
       })
   })
 
-  newly_determined = gained.map(sought => sought.weight)
-  if newly_determined.is_empty() {
-    return Outlook { newly_determined, is_independent: true, total_variance: @total_variance }
+  if gained.is_empty() {
+    return Outlook { newly_determined: [], is_independent: true, total_variance: @total_variance }
   }
 
   // With r = moved / response, a weight's variance is its own - 2 r covariance + r^2 surprise.
@@ -164,5 +163,6 @@ fn Forecaster.outlook_of_independent(
   }
 
   change = Fraction { numerator: added, denominator: response.mul(response).mul(@fit.denominator) }
+  newly_determined = gained.map(sought => sought.weight)
   Outlook { newly_determined, is_independent: true, total_variance: @total_variance.plus(change) }
 }
