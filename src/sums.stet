@@ -25,7 +25,12 @@ pub fn dot(factors: [Int], numbers: [Integer]) -> Integer {
     invariant total.value()
       == range_list(0, at).sum(i => item(factors, i) * item(exact(numbers), i))
 
-    if factor != 0 { total = total.add(numbers[at].mul_int(factor)) }
+    // Most factors are the signs of a comparison, and the search spends most of its time here.
+    match factor {
+      0 => {}
+      1 => total = total.add(numbers[at])
+      else => total = total.add(numbers[at].mul_int(factor))
+    }
   }
 
   total
